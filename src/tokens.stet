@@ -1,0 +1,141 @@
+// Splits markup into tags, text and directives such as {#if …}. Comments and blank text are
+// dropped.
+import scan
+import ./source { InputError, Location }
+
+pub data OpenTag { name: Text, attributes: Map<Text, Text>, is_self_closing: Bool }
+
+pub type Token =
+  | open(OpenTag)
+  | close(name: Text)
+  | text
+  | directive(keyword: Text, argument: Text)  // The keyword includes its sign, as "#if" does.
+  | end
+
+const name_chars = ascii_set_where(c => c is 'a'..='z' | 'A'..='Z' | '0'..='9' | '-' | '_' | '.')
+const keyword_chars = ascii_set_where(c => c is 'a'..='z' | '#' | ':' | '/' | '@' | '+')
+const spaces = ascii_set(" \t\r\n")
+const text_ends = ascii_set("<\{")
+const attribute_name_ends = ascii_set(" \t\r\n=/<>\{\"'")
+
+// Returns a file's tokens, of which the last is :end.
+pub fn tokenize(file: Str, text: Str) -> List<(Location, Token)> {
+  var input = scan.new(text), at = Location { file, line: 1, column: 1 }
+  var tokens = List<(Location, Token)>()
+  while not input.is_at_end() {
+    start = input.offset()
+    found = next_token(edit input) catch error { fail InputError.of(file, error) }
+    if found is some(token) { tokens.push((at, token)) }
+    for character in input.text_since(start).chars {
+      if character == '\n' {
+        at.line += 1
+        at.column = 1
+      } else {
+        at.column += 1
+      }
+    }
+  }
+
+  tokens.push((at, :end))
+  tokens
+}
+
+fn next_token(edit input: scan.Scanner) -> Token? {
+  if not input.eat_while(spaces).is_empty() { return none }
+  if input.rest.starts_with("<!") {
+    skip_past(edit input, if input.rest.starts_with("<!--") { "-->" } else { ">" })
+    return none
+  }
+
+  if input.eat("</") {
+    name = tag_name(edit input)
+    input.expect_token(">")
+    return :close(name)
+  }
+
+  if input.eat("<") { return :open(open_tag(edit input)) }
+  if input.peek_byte() == '{' { return braced_token(braced(edit input)) }
+  _ = input.eat_until_one_of(text_ends)
+  :text
+}
+
+fn skip_past(edit input: scan.Scanner, end: Str) {
+  start = input.offset()
+  _ = input.eat_until_text(end)
+  if not input.eat(end) { fail input.error_at(start, "expected {end} after this") }
+}
+
+fn tag_name(edit input: scan.Scanner) -> Text {
+  name: Text = input.eat_while(name_chars)
+  if name.is_empty() { fail input.error("expected a tag's name") }
+  name
+}
+
+fn open_tag(edit input: scan.Scanner) -> OpenTag {
+  name = tag_name(edit input)
+  var attributes = Map<Text, Text>()
+  while not input.eat_token(">") {
+    if input.eat("/>") { return OpenTag { name, attributes, is_self_closing: true } }
+    if input.peek_byte() == '{' {
+      _ = braced(edit input)
+      continue
+    }
+
+    attribute: Text = input.eat_until_one_of(attribute_name_ends)
+    if attribute.is_empty() { fail input.error("expected an attribute or >") }
+    attributes[attribute] = if input.eat_token("=") { attribute_value(edit input) } else { "" }
+  }
+
+  // These hold code and not markup, so they count as having no children.
+  holds_code = name is "script" | "style"
+  if holds_code { skip_past(edit input, "</{name}>") }
+  OpenTag { name, attributes, is_self_closing: holds_code }
+}
+
+fn attribute_value(edit input: scan.Scanner) -> Text {
+  quote = if input.eat_token("\"") { "\"" } else if input.eat("'") { "'" } else { "" }
+  start = input.offset()
+  while not is_at_value_end(input.rest, quote) {
+    if input.peek_byte() == '{' {
+      _ = braced(edit input)
+    } else if input.next() is none {
+      fail input.error_at(start, "this attribute's value never ends")
+    }
+  }
+
+  value: Text = input.text_since(start)
+  _ = input.eat(quote)
+  value
+}
+
+fn is_at_value_end(rest: Str, quote: Str) -> Bool {
+  if not quote.is_empty() { return rest.starts_with(quote) }
+  rest.starts_with("/>") or (rest.get(0) is some(byte) and (byte == '>' or spaces.has(byte)))
+}
+
+// Consumes {…}, which may hold other braces and quoted strings, and returns what's inside.
+fn braced(edit input: scan.Scanner) -> Text {
+  start = input.offset()
+  var depth = 0, quote: Char? = none
+  while input.next() is some(character) {
+    match character {
+      '\\' => _ = input.next()
+      _ if quote == character => quote = none
+      _ if quote is not none => {}
+      '"' | '\'' | '`' => quote = character
+      '{' => depth += 1
+      '}' => depth -= 1
+      else => {}
+    }
+
+    if depth == 0 { return input.text[start + 1..input.offset() - 1].trim() }
+  }
+
+  fail input.error_at(start, "this \{ is never closed")
+}
+
+fn braced_token(inside: Str) -> Token {
+  if inside.get(0) is not some('#' | ':' | '/' | '@') { return :text }
+  keyword_size = inside.skip(0, keyword_chars)
+  :directive(inside[..keyword_size], inside[keyword_size..].words().list().join(" "))
+}

@@ -1,0 +1,47 @@
+fn outline(text: Str) -> Text {
+  found = tokenize("f", text) catch error { return "{error}" }
+  found
+    .map(((_, token)) => match token {
+      :open(tag) => if tag.is_self_closing { "{tag.name}/" } else { "{tag.name}" }
+      :close(name) => "/{name}"
+      :text => "text"
+      :directive(keyword, argument) => "{keyword}({argument})"
+      :end => "end"
+    })
+    .join(" ")
+}
+
+test "blank text and comments are dropped" {
+  expect outline("<!doctype html>\n<p> <!-- <b> --> </p >") == "p /p end"
+  expect outline(`Hello, {name}`) == "text text end"
+}
+
+test "a directive has a keyword and an argument" {
+  expect outline(`{#each+  a  as b}{ :else if x }{/each}`)
+    == "#each+(a as b) :else(if x) /each() end"
+}
+
+test "markup inside an attribute, an expression or a script isn't markup" {
+  expect outline(`<a title="<b> {x ? "/>" : '}'}" on:click={() => { go() }} {...rest} b=c/>`)
+    == "a/ end"
+  expect outline(`{a < b ? "\"}<i>" : ""}`) == "text end"
+  expect outline(`<script>if (a<b) { "<p>" }</script><br>`) == "script/ br end"
+}
+
+test "attributes keep their values" {
+  [(_, :open(tag)), ..] = tokenize("f", `<slot a="x y" b = 'z' c=w d>`) else panic("it's a tag")
+  expect tag.attributes.values() == ["x y", "z", "w", ""]
+}
+
+test "columns count characters" {
+  expect tokenize("f", "é<p>\r\n  <b>").map(((at, _)) => "{at}")
+    == ["f:1:1", "f:1:2", "f:2:3", "f:2:6"]
+}
+
+test "what never ends is refused" {
+  expect outline("<!-- x") == "f:1:1: expected --> after this"
+  expect outline(`a {b`) == `f:1:3: this { is never closed`
+  expect outline(`<a b="c>`) == "f:1:7: this attribute's value never ends"
+  expect outline("<a <b>") == "f:1:4: expected an attribute or >"
+  expect outline("a < b") == "f:1:4: expected a tag's name"
+}
