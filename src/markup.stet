@@ -1,0 +1,32 @@
+// Components, as the parser leaves them.
+import ./pattern { Tag }
+import ./source { Location }
+
+pub type BlockId = index of Markup.blocks
+
+pub const default_slot = "default"
+
+pub data Markup { components: Map<Text, Component> = Map(), blocks: List<List<Node>> = [] }
+
+pub data Component { name: Text, is_page: Bool, at: Location, body: BlockId, slots: Set<Text> }
+
+pub data Node { at: Location, kind: Kind }
+
+pub type Kind =
+  | element(tag: Tag, children: BlockId)  // Text is an element with no children.
+  | choice(List<Branch>)                  // a condition, or whether a loop runs
+  | repeat(BlockId)                       // once or more
+  | slot(name: Text, fallback: BlockId)
+  | call(component: Text, fills: Map<Text, BlockId>)
+
+// `label` says when the branch is taken, as in "{#if wide} is false".
+pub data Branch { label: Text, body: BlockId }
+
+pub fn Markup.add_block(edit self, take nodes: List<Node>) -> BlockId {
+  @blocks.push(nodes)
+  BlockId.at(@blocks, @blocks.size - 1)
+}
+
+pub fn Component.title(self) -> Text {
+  if @is_page { "page {@name}" } else { "component {@name}" }
+}

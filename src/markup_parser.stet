@@ -1,0 +1,192 @@
+// Reads files of components. README.md describes the format.
+import ./markup { BlockId, Branch, Component, Kind, Markup, Node, default_slot }
+import ./pattern { text_tag }
+import ./source { InputError, Location }
+import ./tokens { OpenTag, Token, tokenize }
+
+// HTML's elements that have no closing tag.
+const void_elements: List<Text> = [
+  "area", "base", "br", "col", "embed", "hr", "img", "input", "link", "meta", "source", "track",
+  "wbr",
+]
+
+type Parser {
+  tokens: List<(Location, Token)>,
+  position: Int = 0,
+  parsed: Markup,
+  slots: Set<Text> = Set(),  // of the component that's being read
+}
+
+// Returns `earlier` with this file's components added.
+pub fn parse(file: Str, text: Str, take earlier: Markup = Markup {}) -> Markup {
+  var parser = Parser { tokens: tokenize(file, text), parsed: earlier }
+  while parser.peek() is not :end { parser.definition() }
+  parser.parsed
+}
+
+fn Parser.peek(self) -> read Token { @tokens[@position].1 }
+fn Parser.here(self) -> Location { @tokens[@position].0 }
+fn Parser.error(self, message: Str) -> InputError { InputError { at: @here(), message } }
+
+fn Parser.eat(edit self, token: Token) -> Bool {
+  if @peek() != token { return false }
+  @position += 1
+  true
+}
+
+fn is_component_name(name: Str) -> Bool { name.get(0) is some('A'..='Z') }
+
+fn Parser.definition(edit self) {
+  at = @here()
+  expected = "expected <component> or <page>"
+  :open(tag) = copy @peek() else fail @error(expected)
+  if tag.name is not ("component" | "page") { fail @error(expected) }
+  name = @name_in(tag, "name") else fail @error("<{tag.name}> needs a name")
+  if not is_component_name(name) { fail @error("{name} has to begin with a capital letter") }
+  if @parsed.components.get(name) is some(first) {
+    fail @error("{name} is already defined at {first.at}")
+  }
+
+  body = @children(tag)
+  slots = replace(edit @slots, Set())
+  is_page = tag.name == "page"
+  if is_page and not slots.is_empty() { fail InputError { at, message: "a page can't have slots" } }
+  @parsed.components[name] = Component { name, is_page, at, body, slots }
+}
+
+// Reads an attribute that names a component or a slot.
+fn Parser.name_in(self, tag: OpenTag, attribute: Str) -> Text? {
+  name = try tag.attributes.get(attribute)
+  if name.is_empty() or name.has('{') { fail @error("`{attribute}` has to be a fixed name") }
+  name
+}
+
+// Reads from `tag`, which is the next token, to its closing tag.
+fn Parser.children(edit self, tag: OpenTag) -> BlockId {
+  opened_at = @here()
+  @position += 1
+  if tag.is_self_closing or void_elements.has(tag.name) { return @parsed.add_block([]) }
+  body = @block()
+  @expect_close(tag, opened_at)
+  body
+}
+
+fn Parser.expect_close(edit self, tag: OpenTag, opened_at: Location) {
+  if not @eat(:close(tag.name)) {
+    fail @error("expected </{tag.name}>, for the one on line {opened_at.line}")
+  }
+}
+
+fn Parser.expect_end_of(edit self, keyword: Str, opened_at: Location) {
+  if not @eat(:directive("/{keyword}", "")) {
+    fail @error("expected \{/{keyword}}, for the one on line {opened_at.line}")
+  }
+}
+
+fn Parser.block(edit self) -> BlockId {
+  var nodes = List<Node>()
+  while @node() is some(node) { nodes.push(node) }
+  @parsed.add_block(nodes)
+}
+
+// Returns none at a token that ends a block.
+fn Parser.node(edit self) -> Node? {
+  at = @here()
+  kind: Kind = match copy @peek() {
+    :close(_) | :end => return none
+    :open(tag) => @tagged(tag)
+    :text => {
+      @position += 1
+      :element(text_tag, @parsed.add_block([]))
+    }
+    :directive("#if", condition) => @condition(condition)
+    :directive("#each", items) => @possibly_empty_loop(items)
+    :directive("#each+", _) => @nonempty_loop()
+    :directive(":else" | "/if" | "/each", _) => return none
+    :directive(keyword, _) => fail @error("\{{keyword}} can't be checked")
+  }
+
+  Node { at, kind }
+}
+
+fn Parser.tagged(edit self, tag: OpenTag) -> Kind {
+  match tag.name {
+    "component" | "page" => fail @error("<{tag.name}> can't be inside another definition")
+    "fill" => fail @error("<fill> has to be directly inside the use of a component")
+    // Elsewhere this attribute picks a slot, so ignoring it would check the wrong page.
+    _ if tag.attributes.has("slot") => fail @error("to fill a slot, write <fill slot=\"…\">")
+    "slot" => {
+      name = @name_in(tag, "name") else default_slot
+      @slots.add(name)
+      :slot(name, @children(tag))
+    }
+    _ if is_component_name(tag.name) => :call(tag.name, @fills(tag))
+    else => :element(tag.name, @children(tag))
+  }
+}
+
+fn Parser.fills(edit self, call: OpenTag) -> Map<Text, BlockId> {
+  opened_at = @here()
+  @position += 1
+  var fills = Map<Text, BlockId>(), loose = List<Node>()
+  if call.is_self_closing { return fills }
+  loop {
+    if copy @peek() is :open(tag) and tag.name == "fill" {
+      slot = @name_in(tag, "slot") else fail @error("<fill> needs a slot")
+      if fills.has(slot) { fail @error("the slot {slot} is filled twice") }
+      fills[slot] = @children(tag)
+    } else {
+      node = @node() else break
+      loose.push(node)
+    }
+  }
+
+  if loose.first() is some(first) {
+    if fills.has(default_slot) {
+      fail InputError { at: first.at, message: "the slot {default_slot} is filled twice" }
+    }
+
+    fills[default_slot] = @parsed.add_block(loose)
+  }
+
+  @expect_close(call, opened_at)
+  fills
+}
+
+fn Parser.condition(edit self, condition: Str) -> Kind {
+  opened_at = @here()
+  @position += 1
+  var last_test = "\{#if {condition}}"
+  var branches: List<Branch> = [Branch { label: "{last_test} is true", body: @block() }]
+  while copy @peek() is :directive(":else", rest) and rest.starts_with("if ") {
+    @position += 1
+    last_test = "\{:else {rest}}"
+    branches.push(Branch { label: "{last_test} is true", body: @block() })
+  }
+
+  branches.push(Branch { label: "{last_test} is false", body: @else_block() })
+  @expect_end_of("if", opened_at)
+  :choice(branches)
+}
+
+fn Parser.else_block(edit self) -> BlockId {
+  if @eat(:directive(":else", "")) { @block() } else { @parsed.add_block([]) }
+}
+
+fn Parser.possibly_empty_loop(edit self, items: Str) -> Kind {
+  at = @here()
+  @position += 1
+  repeat = Node { at, kind: :repeat(@block()) }
+  runs = Branch { label: "\{#each {items}} has items", body: @parsed.add_block([repeat]) }
+  is_empty = Branch { label: "\{#each {items}} is empty", body: @else_block() }
+  @expect_end_of("each", at)
+  :choice([runs, is_empty])
+}
+
+fn Parser.nonempty_loop(edit self) -> Kind {
+  opened_at = @here()
+  @position += 1
+  body = @block()
+  @expect_end_of("each", opened_at)
+  :repeat(body)
+}
