@@ -3,6 +3,8 @@ import scan
 
 pub data Location { file: Text, line: Int, column: Int }
 
+Location is Ordered
+
 Location is Shown {
   fn text(self) -> Text { "{@file}:{@line}:{@column}" }
 }

@@ -1,0 +1,51 @@
+// Rules and components that belong together: every name in the markup refers to something.
+import ./markup { Markup, Node }
+import ./markup_parser
+import ./pattern { text_tag }
+import ./rules { Rules }
+import ./rules_parser
+import ./source { InputError }
+
+pub data File { name: Text, text: Text }
+
+pub type Project { pub readonly rules: Rules, pub readonly markup: Markup }
+
+// Why the input can't be checked.
+pub data Unusable { errors: List<InputError> }
+
+pub fn load(rules_file: File, markup_files: [File]) -> Project {
+  project = parse(rules_file, markup_files) catch error { fail Unusable { errors: [error] } }
+  var errors = List<InputError>()
+  for block in project.markup.blocks {
+    for node in block {
+      message = project.unresolved_name(node) else continue
+      errors.push(InputError { at: node.at, message })
+    }
+  }
+
+  if not errors.is_empty() {
+    fail Unusable { errors: errors.sorted_by(error => copy error.at) }
+  }
+
+  project
+}
+
+fn parse(rules_file: File, markup_files: [File]) -> Project {
+  parsed_rules = rules_parser.parse(rules_file.name, rules_file.text)
+  var parsed = Markup {}
+  for file in markup_files { parsed = markup_parser.parse(file.name, file.text, parsed) }
+  Project { rules: parsed_rules, markup: parsed }
+}
+
+fn Project.unresolved_name(self, node: Node) -> Text? {
+  match node.kind {
+    :element(tag, _) if tag != text_tag and not @rules.elements.has(tag) => "<{tag}> has no rule"
+    :call(name, fills) => {
+      component = @markup.components.get(name) else return "there's no component {name}"
+      if component.is_page { return "{name} is a page, and not a component" }
+      unknown = try fills.keys().first_where(slot => not component.slots.has(slot))
+      "{name} has no slot named {unknown}"
+    }
+    else => none
+  }
+}

@@ -1,0 +1,25 @@
+fn errors_in(first: Str, second: Str) -> List<Text> {
+  files = [File { name: "a", text: first }, File { name: "b", text: second }]
+  _ = load(File { name: "rules", text: "p: #text?;" }, files) catch unusable {
+    return unusable.errors.map(error => "{error}")
+  }
+
+  []
+}
+
+test "a component can be defined in a later file" {
+  expect errors_in("<page name=A><B>x</B></page>", "<component name=B><p><slot/></p></component>")
+    .is_empty()
+}
+
+test "every unresolved name is reported, in order" {
+  page = "<page name=A>\n<q>\n<C/></q>\n<A/>\n<B>x</B></page>"
+  expect errors_in(page, "<component name=B/>") == [
+    "a:2:1: <q> has no rule",
+    "a:3:1: there's no component C",
+    "a:4:1: A is a page, and not a component",
+    "a:5:1: B has no slot named default",
+  ]
+}
+
+expect errors_in("", "<p/>") == ["b:1:1: expected <component> or <page>"]
