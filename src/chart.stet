@@ -1,0 +1,79 @@
+// A record of every way to render some components, as a chart parser keeps one of every parse.
+// explore.stet fills it in. A state is a watcher's state, by its number.
+import ./markup { BlockId, Markup, Node }
+
+// Each id is a position in one of the Chart's maps.
+pub type ContextId = distinct Int
+pub type VisitId = distinct Int
+pub type PointId = distinct Int
+pub type StateId = distinct Int
+
+// Says that the content in a slot can take the watcher from one state to another.
+pub data Passage { slot: Text, entry: StateId, exit: StateId }
+
+Passage is Ordered
+
+// All that a component's body can tell about a use of it. Uses that look alike share a context, and
+// there are only finitely many, so recursion needs no special treatment.
+pub data Context {
+  body: BlockId,
+  entry: StateId,
+  filled_slots: List<Text>?,  // none if the component is on its own, so that they're unknown
+  passages: List<Passage> = [],
+}
+
+// A block that's rendered from a given state. A fill belongs to the context that it's written in.
+pub data Visit { context: ContextId, block: BlockId, entry: StateId }
+
+// A state that's possible before the node at `position`, or at the end of the block.
+pub data Point { visit: VisitId, position: Int, state: StateId }
+
+// The first way that a point was reached: over the node at `previous`, and through the visit that
+// ended at `inner_end`. A slot's content isn't recorded here, since it depends on the caller.
+pub data Step { previous: PointId, inner_end: PointId? = none }
+
+pub type Entrance =
+  | within(PointId)  // The visit is part of this point's node, or is the body that it calls.
+  | fill(call: PointId, slot: PointId)
+
+pub data ContextLinks {
+  callers: List<PointId> = [],
+  // The first point that renders each filled slot in each state.
+  slot_points: Map<(Text, StateId), PointId> = Map(),
+}
+
+pub data VisitLinks { entrances: List<Entrance> = [], ends: List<PointId> = [] }
+
+pub data Call {
+  rendered_slots: Set<(Text, StateId)> = Set(),
+  // For each passage that the call's fills offer, the point at the end of that fill.
+  passages: Map<Passage, PointId> = Map(),
+}
+
+pub data Chart {
+  markup: read Markup,
+  contexts: Map<Context, ContextLinks> = Map(),
+  visits: Map<Visit, VisitLinks> = Map(),
+  points: Map<Point, Step?> = Map(),
+  calls: Map<PointId, Call> = Map(),
+  // The visit to each component's body with which the exploration began, by the component's name.
+  roots: Map<Text, VisitId> = Map(),
+}
+
+pub fn Chart.point(self, id: PointId) -> Point { @points.key_at(Int(id)) }
+pub fn Chart.step_to(self, id: PointId) -> Step? { @points.value_at(Int(id)) }
+pub fn Chart.visit(self, id: VisitId) -> Visit { @visits.key_at(Int(id)) }
+pub fn Chart.visit_links(self, id: VisitId) -> edit VisitLinks { @visits.value_at(Int(id)) }
+pub fn Chart.context(self, id: ContextId) -> read Context { @contexts.key_at(Int(id)) }
+pub fn Chart.context_links(self, id: ContextId) -> edit ContextLinks { @contexts.value_at(Int(id)) }
+pub fn Chart.context_at(self, id: PointId) -> ContextId { @visit(@point(id).visit).context }
+
+// Returns none at the end of a block.
+pub fn Chart.next_node(self, id: PointId) -> read Node? {
+  point = @point(id)
+  @markup.blocks[@visit(point.visit).block].get(point.position)
+}
+
+pub fn Chart.node_at(self, id: PointId) -> read Node {
+  @next_node(id) else panic("a step or an entrance starts before a node")
+}
