@@ -1,7 +1,9 @@
-// Rules and components that belong together: every name in the markup refers to something.
+// Rules and components that belong together: every name in the markup refers to something, and
+// every recursion can end.
 import ./markup { Markup, Node }
 import ./markup_parser
 import ./pattern { text_tag }
+import ./recursion
 import ./rules { Rules }
 import ./rules_parser
 import ./source { InputError }
@@ -15,19 +17,15 @@ pub data Unusable { errors: List<InputError> }
 
 pub fn load(rules_file: File, markup_files: [File]) -> Project {
   project = parse(rules_file, markup_files) catch error { fail Unusable { errors: [error] } }
-  var errors = List<InputError>()
-  for block in project.markup.blocks {
-    for node in block {
-      message = project.unresolved_name(node) else continue
-      errors.push(InputError { at: node.at, message })
-    }
-  }
+  refuse(project.unresolved_names())
+  refuse(project.endless_recursions())
+  project
+}
 
+fn refuse(errors: [InputError]) {
   if not errors.is_empty() {
     fail Unusable { errors: errors.sorted_by(error => copy error.at) }
   }
-
-  project
 }
 
 fn parse(rules_file: File, markup_files: [File]) -> Project {
@@ -35,6 +33,18 @@ fn parse(rules_file: File, markup_files: [File]) -> Project {
   var parsed = Markup {}
   for file in markup_files { parsed = markup_parser.parse(file.name, file.text, parsed) }
   Project { rules: parsed_rules, markup: parsed }
+}
+
+fn Project.unresolved_names(self) -> List<InputError> {
+  var errors = List<InputError>()
+  for block in @markup.blocks {
+    for node in block {
+      message = @unresolved_name(node) else continue
+      errors.push(InputError { at: node.at, message })
+    }
+  }
+
+  errors
 }
 
 fn Project.unresolved_name(self, node: Node) -> Text? {
@@ -48,4 +58,11 @@ fn Project.unresolved_name(self, node: Node) -> Text? {
     }
     else => none
   }
+}
+
+fn Project.endless_recursions(self) -> List<InputError> {
+  recursion.endless_components(@rules, @markup).map(name => InputError {
+    at: @markup.components[name].at,
+    message: "{name} can't finish rendering, since it reaches a recursion with no way out",
+  })
 }

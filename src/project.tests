@@ -23,3 +23,10 @@ test "every unresolved name is reported, in order" {
 }
 
 expect errors_in("", "<p/>") == ["b:1:1: expected <component> or <page>"]
+
+test "a recursion needs a way out, which may be in another component" {
+  recursive = "<component name=A><B><A/></B></component>"
+  expect errors_in(recursive, `<component name=B>{#if x}<slot/>{/if}</component>`).is_empty()
+  expect errors_in(recursive, "<component name=B><slot/></component>")
+    == ["a:1:1: A can't finish rendering, since it reaches a recursion with no way out"]
+}
