@@ -1,6 +1,7 @@
 // A record of every way to render some components, as a chart parser keeps one of every parse.
 // explore.stet fills it in. A state is a watcher's state, by its number.
 import ./markup { BlockId, Markup, Node }
+import ./pattern { Tag }
 
 // Each id is a position in one of the Chart's maps.
 pub type ContextId = distinct Int
@@ -76,4 +77,17 @@ pub fn Chart.next_node(self, id: PointId) -> read Node? {
 
 pub fn Chart.node_at(self, id: PointId) -> read Node {
   @next_node(id) else panic("a step or an entrance starts before a node")
+}
+
+// If the point is before an element, returns that element's tag.
+pub fn Chart.opening_tag(self, id: PointId) -> Tag? {
+  node = try @next_node(id)
+  if node.kind is :element(tag, _) { tag } else { none }
+}
+
+// If the point ends an element's children, returns the point before that element.
+pub fn Chart.closing_element(self, id: PointId) -> PointId? {
+  if @next_node(id) is not none { return none }
+  :within(outer) = try @visit_links(@point(id).visit).entrances.first() else return none
+  if @node_at(outer).kind is :element(_, _) { outer } else { none }
 }

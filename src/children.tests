@@ -1,0 +1,55 @@
+import ./fixtures { complaints, component, page }
+
+const no_items = "Page: <ul> can end without a required <li>"
+
+test "a child can be illegal, misplaced or missing" {
+  expect complaints(page("<figure><img><figcaption>a</figcaption></figure>")).is_empty()
+  expect complaints(page("<p><div/></p>")) == ["Page: <div> isn't permitted in <p>"]
+  expect complaints(page("<ul>a</ul>")) == ["Page: text isn't permitted in <ul>"]
+  expect complaints(page("<figure><img><img></figure>"))
+    == ["Page: <img> can't come at this point in <figure>"]
+  expect complaints(page("<figure/>")) == ["Page: <figure> can end without a required <img>"]
+}
+
+test "a loop may be empty unless it's declared otherwise" {
+  expect complaints(page(`<ul>{#each xs}<li/>{/each}</ul>`)) == [no_items]
+  expect complaints(page(`<ul>{#each+ xs}<li/>{/each}</ul>`)).is_empty()
+  expect complaints(page(`<ul>{#each xs}<li/>{:else}<li/>{/each}</ul>`)).is_empty()
+  expect complaints(page(`<ul>{#each+ xs}{#if x}<li/>{/if}{/each}</ul>`)) == [no_items]
+}
+
+test "a loop may run twice" {
+  expect complaints(page(`<figure>{#each+ xs}<img>{/each}</figure>`))
+    == ["Page: <img> can't come at this point in <figure>"]
+}
+
+test "a transparent element permits what its parent does" {
+  link = component("Link", "<a><div/></a>")
+  expect complaints(link + page("<div><Link/></div><svg><Link/></svg>")).is_empty()
+  expect complaints(link + page("<p><Link/></p>")) == ["Page: <div> isn't permitted in <p>"]
+}
+
+test "a slot's content is the caller's problem" {
+  list = component("List", "<ul><slot/></ul>")
+  expect complaints(list + page("<List><li/></List>")).is_empty()
+  expect complaints(list + page("<List/><List/>")) == [no_items, no_items]
+  expect complaints(list + page("<List><p/></List>")) == ["Page: <p> isn't permitted in <ul>"]
+}
+
+test "a component's own mistake is reported once, whether or not it's used" {
+  list = component("List", each("<ul><slot/><p/></ul>", "<ul><slot><p/></slot></ul>"))
+  expect complaints(list + page(each("", "<List/><div><List><li/></List></div>")))
+    == ["List: <p> isn't permitted in <ul>"]
+}
+
+test "a recursion is checked at every depth" {
+  tree = component("Tree", `<li>{#if x}<ul>{#each+ xs}<Tree/>{/each}</ul>{/if}</li>`)
+  expect complaints(tree + page("<ul><Tree/></ul>")).is_empty()
+  expect complaints(component("Quote", `<p>{#if x}<Quote/>{/if}</p>`) + page("<Quote/>"))
+    == ["Quote: <p> isn't permitted in <p>"]
+}
+
+test "text that a wrapper splits is still one text" {
+  wrap = component("Wrap", "<slot/>")
+  expect complaints(wrap + page("<figcaption>by <Wrap>Ann</Wrap></figcaption>")).is_empty()
+}

@@ -1,0 +1,99 @@
+// Finds the faults that a watcher sees, and decides which component is responsible for each.
+import ./chart { Chart, ContextId, PointId }
+import ./explore { Exploration, Watcher }
+import ./markup { BlockId, Component }
+import ./pattern { Tag }
+import ./project { Project }
+import ./rules { Rules }
+import ./source { Location }
+
+pub type Fault =
+  | not_permitted(child: Tag, parent: Tag)
+  | out_of_order(child: Tag, parent: Tag)
+  | missing(needed: List<Tag>, parent: Tag)
+
+pub data Problem { at: Location, component: Text, fault: Fault }
+
+// A watcher that can tell when a rule is broken.
+pub trait Inspector {
+  // What's wrong if this element opens now.
+  fault_at(self, rules: Rules, tag: Tag) -> Fault?
+
+  // What's wrong if the enclosing element closes now.
+  fault_at_close(self, rules: Rules) -> Fault?
+}
+
+pub fn find<W: Watcher + Inspector + Key + Copy + Owned>(
+  project: Project,
+  start: fn(Component) -> W,
+) -> List<Problem> {
+  found = explore.explore(project.rules, project.markup, :unknown, start)
+  chart = found.chart
+
+  // One node can have the same fault in many contexts.
+  var sightings = Map<(BlockId, Int, Fault), List<PointId>>()
+  for number in 0..chart.points.size {
+    id = PointId(number)
+    fault = fault_at(found, project.rules, id) else continue
+    point = chart.point(id)
+    sightings.get_or_insert((chart.visit(point.visit).block, point.position, fault), []).push(id)
+  }
+
+  root_names = Map.of_pairs(chart.roots.map((name, root) => (chart.visit(root).context, copy name)))
+  var problems = List<Problem>()
+  for (_, _, fault), points in sightings {
+    var reported = Set<Location>()
+    for route in blame(chart, points) {
+      at = chart.node_at(chart.closing_element(route[0]) else route[0]).at
+      if not reported.add(at) { continue }
+      problems.push(Problem { at, component: root_names[chart.context_at(route[0])], fault })
+    }
+  }
+
+  problems
+}
+
+fn fault_at<W: Watcher + Inspector + Key + Copy + Owned>(
+  found: Exploration<W>,
+  rules: Rules,
+  id: PointId,
+) -> Fault? {
+  state = found.state_at(id)
+  if found.chart.opening_tag(id) is some(tag) { return state.fault_at(rules, tag) }
+  if found.chart.closing_element(id) is not none { state.fault_at_close(rules) } else { none }
+}
+
+// Climbs from the points where one fault is seen, through their callers, to the nearest components
+// that have the fault on their own. It goes no further through those, or a mistake would be
+// reported again for every page that uses the component.
+//
+// Each route is the calls that lead down from such a component, and then one of `points`.
+fn blame(chart: Chart, points: [PointId]) -> List<List<PointId>> {
+  // For each context that has been climbed through, the point in it, and the context below that.
+  var climbed = Map<ContextId, (PointId, ContextId?)>()
+  var blamed_bodies = Set<BlockId>(), routes = List<List<PointId>>()
+  var level: List<(PointId, ContextId?)> = points.map(point => (point, none))
+  while not level.is_empty() {
+    for (point, callee) in level {
+      context = chart.context(chart.context_at(point))
+      if context.filled_slots is not none { continue }
+      blamed_bodies.add(context.body)
+      var route: List<PointId> = [point], below = callee
+      while below is some(id) {
+        route.push(climbed[id].0)
+        below = climbed[id].1
+      }
+
+      routes.push(route)
+    }
+
+    for (point, callee) in replace(edit level, []) {
+      id = chart.context_at(point)
+      if blamed_bodies.has(chart.context(id).body) or climbed.has(id) { continue }
+      climbed[id] = (point, callee)
+      for call in chart.context_links(id).callers { level.push((call, id)) }
+    }
+  }
+
+  routes
+}
