@@ -1,10 +1,12 @@
 // Checks every page, and every component on its own.
 import ./children { Children }
+import ./descendants { Descendants }
 import ./problems { Problem }
 import ./project { Project }
 
 // Returns the problems in the order of their places in the source.
 pub fn find_problems(project: Project) -> List<Problem> {
   found = problems.find(project, _ => Children.unconstrained)
+    + problems.find(project, _ => Descendants {})
   found.sorted_by(problem => copy problem.at)
 }

@@ -11,6 +11,7 @@ pub type Fault =
   | not_permitted(child: Tag, parent: Tag)
   | out_of_order(child: Tag, parent: Tag)
   | missing(needed: List<Tag>, parent: Tag)
+  | forbidden(descendant: Tag, ancestor: Tag)
 
 pub data Problem { at: Location, component: Text, fault: Fault }
 

@@ -8,6 +8,8 @@ pub fn describe(fault: Fault) -> Text {
   match fault {
     :not_permitted(child, parent) => "{show_tag(child)} isn't permitted in <{parent}>"
     :out_of_order(child, parent) => "{show_tag(child)} can't come at this point in <{parent}>"
+    :forbidden(descendant, ancestor) =>
+      "{show_tag(descendant)} can't be anywhere inside <{ancestor}>"
     :missing(needed, parent) =>
       "<{parent}> can end without a required {needed.map(tag => show_tag(tag)).join(" or ")}"
   }
