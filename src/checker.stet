@@ -1,6 +1,7 @@
 // Checks every page, and every component on its own.
 import ./children { Children }
 import ./descendants { Descendants }
+import ./headings { Headings }
 import ./problems { Problem }
 import ./project { Project }
 
@@ -8,5 +9,6 @@ import ./project { Project }
 pub fn find_problems(project: Project) -> List<Problem> {
   found = problems.find(project, _ => Children.unconstrained)
     + problems.find(project, _ => Descendants {})
+    + problems.find(project, Headings.at_start_of)
   found.sorted_by(problem => copy problem.at)
 }

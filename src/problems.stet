@@ -12,6 +12,7 @@ pub type Fault =
   | out_of_order(child: Tag, parent: Tag)
   | missing(needed: List<Tag>, parent: Tag)
   | forbidden(descendant: Tag, ancestor: Tag)
+  | skipped_level(level: Int, previous: Int)
 
 pub data Problem { at: Location, component: Text, fault: Fault }
 

@@ -12,6 +12,9 @@ pub fn describe(fault: Fault) -> Text {
       "{show_tag(descendant)} can't be anywhere inside <{ancestor}>"
     :missing(needed, parent) =>
       "<{parent}> can end without a required {needed.map(tag => show_tag(tag)).join(" or ")}"
+    :skipped_level(level, 0) => "<h{level}> can be the page's first heading, which skips <h1>"
+    :skipped_level(level, previous) =>
+      "<h{level}> can follow <h{previous}>, which skips <h{previous + 1}>"
   }
 }
 

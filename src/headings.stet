@@ -1,0 +1,48 @@
+// Watches for skipped heading levels.
+import ./explore { Watcher }
+import ./markup { Component }
+import ./pattern { Tag }
+import ./problems { Fault, Inspector }
+import ./rules { Rules }
+
+// Level 0 is the start of a page.
+pub type Level = Int where 0 <= it <= 6
+
+pub table level_of(tag: Str) -> Level? {
+  "h1" => 1
+  "h2" => 2
+  "h3" => 3
+  "h4" => 4
+  "h5" => 5
+  "h6" => 6
+  else => none
+}
+
+// The level of the last heading, or none if that isn't known.
+pub data Headings { previous: Level? }
+
+pub fn Headings.at_start_of(component: Component) -> Headings {
+  Headings { previous: if component.is_page { 0 } else { none } }
+}
+
+pub Headings is Watcher {
+  fn inside(self, _rules: Rules, tag: Tag) -> List<Headings> {
+    [Headings { previous: level_of(tag) else @previous }]
+  }
+
+  fn after(self, _rules: Rules, _tag: Tag, inner: Headings) -> Headings { inner }
+
+  fn after_unknown(self, _rules: Rules, _slot: Text) -> List<Headings> {
+    [Headings { previous: none }]
+  }
+}
+
+pub Headings is Inspector {
+  fn fault_at(self, _rules: Rules, tag: Tag) -> Fault? {
+    level = try level_of(tag)
+    previous = try @previous
+    if level > previous + 1 { :skipped_level(level, previous) } else { none }
+  }
+
+  fn fault_at_close(self, _rules: Rules) -> Fault? { none }
+}
