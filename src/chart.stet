@@ -17,6 +17,7 @@ Passage is Ordered
 // All that a component's body can tell about a use of it. Uses that look alike share a context, and
 // there are only finitely many, so recursion needs no special treatment.
 pub data Context {
+  component: Text,
   body: BlockId,
   entry: StateId,
   filled_slots: List<Text>?,  // none if the component is on its own, so that they're unknown

@@ -46,8 +46,9 @@ pub fn explore<W: Watcher + Key + Copy + Owned>(
   for name, component in markup.components {
     entry = exploration.number(start(component))
     filled_slots: List<Text>? = if root_slots is :unknown { none } else { [] }
-    context = exploration.add_context(Context { body: component.body, entry, filled_slots })
-    root = exploration.add_visit(Visit { context, block: component.body, entry })
+    body = component.body
+    context = exploration.add_context(Context { component: name, body, entry, filled_slots })
+    root = exploration.add_visit(Visit { context, block: body, entry })
     exploration.chart.roots[name] = root
   }
 
@@ -93,7 +94,7 @@ fn Exploration.continue_from(edit self, id: PointId) {
       @enter_block(id, children, @number(inner))
     }
     :choice(branches) => for branch in branches { @enter_block(id, branch.body, state) }
-    :repeat(body) => @enter_block(id, body, state)
+    :repeat(_, body) => @enter_block(id, body, state)
     :slot(name, fallback) => @enter_slot(id, name, fallback)
     :call(_, _) => @enter_component(id)
   }
@@ -120,7 +121,8 @@ fn Exploration.enter_component(edit self, call: PointId) {
   body = @chart.markup.components[name].body
   entry = @chart.point(call).state
   passages = @chart.calls.get(call).map(known => known.passages.keys().sorted()) else []
-  context = @add_context(Context { body, entry, filled_slots: fills.keys().sorted(), passages })
+  filled_slots = fills.keys().sorted()
+  context = @add_context(Context { component: name, body, entry, filled_slots, passages })
 
   @chart.context_links(context).callers.push(call)
   @enter(Visit { context, block: body, entry }, :within(call))
@@ -181,7 +183,7 @@ fn Exploration.leave_node(edit self, id: PointId, end: PointId) {
       next = @state_at(id).after(@rules, tag, @state_at(end))
       @advance(step, @number(next))
     }
-    :repeat(_) => {
+    :repeat(_, _) => {
       @advance(step, exit)
       _ = @chart.points.position_or_insert(Point { ..@chart.point(id), state: exit }, step)
     }

@@ -15,12 +15,13 @@ pub data Node { at: Location, kind: Kind }
 pub type Kind =
   | element(tag: Tag, children: BlockId)  // Text is an element with no children.
   | choice(List<Branch>)                  // a condition, or whether a loop runs
-  | repeat(BlockId)                       // once or more
+  | repeat(label: Text, body: BlockId)    // once or more
   | slot(name: Text, fallback: BlockId)
   | call(component: Text, fills: Map<Text, BlockId>)
 
-// `label` says when the branch is taken, as in "{#if wide} is false".
-pub data Branch { label: Text, body: BlockId }
+// `label` says when the branch is taken, as in "{#if wide} is false". A loop that runs has
+// its label on the :repeat inside.
+pub data Branch { label: Text?, body: BlockId }
 
 pub fn Markup.add_block(edit self, take nodes: List<Node>) -> BlockId {
   @blocks.push(nodes)

@@ -101,7 +101,7 @@ fn Parser.node(edit self) -> Node? {
     }
     :directive("#if", condition) => @condition(condition)
     :directive("#each", items) => @possibly_empty_loop(items)
-    :directive("#each+", _) => @nonempty_loop()
+    :directive("#each+", items) => @nonempty_loop(items)
     :directive(":else" | "/if" | "/each", _) => return none
     :directive(keyword, _) => fail @error("\{{keyword}} can't be checked")
   }
@@ -176,17 +176,17 @@ fn Parser.else_block(edit self) -> BlockId {
 fn Parser.possibly_empty_loop(edit self, items: Str) -> Kind {
   at = @here()
   @position += 1
-  repeat = Node { at, kind: :repeat(@block()) }
-  runs = Branch { label: "\{#each {items}} has items", body: @parsed.add_block([repeat]) }
+  repeat = Node { at, kind: :repeat("\{#each {items}}", @block()) }
+  runs = Branch { label: none, body: @parsed.add_block([repeat]) }
   is_empty = Branch { label: "\{#each {items}} is empty", body: @else_block() }
   @expect_end_of("each", at)
   :choice([runs, is_empty])
 }
 
-fn Parser.nonempty_loop(edit self) -> Kind {
+fn Parser.nonempty_loop(edit self, items: Str) -> Kind {
   opened_at = @here()
   @position += 1
   body = @block()
   @expect_end_of("each", opened_at)
-  :repeat(body)
+  :repeat("\{#each+ {items}}", body)
 }

@@ -4,7 +4,7 @@ fn outline_of(parsed: Markup, block: BlockId) -> Text {
     part: Text = match node.kind {
       :element(tag, children) => "{tag}({outline_of(parsed, children)})"
       :choice(branches) => "[{branches.map(each => outline_of(parsed, each.body)).join("|")}]"
-      :repeat(body) => "({outline_of(parsed, body)})+"
+      :repeat(_, body) => "({outline_of(parsed, body)})+"
       :slot(name, fallback) => "slot:{name}({outline_of(parsed, fallback)})"
       :call(name, fills) =>
         "{name}({fills.map((slot, fill) => "{slot}={outline_of(parsed, fill)}").join(",")})"

@@ -5,6 +5,10 @@ pub type Tag = Text
 
 pub const text_tag = "#text"
 
+pub fn show_tag(tag: Tag) -> Text {
+  if tag == text_tag { "text" } else { "<{tag}>" }
+}
+
 pub type Pattern =
   | empty
   | one_of(List<Tag>)

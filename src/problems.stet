@@ -6,6 +6,7 @@ import ./pattern { Tag }
 import ./project { Project }
 import ./rules { Rules }
 import ./source { Location }
+import ./tracing
 
 pub type Fault =
   | not_permitted(child: Tag, parent: Tag)
@@ -14,7 +15,16 @@ pub type Fault =
   | forbidden(descendant: Tag, ancestor: Tag)
   | skipped_level(level: Int, previous: Int)
 
-pub data Problem { at: Location, component: Text, fault: Fault }
+// Returns the element whose rule is broken.
+pub fn Fault.ruling_element(self) -> Tag? {
+  match self {
+    :not_permitted(_, tag) | :out_of_order(_, tag) | :missing(_, tag) | :forbidden(_, tag) => tag
+    :skipped_level(_, _) => none
+  }
+}
+
+// `at` is in the component that's responsible, where the trace begins.
+pub data Problem { at: Location, component: Text, fault: Fault, trace: List<tracing.Line> }
 
 // A watcher that can tell when a rule is broken.
 pub trait Inspector {
@@ -41,14 +51,14 @@ pub fn find<W: Watcher + Inspector + Key + Copy + Owned>(
     sightings.get_or_insert((chart.visit(point.visit).block, point.position, fault), []).push(id)
   }
 
-  root_names = Map.of_pairs(chart.roots.map((name, root) => (chart.visit(root).context, copy name)))
   var problems = List<Problem>()
   for (_, _, fault), points in sightings {
     var reported = Set<Location>()
     for route in blame(chart, points) {
       at = chart.node_at(chart.closing_element(route[0]) else route[0]).at
       if not reported.add(at) { continue }
-      problems.push(Problem { at, component: root_names[chart.context_at(route[0])], fault })
+      component = chart.context(chart.context_at(route[0])).component
+      problems.push(Problem { at, component, fault, trace: tracing.lines(chart, route, fault) })
     }
   }
 

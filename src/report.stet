@@ -1,6 +1,10 @@
 // Puts problems into words.
-import ./pattern { Tag, text_tag }
+import ./pattern { show_tag }
 import ./problems { Fault, Problem }
+import ./tracing { Line }
+
+// Deeper lines of a trace are still shown, but are indented no further.
+const max_indent = 30
 
 pub fn headline(problem: Problem) -> Text { "{problem.at}: {describe(problem.fault)}" }
 
@@ -18,6 +22,7 @@ pub fn describe(fault: Fault) -> Text {
   }
 }
 
-fn show_tag(tag: Tag) -> Text {
-  if tag == text_tag { "text" } else { "<{tag}>" }
+pub fn outline(line: Line) -> Text {
+  note = line.note.map(words => "  <-- {words}") else ""
+  "{"  ".repeat(min(line.depth, max_indent))}{line.text}{note}"
 }

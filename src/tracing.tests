@@ -1,0 +1,75 @@
+import ./checker
+import ./fixtures { component, page }
+import ./report
+
+// Returns the only problem's trace, without its locations.
+fn traced(markup: Str) -> Text {
+  [problem] = checker.find_problems(fixtures.load(markup)) else panic("expected one problem")
+  problem.trace.map(line => "{line.component.pad_end(5)}{report.outline(line)}").join("\n")
+}
+
+test "a forbidden descendant is traced into a slot and out again" {
+  markup = component("Card", "<a><h1/><slot/></a>")
+    + component("By", `{#if url}<a/>{/if}`)
+    + page(`{#each stories}<Card><By/></Card>{/each}`)
+  expect traced(markup) == """
+    Page \{#each stories}
+    Page   <Card>
+    Card     <a>  <-- its rule is broken
+    Card       <slot>
+    Page         <By>
+    By             \{#if url} is true
+    By               <a>  <-- here
+    """
+}
+
+test "a missing child is traced to everything that rendered nothing" {
+  markup = component("List", "<ul><slot/><slot name=more/></ul>")
+    + page(`<List>{#each xs}<li/>{/each}</List>`)
+  expect traced(markup) == """
+    Page <List>
+    List   <ul>  <-- its rule is broken
+    List     <slot>
+    Page       \{#each xs} is empty
+    List     <slot name="more"> isn't filled
+    """
+}
+
+test "a misplaced child is shown with its earlier siblings" {
+  expect traced(page(`<p/><figure><img>{#each+ xs}<figcaption>a</figcaption>{/each}</figure>`))
+    == """
+      Page <figure>  <-- its rule is broken
+      Page   <img>
+      Page   \{#each+ xs}
+      Page     <figcaption>
+      Page   \{#each+ xs}
+      Page     <figcaption>  <-- here
+      """
+}
+
+test "a skipped level is traced to both headings" {
+  markup = component("Box", "<div><slot/><p/></div>")
+    + page("<Box><h1/></Box><Box><p/></Box><Box><h3/></Box>")
+  expect traced(markup) == """
+    Page <Box>
+    Box    <div>
+    Box      <slot>
+    Page       <h1>  <-- the heading before it
+    Page <Box>
+    Box    <div>
+    Box      <slot>
+    Page       <h3>  <-- here
+    """
+}
+
+test "a rendering with 2^40 nodes has a short trace" {
+  var layers = component("L0", "<slot/>")
+  for n in 0..40 {
+    layers.add(component("L{n + 1}", "<L{n}><L{n}><slot/></L{n}></L{n}>"))
+  }
+
+  shown = traced(layers + page(each("<a><L40><a/></L40></a>", "<h1/><L40><p/></L40><h3/>")))
+
+  // Each layer has two calls, and each of those is traced once, in three lines.
+  expect shown.lines().size <= 6 * 40 + 2 and shown.ends_with("<-- here")
+}
