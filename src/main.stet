@@ -1,23 +1,64 @@
-// nestcheck RULES
+// nestcheck RULES FILE...
 import cli
 import io
-import system
-import ./rules_parser
+import printf
+import ./checker
+import ./problems { Problem }
+import ./project { Project, Unusable }
+import ./report
+
+const exit_problems: u8 = 1
+const exit_bad_input: u8 = 2
+const exit_lost_output: u8 = 3
+
+type Files = List<cli.File> where it.size > 0
 
 // Checks that components nest correctly.
 data Options {
   rules: cli.File,  // the children and descendants that each element permits
+  files: Files,     // the components and pages
 }
 
-Options is cli.Cli { rules as "RULES" }
+Options is cli.Cli { rules as "RULES", files as "FILE" }
 
-fn read(file: cli.File) -> Text { io.read_text(file.path()).trim_prefix("\u{feff}") }
+fn read(file: cli.File) -> project.File {
+  project.File { name: file.text(), text: io.read_text(file.path()).trim_prefix("\u{feff}") }
+}
+
+fn load(options: Options) -> Project {
+  project.load(read(options.rules), options.files.map(file => read(file)))
+}
+
+fn output_lines(loaded: Project, found: [Problem]) -> List<Text> {
+  var lines = List<Text>()
+  for problem in found { lines += report.problem_lines(loaded.rules, problem) + [""] }
+  lines.push(
+    if found.is_empty() { "no problems" } else { found.size.with_noun("problem", "problems") }
+  )
+  lines
+}
+
+// The lines quote the input, which mustn't be able to control the terminal.
+fn printable(lines: [Text]) -> Text {
+  lines.map(line => printf.replace_control_chars(line)).join("\n")
+}
 
 fn main() -> u8 {
   options = cli.read<Options>("nestcheck") catch error { return cli.report(error) }
-  _ = rules_parser.parse(options.rules.text(), read(options.rules)) catch error {
-    return io.report(2, "nestcheck: {system.unquoted_line("{error}")}")
+  loaded = load(options) catch failure {
+    messages: List<Text> = match failure {
+      io.Error(error) => ["nestcheck: {error}"]
+      Unusable(unusable) => unusable.errors.map(error => "{error}")
+    }
+
+    io.print_error(printable(messages))
+    return exit_bad_input
   }
 
-  0
+  found = checker.find_problems(loaded)
+  io.with_stdout(write => write(printable(output_lines(loaded, found)) + "\n")) catch error {
+    return io.report(exit_lost_output, "nestcheck: the output is incomplete: {error}")
+  }
+
+  if found.is_empty() { 0 } else { exit_problems }
 }

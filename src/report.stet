@@ -1,12 +1,33 @@
 // Puts problems into words.
 import ./pattern { show_tag }
 import ./problems { Fault, Problem }
+import ./rules { Rules }
 import ./tracing { Line }
 
 // Deeper lines of a trace are still shown, but are indented no further.
 const max_indent = 30
 
-pub fn headline(problem: Problem) -> Text { "{problem.at}: {describe(problem.fault)}" }
+// Returns the lines that say what's wrong, how it comes about, and which rule it breaks.
+pub fn problem_lines(rules: Rules, problem: Problem) -> List<Text> {
+  var lines: List<Text> = ["{problem.at}: {describe(problem.fault)}"]
+  places = padded(problem.trace.map(line => "{line.at}"))
+  components = padded(problem.trace.map(line => copy line.component))
+  for row, line in problem.trace {
+    lines.push("  {places[row]}  {components[row]}  {outline(line)}")
+  }
+
+  if problem.fault.ruling_element() is some(tag) {
+    rule = rules.elements[tag]
+    lines.push("  the rule at {rule.at} is `{tag}: {rule.text}`")
+  }
+
+  lines
+}
+
+fn padded(column: [Text]) -> List<Text> {
+  width = column.map(cell => cell.char_count()).max() else return []
+  column.map(cell => cell.pad_end(width))
+}
 
 pub fn describe(fault: Fault) -> Text {
   match fault {
