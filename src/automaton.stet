@@ -12,35 +12,31 @@ pub type Automaton { pub readonly states: List<State> }
 // Builds the automaton for a content rule. Adjacent pieces of text count as one, as they do in a
 // browser. Otherwise, wrapping half of a sentence in a component would add a child.
 pub fn Automaton.of(content: Pattern) -> Automaton {
-  // A state is the patterns that the rest may match, by their numbers, and whether it follows text.
-  var numbered = Set.of([content])
-  var found = Set<(List<Int>, Bool)>()
-  found.put(([0], false))
   tags = content.tags()
+  var numbered = Set.of([content])
+  start = Progress { rests: [0], is_final: content.allows_empty(), follows_text: false }
+  reachable_from(
+    start,
+    progress => progress.is_final,
+    progress => tags.map(tag => (copy tag, progress.after(tag, edit numbered))),
+  )
+}
 
-  var states = List<State>()
-  while states.size < found.size {
-    (numbers, follows_text) = copy found.key_at(states.size)
-    patterns = numbers.map(number => copy numbered.key_at(number))
-    var next = Map<Tag, Int>()
-    for tag in tags {
-      if follows_text and tag == text_tag {
-        next[tag] = states.size
-        continue
-      }
+// `rests` are the numbers of the patterns that the remaining children may match.
+data Progress { rests: List<Int>, is_final: Bool, follows_text: Bool }
 
-      rests = patterns.flat_map(each => each.after(tag)).map(rest => intern(edit numbered, rest))
-      next[tag] = intern(edit found, (Set.of(rests).keys().sorted(), tag == text_tag))
-    }
-
-    states.push(State { is_final: patterns.any(each => each.allows_empty()), next })
+fn Progress.after(self, tag: Tag, edit numbered: Set<Pattern>) -> Progress {
+  if @follows_text and tag == text_tag { return self }
+  rests = @rests.flat_map(number => numbered.key_at(number).after(tag))
+  Progress {
+    rests: Set.of(rests.map(rest => intern(edit numbered, rest))).keys().sorted(),
+    is_final: rests.any(rest => rest.allows_empty()),
+    follows_text: tag == text_tag,
   }
-
-  Automaton.minimal(states)
 }
 
 // Builds the smallest automaton that accepts what `states` do, starting from the first.
-pub fn Automaton.minimal(take states: List<State>) -> Automaton {
+fn Automaton.minimal(take states: List<State>) -> Automaton {
   distances = distances_to_end(states)
   for edit state in states {
     state.next.retain((_, target) => distances[target] is not none)
@@ -55,6 +51,47 @@ pub fn Automaton.minimal(take states: List<State>) -> Automaton {
   }
 
   Automaton { states: merged }
+}
+
+pub fn Automaton.any_order(tags: Set<Tag>) -> Automaton {
+  Automaton {
+    states: [State { is_final: true, next: Map.of_pairs(tags.map(tag => (copy tag, 0))) }],
+  }
+}
+
+// Accepts the sequences that lead from `start` to a state that passes `is_end`.
+pub fn Automaton.between(self, start: Int, is_end: fn(Int) -> Bool) -> Automaton {
+  reachable_from(
+    start,
+    is_end,
+    state => @states[state].next.map((tag, target) => (copy tag, target)),
+  )
+}
+
+pub fn Automaton.intersection(self, other: Automaton) -> Automaton {
+  reachable_from<(Int, Int)>(
+    (0, 0),
+    ((mine, theirs)) => @states[mine].is_final and other.states[theirs].is_final,
+    ((mine, theirs)) => @states[mine].next.filter_map((tag, target) => {
+      other.states[theirs].next.get(tag).map(their_target => (copy tag, (target, their_target)))
+    }),
+  )
+}
+
+// Builds an automaton whose states are any values that `moves` leads to.
+fn reachable_from<S: Key + Copy + Owned>(
+  start: S,
+  is_final: fn(S) -> Bool,
+  moves: fn(S) -> List<(Tag, S)>,
+) -> Automaton {
+  var found = Set.of([start]), states = List<State>()
+  while states.size < found.size {
+    state = copy found.key_at(states.size)
+    next = Map.of(moves(state), ((tag, target)) => (copy tag, intern(edit found, target)))
+    states.push(State { is_final: is_final(state), next })
+  }
+
+  Automaton.minimal(states)
 }
 
 // Returns the children that begin a shortest way from `state` to a final one.

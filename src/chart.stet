@@ -92,3 +92,25 @@ pub fn Chart.closing_element(self, id: PointId) -> PointId? {
   :within(outer) = try @visit_links(@point(id).visit).entrances.first() else return none
   if @node_at(outer).kind is :element(_, _) { outer } else { none }
 }
+
+// If the point is before a slot of a component that's on its own, returns the slot's name.
+pub fn Chart.unknown_slot(self, id: PointId) -> Text? {
+  node = try @next_node(id)
+  :slot(name, _) = node.kind else return none
+  if @context(@context_at(id)).filled_slots is none { name } else { none }
+}
+
+// For each component, collects the facts at all the points that its renderings pass through.
+pub fn Chart.gather<F: Key + Copy + Owned>(self, fact_at: fn(PointId) -> F?) -> Map<Text, Set<F>> {
+  var facts = List.filled(@contexts.size, Set<F>())
+  for number in 0..@points.size {
+    fact = fact_at(PointId(number)) else continue
+    var pending: List<PointId> = [PointId(number)]
+    while pending.pop() is some(id) {
+      context = @context_at(id)
+      if facts[Int(context)].add(fact) { pending.extend(@context_links(context).callers) }
+    }
+  }
+
+  Map.of_pairs(@roots.map((name, root) => (copy name, copy facts[Int(@visit(root).context)])))
+}

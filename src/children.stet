@@ -36,7 +36,7 @@ pub Children is Watcher {
   fn after_unknown(self, _rules: Rules, _slot: Text) -> List<Children> { [@without_order()] }
 }
 
-fn Children.without_order(self) -> Children {
+pub fn Children.without_order(self) -> Children {
   if self is :ordered(parent, _) { :unordered(parent) } else { self }
 }
 

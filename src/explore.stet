@@ -24,6 +24,9 @@ pub trait Watcher {
 
   // The states after a slot whose content isn't known.
   after_unknown(self, rules: Rules, slot: Text) -> List<Self>
+
+  // The state in which such a slot's fallback is explored.
+  before_unknown_fallback(take self) -> Self { self }
 }
 
 pub type Exploration<W: Watcher + Key + Copy + Owned> {
@@ -140,7 +143,7 @@ fn Exploration.enter_slot(edit self, id: PointId, slot: Text, fallback: BlockId)
       @advance(Step { previous: id }, @number(next))
     }
 
-    return @enter_block(id, fallback, state)
+    return @enter_block(id, fallback, @number(@state_at(id).before_unknown_fallback()))
   }
 
   if not filled_slots.has(slot) { return @enter_block(id, fallback, state) }
@@ -188,7 +191,7 @@ fn Exploration.leave_node(edit self, id: PointId, end: PointId) {
       _ = @chart.points.position_or_insert(Point { ..@chart.point(id), state: exit }, step)
     }
     // An unknown slot's fallback is checked, but what follows can't count on it.
-    :slot(_, _) if @chart.context(@chart.context_at(id)).filled_slots is none => {}
+    :slot(_, _) if @chart.unknown_slot(id) is not none => {}
     :slot(_, _) | :choice(_) | :call(_, _) => @advance(step, exit)
   }
 }

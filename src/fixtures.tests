@@ -25,7 +25,7 @@ pub fn component(name: Str, body: Str) -> Text { "<component name={name}>{body}<
 pub fn page(body: Str) -> Text { "<page name=Page>{body}</page>\n" }
 
 // Returns each problem as the component that's blamed, and what's wrong.
-pub fn complaints(markup: Str) -> List<Text> {
-  found = checker.find_problems(load(markup))
+pub fn complaints(markup: Str, rules: Str = rules_text) -> List<Text> {
+  found = checker.find_problems(load(markup, rules))
   found.map(problem => "{problem.component}: {report.describe(problem.fault)}")
 }

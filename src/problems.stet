@@ -46,7 +46,7 @@ pub fn find<W: Watcher + Inspector + Key + Copy + Owned>(
   var sightings = Map<(BlockId, Int, Fault), List<PointId>>()
   for number in 0..chart.points.size {
     id = PointId(number)
-    fault = fault_at(found, project.rules, id) else continue
+    fault = fault_at(chart, id, found.state_at(id), project.rules) else continue
     point = chart.point(id)
     sightings.get_or_insert((chart.visit(point.visit).block, point.position, fault), []).push(id)
   }
@@ -65,14 +65,9 @@ pub fn find<W: Watcher + Inspector + Key + Copy + Owned>(
   problems
 }
 
-fn fault_at<W: Watcher + Inspector + Key + Copy + Owned>(
-  found: Exploration<W>,
-  rules: Rules,
-  id: PointId,
-) -> Fault? {
-  state = found.state_at(id)
-  if found.chart.opening_tag(id) is some(tag) { return state.fault_at(rules, tag) }
-  if found.chart.closing_element(id) is not none { state.fault_at_close(rules) } else { none }
+pub fn fault_at(chart: Chart, id: PointId, state: any Inspector, rules: Rules) -> Fault? {
+  if chart.opening_tag(id) is some(tag) { return state.fault_at(rules, tag) }
+  if chart.closing_element(id) is not none { state.fault_at_close(rules) } else { none }
 }
 
 // Climbs from the points where one fault is seen, through their callers, to the nearest components

@@ -1,5 +1,6 @@
 // Sequences of elements, for people to read. Unlike a Pattern, a Shape is simplified as it's built,
 // so make one with the functions here. Adjacent text counts as one #text, as it does in a rule.
+import ./automaton { Automaton }
 import ./pattern { Tag, text_tag }
 
 pub type Shape =
@@ -15,7 +16,16 @@ pub fn empty() -> Shape { :sequence([]) }
 pub fn named(name: Str) -> Shape { :names([name]) }
 
 pub fn optional(take item: Shape) -> Shape {
-  if item.allows_empty() { item } else { :optional(item) }
+  if item.allows_empty() { item } else { with_optional_lead(item) else :optional(item) }
+}
+
+// Writes `((legend | p) p*)?` as `legend? p*`.
+fn with_optional_lead(item: Shape) -> Shape? {
+  :sequence([:names(first), tail]) = item else return none
+  :optional(:repeated(:names(rest))) = tail else return none
+  lead = first.filter(name => not rest.has(name))
+  if lead.is_empty() or not rest.all(name => first.has(name)) { return none }
+  :sequence([:optional(:names(lead)), tail])
 }
 
 pub fn repeated(item: Shape) -> Shape {
@@ -139,4 +149,33 @@ pub fn abbreviated(names: [Text], groups: Groups) -> List<Text> {
   }
 
   used + left.keys().sorted()
+}
+
+// Describes what an automaton accepts, or returns none if that's nothing. It removes one state at a
+// time, and replaces each path through that state by a shape.
+pub fn of_automaton(automaton: Automaton) -> Shape? {
+  (start, end) = (automaton.states.size, automaton.states.size + 1)
+  var edges = List.filled(start + 1, Map<Int, Shape>())
+  edges[start][0] = empty()
+  for number, state in automaton.states {
+    for tag, target in state.next { add_edge(edit edges[number], target, named(tag)) }
+    if state.is_final { edges[number][end] = empty() }
+  }
+
+  for removed in 0..start {
+    var onward = replace(edit edges[removed], Map())
+    turns = optional(repeated(onward.swap_remove(removed) else empty()))
+    for source in removed + 1..=start {
+      inward = edges[source].swap_remove(removed) else continue
+      for target, outward in onward {
+        add_edge(edit edges[source], target, sequence([inward, turns, outward]))
+      }
+    }
+  }
+
+  edges[start].get(end)
+}
+
+fn add_edge(edit edges: Map<Int, Shape>, target: Int, label: Shape) {
+  edges[target] = if edges.get(target) is some(other) { either(other, label) } else { label }
 }
