@@ -1,7 +1,9 @@
 // Watches for descendants that an ancestor forbids.
-import ./explore { Watcher }
+import ./chart { PointId }
+import ./explore { Exploration, Watcher }
 import ./pattern { Tag }
 import ./problems { Fault, Inspector }
+import ./project { Project }
 import ./rules { Rules }
 
 // Each state watches one ancestor, or has yet to choose one. Tracking the set of all ancestors
@@ -25,4 +27,35 @@ pub Descendants is Inspector {
   }
 
   fn fault_at_close(self, _rules: Rules) -> Fault? { none }
+}
+
+pub data Nesting {
+  // What a component can render at any depth, apart from the content of its slots.
+  contains: Set<Tag> = Set(),
+  // The elements around each slot that limit their descendants.
+  slot_ancestors: Map<Text, List<Tag>> = Map(),
+}
+
+type Fact = contains(Tag) | encloses(ancestor: Tag, slot: Text)
+
+// Returns each component's nesting, for its summary.
+pub fn infer(project: Project) -> Map<Text, Nesting> {
+  found = explore.explore(project.rules, project.markup, :unknown, _ => Descendants {})
+  var nestings = Map<Text, Nesting>()
+  for name, facts in found.chart.gather(point => fact_at(found, point)) {
+    edit nesting = nestings.get_or_insert(name, Nesting {})
+    for fact in facts {
+      match fact {
+        :contains(tag) => nesting.contains.add(tag)
+        :encloses(ancestor, slot) => nesting.slot_ancestors.get_or_insert(slot, []).push(ancestor)
+      }
+    }
+  }
+
+  nestings
+}
+
+fn fact_at(found: Exploration<Descendants>, point: PointId) -> Fact? {
+  if found.chart.opening_tag(point) is some(tag) { return :contains(tag) }
+  :encloses(try found.state_at(point).ancestor, try found.chart.unknown_slot(point))
 }

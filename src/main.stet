@@ -1,4 +1,4 @@
-// nestcheck RULES FILE...
+// nestcheck [--quiet] RULES FILE...
 import cli
 import io
 import printf
@@ -6,6 +6,7 @@ import ./checker
 import ./problems { Problem }
 import ./project { Project, Unusable }
 import ./report
+import ./summary
 
 const exit_problems: u8 = 1
 const exit_bad_input: u8 = 2
@@ -17,9 +18,10 @@ type Files = List<cli.File> where it.size > 0
 data Options {
   rules: cli.File,  // the children and descendants that each element permits
   files: Files,     // the components and pages
+  quiet: Bool,      // print the problems without the summaries
 }
 
-Options is cli.Cli { rules as "RULES", files as "FILE" }
+Options is cli.Cli { rules as "RULES", files as "FILE", quiet as "-q --quiet" }
 
 fn read(file: cli.File) -> project.File {
   project.File { name: file.text(), text: io.read_text(file.path()).trim_prefix("\u{feff}") }
@@ -29,8 +31,8 @@ fn load(options: Options) -> Project {
   project.load(read(options.rules), options.files.map(file => read(file)))
 }
 
-fn output_lines(loaded: Project, found: [Problem]) -> List<Text> {
-  var lines = List<Text>()
+fn output_lines(loaded: Project, found: [Problem], is_quiet: Bool) -> List<Text> {
+  var lines: List<Text> = if is_quiet { [] } else { summary.lines(loaded) }
   for problem in found { lines += report.problem_lines(loaded.rules, problem) + [""] }
   lines.push(
     if found.is_empty() { "no problems" } else { found.size.with_noun("problem", "problems") }
@@ -56,7 +58,8 @@ fn main() -> u8 {
   }
 
   found = checker.find_problems(loaded)
-  io.with_stdout(write => write(printable(output_lines(loaded, found)) + "\n")) catch error {
+  output = printable(output_lines(loaded, found, options.quiet)) + "\n"
+  io.with_stdout(write => write(output)) catch error {
     return io.report(exit_lost_output, "nestcheck: the output is incomplete: {error}")
   }
 

@@ -12,9 +12,23 @@ fn with_tool(scene: fn()) {
   })
 }
 
-test "components that fit exit with 0" with scenarios {
+test "components that fit are summarized, and exit with 0" with scenarios {
+  stdout = """
+    component List (list:1:1)
+      emits: ul
+      can contain: ul
+      slot default:
+        in <ul>, must match: li+
+
+    page Home (good:1:1)
+      emits: ul
+      can contain: li ul
+
+    no problems
+
+    """
   with_tool(() => {
-    expect run_command("rules list good") == CommandResult { stdout: "no problems\n" }
+    expect run_command("rules list good") == CommandResult { stdout }
   })
 }
 
@@ -31,7 +45,7 @@ test "a problem is printed with its trace and its rule, and exits with 1" with s
 
     """
   with_tool(() => {
-    expect run_command("rules list bad") == CommandResult { exit_code: 1, stdout }
+    expect run_command("--quiet rules list bad") == CommandResult { exit_code: 1, stdout }
   })
 }
 

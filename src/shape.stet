@@ -168,7 +168,7 @@ pub fn of_automaton(automaton: Automaton) -> Shape? {
     for source in removed + 1..=start {
       inward = edges[source].swap_remove(removed) else continue
       for target, outward in onward {
-        add_edge(edit edges[source], target, sequence([inward, turns, outward]))
+        add_edge(edit edges[source], target, sequence([copy inward, copy turns, outward]))
       }
     }
   }

@@ -1,0 +1,87 @@
+import ./fixtures { component }
+import ./random_sites { Element, Site, page_number, site_rules }
+import ./shape_matcher { is_described }
+
+// Returns the first component's summary.
+fn summarized(markup: Str) -> Text {
+  lines(fixtures.load(markup)).join("\n").cut_text("\n\n").0.trim()
+}
+
+test "a slot inherits the demands of the components that it's passed to" {
+  teaser = component("Teaser", `<li><Card><slot/></Card></li>{#if x}<Teaser/>{/if}<slot name=end/>`)
+  expect summarized(teaser + component("Card", "<a><h2/><slot/><h4/></a>")) == """
+    component Teaser (f:1:1)
+      emits: li Teaser? [end]
+      can contain: a h2 h4 li
+      first heading: h2
+      slot default:
+        in <li>, must match: @flow*
+        inside <a>, must never contain: a button
+        after <h2>, its first heading can't be deeper than <h3>
+        before <h4>, the last heading by its end must be <h3> or deeper
+      slot end:
+        after <h4>, its first heading can't be deeper than <h5>
+    """
+}
+
+test "a wrapper demands nothing" {
+  expect summarized(component("Wrap", "<slot/>")) == """
+    component Wrap (f:1:1)
+      emits: [default]
+      slot default: no demands
+    """
+}
+
+test "headings can depend on a condition, and descendants can be limited to a list" {
+  expect summarized(component("A", `<button><slot/></button><h1/>{#if x}<h2/>{/if}`)) == """
+    component A (f:1:1)
+      emits: button h1 h2?
+      can contain: button h1 h2
+      last heading: h1 | h2
+      slot default:
+        in <button>, must match: @inline*
+        inside <button>, may only contain: #text b
+    """
+}
+
+fn tags_in_order(elements: [Element]) -> List<Tag> {
+  var tags = List<Tag>()
+  for element in elements {
+    tags.push(element.tag)
+    tags += tags_in_order(element.children)
+  }
+
+  tags
+}
+
+test "a page's summary covers what it renders" {
+  set_time_limit(120s)
+  for seed in 0..1000 {
+    site = Site(seed)
+    loaded = fixtures.load(site.text, site_rules)
+    name = "C{page_number}"
+    emits = emitted.sequences(loaded.markup, loaded.markup.components[name])
+    names_a_component = emits.show(Map()).has('C')
+    nesting = copy descendants.infer(loaded)[name]
+    order = copy outline.infer(loaded)[name]
+    for sample in 0..10 {
+      rendered = site.render(page_number, sample)
+      expect names_a_component or is_described(emits, rendered.map(element => copy element.tag))
+      tags = tags_in_order(rendered)
+      expect tags.all(tag => nesting.contains.has(tag))
+      levels = tags.filter_map(tag => headings.level_of(tag))
+      if levels.first() is some(level) { expect order.levels_after(:start).has(level) }
+      if levels.last() is some(level) { expect order.levels_before(:end).has(level) }
+    }
+  }
+}
+
+test "wrapping content changes no slot's demands" (seed: u32) {
+  [plain, wrapped] = [false, true].map(is_wrapped => {
+    all = lines(fixtures.load(Site(seed, is_wrapped).text, site_rules))
+    own = all[..all.find_where(line => line.starts_with("page")) else panic("a site has a page")]
+    own.filter(line => line.starts_with("    "))
+  }) else panic("there are two")
+
+  expect wrapped == plain
+}
