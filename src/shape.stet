@@ -151,6 +151,11 @@ pub fn abbreviated(names: [Text], groups: Groups) -> List<Text> {
   used + left.keys().sorted()
 }
 
+// An automaton's shape can be exponentially larger than the automaton, and is then of no use.
+const max_readable_size = 1000
+
+pub data TooLong {}
+
 // Describes what an automaton accepts, or returns none if that's nothing. It removes one state at a
 // time, and replaces each path through that state by a shape.
 pub fn of_automaton(automaton: Automaton) -> Shape? {
@@ -178,4 +183,13 @@ pub fn of_automaton(automaton: Automaton) -> Shape? {
 
 fn add_edge(edit edges: Map<Int, Shape>, target: Int, label: Shape) {
   edges[target] = if edges.get(target) is some(other) { either(other, label) } else { label }
+  if edges[target].node_count() > max_readable_size { fail TooLong {} }
+}
+
+fn Shape.node_count(self) -> Int {
+  match self {
+    :names(_) => 1
+    :sequence(inner) | :choice(inner) => 1 + inner.sum(each => each.node_count())
+    :optional(item) | :repeated(item) => 1 + item.node_count()
+  }
 }

@@ -51,7 +51,11 @@ fn contents(rules: Rules, nesting: Nesting, order: Outline) -> List<Text> {
 
 fn sequence_demands(rules: Rules, demand: Demand) -> List<Text> {
   parents = demand.parents.map(tag => show_tag(tag)).sorted().join(" and ")
-  accepted = shape.of_automaton(demand.accepted) else return ["in {parents}, nothing can fit"]
+  described = shape.of_automaton(demand.accepted) catch shape.TooLong(_) {
+    return ["in {parents}, must match a pattern that's too long to write out"]
+  }
+
+  accepted = described else return ["in {parents}, nothing can fit"]
   ["in {parents}, must match: {accepted.show(rules.groups)}"]
 }
 

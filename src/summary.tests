@@ -44,6 +44,12 @@ test "headings can depend on a condition, and descendants can be limited to a li
     """
 }
 
+test "a demand that's exponentially long isn't written out" {
+  rules = "a b: empty; p: (a|b)* a (a|b) (a|b) (a|b) (a|b) (a|b);"
+  expect lines(fixtures.load(component("A", "<p><slot/></p>"), rules))
+    .has("    in <p>, must match a pattern that's too long to write out")
+}
+
 fn tags_in_order(elements: [Element]) -> List<Tag> {
   var tags = List<Tag>()
   for element in elements {
