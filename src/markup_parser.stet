@@ -1,7 +1,7 @@
 // Reads files of components. README.md describes the format.
 import ./markup { BlockId, Branch, Component, Kind, Markup, Node, default_slot }
 import ./pattern { text_tag }
-import ./source { InputError, Location }
+import ./source { InputError, Location, max_nesting }
 import ./tokens { OpenTag, Token, tokenize }
 
 // HTML's elements that have no closing tag.
@@ -20,7 +20,10 @@ type Parser {
 // Returns `earlier` with this file's components added.
 pub fn parse(file: Str, text: Str, take earlier: Markup = Markup {}) -> Markup {
   var parser = Parser { tokens: tokenize(file, text), parsed: earlier }
-  while parser.peek() is not :end { parser.definition() }
+  while parser.peek() is not :end {
+    parser.definition() catch TooDeep(_) { fail parser.error("this is nested too deeply") }
+  }
+
   parser.parsed
 }
 
@@ -91,6 +94,8 @@ fn Parser.block(edit self) -> BlockId {
 
 // Returns none at a token that ends a block.
 fn Parser.node(edit self) -> Node? {
+  max_depth max_nesting
+
   at = @here()
   kind: Kind = match copy @peek() {
     :close(_) | :end => return none

@@ -65,3 +65,8 @@ test "mistakes in a definition are refused" {
   expect refusal("<page name=A/>\n<page name=A/>") == "f:2:1: A is already defined at f:1:1"
   expect refusal("<page name=A><slot/></page>") == "f:1:1: a page can't have slots"
 }
+
+test "nesting that would overflow the stack is refused" {
+  expect refusal("<page name=A>{"<p>".repeat(1999)}{"</p>".repeat(1999)}</page>") == "accepted"
+  expect refusal("<page name=A>{"<p>".repeat(50_000)}") == "f:1:6014: this is nested too deeply"
+}

@@ -3,7 +3,7 @@ import scan
 import ./automaton { Automaton }
 import ./pattern { Pattern, Tag, optional, text_tag }
 import ./rules { Rule, Rules }
-import ./source { InputError, Location }
+import ./source { InputError, Location, max_nesting }
 
 const name_chars =
   ascii_set_where(c => c is 'a'..='z' | 'A'..='Z' | '0'..='9' | '-' | '_' | '.' | '#' | '@')
@@ -94,7 +94,10 @@ fn Parser.content(edit self, edit rule: Rule) {
   } else if @input.eat_keyword("transparent", name_chars) {
     rule.content = :transparent
   } else {
-    children = @choice()
+    children = @choice() catch TooDeep(_) {
+      fail @input.error_at(start, "this pattern is too large")
+    }
+
     order = Automaton.of(children)
     if not order.states.any(state => state.is_final) {
       fail @input.error_at(start, "nothing can match this, since adjacent text counts as one #text")
@@ -116,11 +119,15 @@ fn Parser.descendants(edit self, edit rule: Rule) {
 }
 
 fn Parser.choice(edit self) -> Pattern {
+  max_depth max_nesting
+
   first = @sequence()
   if @input.eat_token("|") { :either(first, @choice()) } else { first }
 }
 
 fn Parser.sequence(edit self) -> Pattern {
+  max_depth max_nesting
+
   first = @counted()
   if @is_at_name() or @input.peek_byte() == '(' { :then(first, @sequence()) } else { first }
 }

@@ -49,3 +49,7 @@ test "mistakes are refused" {
   expect refusal("p: #text #text;").starts_with("r:1:4: nothing can match this")
   expect refusal("p: empty").starts_with("r:1:9: expected")
 }
+
+test "a pattern that would overflow the stack is refused" {
+  expect refusal("p: {each("(", "p ", "p|").repeat(50_000)}") == "r:1:4: this pattern is too large"
+}

@@ -1,6 +1,9 @@
 // Places in the input files, and mistakes that stop those files from being checked.
 import scan
 
+// The parsers recurse, so they refuse input that would overflow the stack.
+pub const max_nesting = 2000
+
 pub data Location { file: Text, line: Int, column: Int }
 
 Location is Ordered
