@@ -12,6 +12,15 @@ pub data Descendants { ancestor: Tag? = none }
 
 pub Descendants is Watcher {
   fn inside(self, rules: Rules, tag: Tag) -> List<Descendants> {
+    // No element ends the watch on an ancestor, and every element that forbids something starts
+    // one.
+    claim result.has(self)
+    claim every descendant: Tag {
+      if @ancestor is none and rules.elements.get(tag) is some(rule) and rule.forbids(descendant) {
+        any state in result { state.ancestor == tag }
+      }
+    }
+
     has_limits = rules.elements.get(tag) is some(rule) and rule.limits_descendants()
     if @ancestor is none and has_limits { [self, Descendants { ancestor: tag }] } else { [self] }
   }

@@ -39,6 +39,12 @@ pub Headings is Watcher {
 
 pub Headings is Inspector {
   fn fault_at(self, _rules: Rules, tag: Tag) -> Fault? {
+    // A heading is refused exactly when some level lies between it and the one before.
+    claim (result is not none)
+      == (level_of(tag) is some(next)
+        and @previous is some(last)
+        and any between in 1..=6 { last < between < next })
+
     level = try level_of(tag)
     previous = try @previous
     if level > previous + 1 { :skipped_level(level, previous) } else { none }

@@ -16,9 +16,38 @@ pub type Pattern =
   | either(Pattern, Pattern)
   | repeated(Pattern)  // once or more
 
+// What a pattern means.
+pub spec fn matches(pattern: Pattern, children: [Tag]) -> Bool {
+  decreases (children.size, node_count(pattern))
+
+  match pattern {
+    :empty => children.size == 0
+    :one_of(tags) => children.size == 1 and tags.has(children[0])
+    :then(first, second) => any at in 0..=children.size {
+      matches(first, children[..at]) and matches(second, children[at..])
+    }
+    :either(left, right) => matches(left, children) or matches(right, children)
+    :repeated(item) => matches(item, children) or any at in 1..=children.size {
+      matches(item, children[..at]) and matches(pattern, children[at..])
+    }
+  }
+}
+
+spec fn node_count(pattern: Pattern) -> Int {
+  claim result >= 1
+
+  match pattern {
+    :empty | :one_of(_) => 1
+    :then(left, right) | :either(left, right) => 1 + node_count(left) + node_count(right)
+    :repeated(item) => 1 + node_count(item)
+  }
+}
+
 pub fn optional(take pattern: Pattern) -> Pattern { :either(pattern, :empty) }
 
 pub fn Pattern.allows_empty(self) -> Bool {
+  claim result == matches(self, [])
+
   match self {
     :empty => true
     :one_of(_) => false
@@ -31,20 +60,110 @@ pub fn Pattern.allows_empty(self) -> Bool {
 // Returns what may follow a first child `tag`: the other children have to match one of these
 // patterns. They're Antimirov's partial derivatives, so repeating this finds only finitely many.
 pub fn Pattern.after(self, tag: Tag) -> List<Pattern> {
+  claim every others: [Tag] { matches_any(result, others) == matches(self, [tag] + others) }
+
   match self {
     :empty => []
     :one_of(tags) => if tags.has(tag) { [:empty] } else { [] }
     :then(first, second) => {
-      within_first = each_followed_by(first.after(tag), second)
+      rests = first.after(tag)
+      within_first = each_followed_by(rests, second)
+      prove every others: [Tag] {
+        matches(self, [tag] + others)
+          == (matches_any(within_first, others)
+            or (matches(first, []) and matches(second, [tag] + others)))
+      } by {
+        split_after_tag(first, rests, second, tag, others)
+      }
+
       if first.allows_empty() { within_first + second.after(tag) } else { within_first }
     }
     :either(left, right) => left.after(tag) + right.after(tag)
-    :repeated(item) => each_followed_by(item.after(tag), optional(self))
+    :repeated(item) => {
+      rests = item.after(tag)
+      more = optional(self)
+      within_first = each_followed_by(rests, more)
+      prove every others: [Tag] {
+        matches(self, [tag] + others) == matches_any(within_first, others)
+      } by {
+        split_after_tag(item, rests, more, tag, others)
+        unroll(self, item, more, [tag] + others)
+      }
+
+      within_first
+    }
   }
 }
 
 fn each_followed_by(patterns: [Pattern], next: Pattern) -> List<Pattern> {
+  claim every children: [Tag] {
+    matches_any(result, children) == matches_any_then(patterns, next, children)
+  }
+
   patterns.map(pattern => Pattern.then(pattern, next))
+}
+
+pub spec fn matches_any(patterns: [Pattern], children: [Tag]) -> Bool {
+  any pattern in patterns { matches(pattern, children) }
+}
+
+spec fn matches_any_then(patterns: [Pattern], next: Pattern, children: [Tag]) -> Bool {
+  any at in 0..=children.size {
+    matches_any(patterns, children[..at]) and matches(next, children[at..])
+  }
+}
+
+// Whether `first` matches one or more of the children, and `second` the rest.
+spec fn matches_split(first: Pattern, second: Pattern, children: [Tag]) -> Bool {
+  any at in 1..=children.size {
+    matches(first, children[..at]) and matches(second, children[at..])
+  }
+}
+
+proof fn split_after_tag(
+  first: Pattern,
+  rests: [Pattern],
+  second: Pattern,
+  tag: Tag,
+  others: [Tag],
+) {
+  require every children: [Tag] {
+    matches_any(rests, children) == matches(first, [tag] + children)
+  }
+
+  claim matches_any_then(rests, second, others) == matches_split(first, second, [tag] + others)
+
+  all = [tag] + others
+  prove every at in 0..=others.size {
+    all[..at + 1] == [tag] + others[..at] and all[at + 1..] == others[at..]
+  }
+
+  prove every at in 1..=all.size {
+    all[..at] == [tag] + others[..at - 1] and all[at..] == others[at - 1..]
+  }
+
+  prove every at in 0..=others.size {
+    if matches_any(rests, others[..at]) and matches(second, others[at..]) {
+      matches_split(first, second, all)
+    }
+  } by {
+    prove all[..at + 1] == [tag] + others[..at] and all[at + 1..] == others[at..]
+  }
+
+  prove every at in 1..=all.size {
+    if matches(first, all[..at]) and matches(second, all[at..]) {
+      matches_any_then(rests, second, others)
+    }
+  } by {
+    prove all[..at] == [tag] + others[..at - 1] and all[at..] == others[at - 1..]
+  }
+}
+
+proof fn unroll(pattern: Pattern, item: Pattern, more: Pattern, children: [Tag]) {
+  require pattern == :repeated(item), more == :either(pattern, :empty), children.size > 0
+  claim matches(pattern, children) == matches_split(item, more, children)
+
+  prove children[..children.size] == children and matches(more, children[children.size..])
 }
 
 // Returns the tags that the pattern mentions, in the order that they're written.
