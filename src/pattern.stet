@@ -120,6 +120,7 @@ spec fn matches_split(first: Pattern, second: Pattern, children: [Tag]) -> Bool 
   }
 }
 
+// A split of `others` is a split of `[tag] + others`, one position later.
 proof fn split_after_tag(
   first: Pattern,
   rests: [Pattern],
@@ -137,33 +138,12 @@ proof fn split_after_tag(
   prove every at in 0..=others.size {
     all[..at + 1] == [tag] + others[..at] and all[at + 1..] == others[at..]
   }
-
-  prove every at in 1..=all.size {
-    all[..at] == [tag] + others[..at - 1] and all[at..] == others[at - 1..]
-  }
-
-  prove every at in 0..=others.size {
-    if matches_any(rests, others[..at]) and matches(second, others[at..]) {
-      matches_split(first, second, all)
-    }
-  } by {
-    prove all[..at + 1] == [tag] + others[..at] and all[at + 1..] == others[at..]
-  }
-
-  prove every at in 1..=all.size {
-    if matches(first, all[..at]) and matches(second, all[at..]) {
-      matches_any_then(rests, second, others)
-    }
-  } by {
-    prove all[..at] == [tag] + others[..at - 1] and all[at..] == others[at - 1..]
-  }
 }
 
+// A repetition is one item, and then optionally the repetition again.
 proof fn unroll(pattern: Pattern, item: Pattern, more: Pattern, children: [Tag]) {
   require pattern == :repeated(item), more == :either(pattern, :empty), children.size > 0
   claim matches(pattern, children) == matches_split(item, more, children)
-
-  prove children[..children.size] == children and matches(more, children[children.size..])
 }
 
 // Returns the tags that the pattern mentions, in the order that they're written.
