@@ -38,3 +38,12 @@ test "every ancestor's rule applies" {
     "Page: <a> can't be anywhere inside <button>",
   ]
 }
+
+test "it's caught when the slot is passed around a mutual recursion" {
+  even = component("Even", `{#if done}<slot/>{:else}<Odd><slot/></Odd>{/if}`)
+  odd = component("Odd", "<button><Even><slot/></Even></button>")
+  expect complaints(even + odd + page("<Even><a/></Even>")) == [
+    "Odd: <button> can't be anywhere inside <button>",
+    "Page: <a> can't be anywhere inside <button>",
+  ]
+}

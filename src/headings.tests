@@ -30,3 +30,9 @@ test "a slot's content can bridge a gap" {
   expect complaints(frame + page("<Frame><h2/></Frame>")).is_empty()
   expect complaints(frame + page("<Frame/>")) == [skipped_h2]
 }
+
+test "all six levels are headings" {
+  (first, second) = (each(1..=6), each(1..=6))
+  found = complaints(component("A", "<h{first}/><h{second}/>"), "h1 h2 h3 h4 h5 h6: empty;")
+  expect found.is_empty() == (second - first < 2)
+}

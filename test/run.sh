@@ -1,25 +1,46 @@
 #!/bin/sh
-# Tests the output and exit codes of the built program, $PROGRAM. It runs in an empty folder.
+# Runs the built program, $PROGRAM, on the example site and on large ones.
 set -eu
+examples=$(dirname "$0")/../examples
 
-# Runs a command, saves what it prints in the files out and err, and checks its exit code.
-expect_exit() {
-  expected_code=$1
-  shift
+# Checks a file against the HTML rules, and expects an exit code and a last line of output.
+check() {
   code=0
-  "$@" > out 2> err || code=$?
-  if [ "$code" != "$expected_code" ]; then
-    echo "$*: expected exit code $expected_code, but got $code: $(cat err)"
+  "$PROGRAM" "$examples/html.rules" "$1" > out || code=$?
+  if [ "$code" != "$2" ] || [ "$(tail -n 1 out)" != "$3" ]; then
+    echo "$1: expected exit code $2 and '$3', but got $code and '$(tail -n 1 out)'"
     exit 1
   fi
 }
 
 expect_text() {
-  grep -qF -- "$2" "$1" || { echo "expected '$2' in $1, but got: $(cat "$1")"; exit 1; }
+  grep -qF -- "$1" out || { echo "expected '$1' in the output"; exit 1; }
 }
 
-expect_exit 2 "$PROGRAM" missing
-expect_text err 'no such file or folder'
+check "$examples/news.html" 1 '3 problems'
+expect_text "news.html:25:3: <ul> can end without a required <li>"
+expect_text "news.html:27:7: <h3> can follow <h1>, which skips <h2>"
+expect_text "news.html:27:29: <a> can't be anywhere inside <a>"
 
-expect_exit 0 "$PROGRAM" --help
-expect_text out usage
+sed -e 's/#each/#each+/' -e 's/h3/h2/g' -e 's|<a href={author.url}>{author.name}</a>|<b>{author.name}</b>|' \
+  "$examples/news.html" > mended.html
+check mended.html 0 'no problems'
+
+# A link inside a link, with 10,000 slots between them.
+awk 'BEGIN {
+  print "<component name=L0><a><slot/></a></component>"
+  for (n = 0; n < 10000; n++) printf "<component name=L%d><L%d><slot/></L%d></component>\n", n + 1, n, n
+  print "<page name=Deep><L10000><a/></L10000></page>"
+}' > deep.html
+check deep.html 1 '1 problem'
+[ "$(grep -c 'inside <a>, must never contain' out)" = 10001 ]
+[ "$(grep -c '<slot>$' out)" = 10001 ]
+
+# A page with 20,000 cards, of which only the last is wrong.
+awk 'BEGIN {
+  print "<component name=Card><li><a><slot/></a></li></component><page name=Wide><ul>"
+  for (n = 0; n < 20000; n++) print "<Card>{#if x}<p>story</p>{/if}</Card>"
+  print "<Card><li/></Card></ul></page>"
+}' > wide.html
+check wide.html 1 '1 problem'
+expect_text "wide.html:20002:7: <li> isn't permitted in <li>"
