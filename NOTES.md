@@ -21,3 +21,25 @@
 6. A summary agrees with the check: it leaves out nothing that a component can emit, and what it
    demands of a slot is really demanded.
 7. What can't be checked is refused, and never passed in silence.
+
+## Other rules
+- Adjacent pieces of text count as one `#text`, even across components. Blank text and comments count
+  as nothing, and `{…}` always counts as text.
+- A fallback renders only if the use gives the slot no fill. A fill that renders nothing, such as an
+  empty wrapper or a forwarded slot that's unfilled, still replaces it.
+- Every component is also checked on its own, used or not, with its fallbacks. Its parent and its
+  slots' content are then unknown, so the order of children after a slot is checked only at each use.
+- A slot's `must match` may be looser than the check if the slot follows or precedes another slot in
+  the same parent, is in a loop, or is in a fallback. If it's very long, it isn't written out.
+- A heading may be any number of levels above the one before it. Only `h1` to `h6` are headings.
+- After an illegal or misplaced child, the order of that element's later children isn't checked.
+- A fault that a component has on its own isn't reported again for the components that use it.
+- A missing child is named by the first one that's needed, so an empty `<html>` lacks a `<head>`.
+- A trace shows the way to the fault in full, apart from a way into a slot that it has already shown.
+  What comes before the fault may be cut short with `…`.
+- These are refused with exit code 2: an element with no rule, an unknown component or slot, a page
+  that has a slot or is used as a component, a recursion with no way out when its slots are unfilled,
+  a directive such as `{@html …}`, and a `slot` attribute on anything but `<fill>`.
+- So is nesting 2,000 deep inside one definition, or a rule's pattern of about that size, which keeps
+  the stack from overflowing. There's no limit on depth across components.
+- The contents of `<script>` and `<style>` are skipped, so they count as empty.

@@ -44,7 +44,7 @@ fn Probe.certain(self) -> Children {
 type Fact = placed(slot: Text, Children) | ruled_out(Guess)
 
 // Content that `accepted` rejects breaks the rule of one of the parents. The converse holds too,
-// unless the slot has another unknown slot, or itself, as a sibling.
+// unless the slot is in a fallback, or has another unknown slot, or itself, as a sibling.
 pub data Demand { parents: Set<Tag>, accepted: Automaton }
 
 // Returns the demands by component and slot. It leaves out slots that no parent constrains.
