@@ -66,11 +66,12 @@ fn Validator.validate(edit self, parent: Element, ancestors: [Text]) {
   if is_in_order and is_short { @note(parent, "missing") }
 }
 
-fn sample(site: Site, seed: Int) -> Set<Sighting> {
+fn sample(site: Site, seed: Int, route: [Int]) -> Set<Sighting> {
   var seen = Set<Sighting>()
   for number in 0..=page_number {
     var validator = Validator { last_level: if number == page_number { 0 } else { none } }
-    validator.validate(Element { tag: "", path: [], children: site.render(number, seed) }, [])
+    children = site.render(number, seed, route)
+    validator.validate(Element { tag: "", path: [], children }, [])
     seen.add_all(validator.seen)
   }
 
@@ -86,20 +87,26 @@ fn sighting_of(problem: Problem) -> Sighting {
     :skipped_level(_, previous) => "follows {previous}"
   }
 
+  route = route_of(problem)
+  Sighting { line: route[route.size - 1], what, path: Set.of(route).keys().sorted() }
+}
+
+// Returns the lines of the trace that lead down to the fault.
+fn route_of(problem: Problem) -> List<Int> {
   last = problem.trace.find_last_where(line => line.note is not none) else panic("it has a note")
-  var path = Set<Int>(), depth = problem.trace[last].depth
+  var route = List<Int>(), depth = problem.trace[last].depth
   for line in reverse problem.trace[..last + 1] {
     if line.depth != depth { continue }
-    path.add(line.at.line)
+    route.push(line.at.line)
     depth -= 1
   }
 
-  Sighting { line: problem.trace[last].at.line, what, path: path.keys().sorted() }
+  route.reversed()
 }
 
-fn reported(site: Site) -> Set<Sighting> {
-  Set.of(find_problems(fixtures.load(site.text, site_rules)).map(problem => sighting_of(problem)))
-}
+fn problems_in(site: Site) -> List<Problem> { find_problems(fixtures.load(site.text, site_rules)) }
+fn sightings_of(found: [Problem]) -> Set<Sighting> { Set.of(found.map(each => sighting_of(each))) }
+fn reported(site: Site) -> Set<Sighting> { sightings_of(problems_in(site)) }
 
 fn faults(sightings: Set<Sighting>) -> List<Text> {
   Set.of(sightings.map(each => "line {each.line}: {each.what}")).keys().sorted()
@@ -110,10 +117,17 @@ test "it reports the faults that renderings have, and no others, by paths that t
   set_time_limit(120s)
   for seed in 0..3000 {
     site = Site(seed)
-    expected = reported(site)
+    found = problems_in(site)
+    expected = sightings_of(found)
     var seen = Set<Sighting>(), samples = 0
     while samples < 50 or (samples < 50_000 and not seen.has_all(expected)) {
-      seen.add_all(sample(site, samples))
+      var route = List<Int>()
+      if samples >= 50
+          and found.first_where(each => not seen.has(sighting_of(each))) is some(unseen) {
+        route = route_of(unseen)
+      }
+
+      seen.add_all(sample(site, samples, route))
       samples += 1
     }
 

@@ -31,8 +31,8 @@ data Template { line: Int, form: Form }
 
 type Form =
   | element(Text, List<Template>)
-  | condition(List<Template>, List<Template>)
-  | turns(least: Int, List<Template>)
+  | condition(branches: List<List<Template>>)
+  | turns(List<Template>, if_empty: List<Template>?)  // none if the loop can't be empty
   | slot(Text, List<Template>)
   | call(Int, Map<Text, List<Template>>)
 
@@ -43,6 +43,8 @@ pub type Site {
   pub readonly text: Text = "",
   bodies: List<List<Template>> = [],
   slots: List<Set<Text>> = [],
+  // The slots that were filled before their component was written, and that it then has to have.
+  promised_slots: Set<(Int, Text)> = Set(),
   rng: Rng,
   wrapping: Rng?,
 }
@@ -51,32 +53,50 @@ pub type Site {
 pub fn Site.new(seed: Int, is_wrapped: Bool = false) -> Site {
   wrapping: Rng? = if is_wrapped { random.stream(seed, 1) } else { none }
   var site = Site { rng: random.new(seed), wrapping }
-  for number in 0..=page_number {
-    keyword = if number == page_number { "page" } else { "component" }
-    site.slots.push(Set())
-    site.text.add("<{keyword} name=C{number}>")
-    body = site.add_block(3, least: 1)
-    site.bodies.push(body)
-    site.text.add("</{keyword}>")
-  }
-
+  for number in 0..=page_number { site.add_definition(number) }
   if is_wrapped { site.text.add(wrappers) }
   site
 }
 
-fn Site.add_block(edit self, depth: Int, least: Int = 0) -> List<Template> {
-  if depth == 0 { return [] }
-  choice = if edit @wrapping is some(rng) { rng.below(6) } else { wrapper_tags.size }
-  (opening, closing) = wrapper_tags.get(choice) else ("", "")
-  @text.add(opening)
-  var block = List<Template>()
-  for _ in 0..@rng.between(least, 2) {
-    @text.add("\n")
-    line = @text.count("\n") + 1
-    block.push(Template { line, form: @add_form(depth - 1) })
+fn Site.add_definition(edit self, number: Int) {
+  keyword = if number == page_number { "page" } else { "component" }
+  @slots.push(Set())
+  @text.add("<{keyword} name=C{number}>")
+  var body = @add_block(3, least: 1)
+  for name in slot_names {
+    if @promised_slots.has((number, name)) and not @slots[number].has(name) {
+      body.push(Template { line: @add_line(), form: @add_slot(name, 0) })
+    }
   }
 
-  @text.add(closing)
+  @bodies.push(body)
+  @text.add("</{keyword}>")
+}
+
+fn Site.add_line(edit self) -> Int {
+  @text.add("\n")
+  @text.count("\n") + 1
+}
+
+// May open a wrapper. Returns the text that closes it.
+fn Site.open_wrapper(edit self) -> Text {
+  choice = if edit @wrapping is some(rng) { rng.below(6) } else { wrapper_tags.size }
+  (opening, closing) = wrapper_tags.get(choice) else return ""
+  @text.add(opening)
+  closing
+}
+
+fn Site.add_block(edit self, depth: Int, least: Int = 0) -> List<Template> {
+  if depth == 0 { return [] }
+  after_block = @open_wrapper()
+  var block = List<Template>()
+  for _ in 0..@rng.between(least, 2) {
+    after_template = @open_wrapper()
+    block.push(Template { line: @add_line(), form: @add_form(depth - 1) })
+    @text.add(after_template)
+  }
+
+  @text.add(after_block)
   block
 }
 
@@ -91,21 +111,18 @@ fn Site.add_form(edit self, depth: Int) -> Form {
   number = @bodies.size
   match @rng.below(14) {
     0 => :element("#text", @add_between(`{words}`, "", 0))
-    1 => :condition(@add_between(`{#if x}`, "", depth), @add_between(`{:else}`, `{/if}`, depth))
-    2 => :turns(0, @add_between(`{#each xs}`, `{/each}`, depth))
-    3 => :turns(1, @add_between(`{#each+ xs}`, `{/each}`, depth))
-    4..=6 if number != page_number => {
-      name = slot_names[@rng.below(2)]
-      @slots[number].add(name)
-      :slot(name, @add_between("<slot name={name}>", "</slot>", min(depth, 1)))
-    }
+    1 => @add_condition(depth)
+    2 => :turns(@add_between(`{#each xs}`, "", depth), @add_else(`{/each}`, depth))
+    3 => :turns(@add_between(`{#each+ xs}`, `{/each}`, depth), none)
+    4..=6 if number != page_number => @add_slot(slot_names[@rng.below(2)], depth)
     4..=8 if number > 0 => @add_call(@rng.below(number), depth)
+    // A use of this component or a later one may be recursive, so it needs a way out.
     9 if number != page_number => {
       @text.add(`{#if x}`)
       line = @text.count("\n") + 1
-      recursion = Template { line, form: @add_call(number, depth) }
+      recursion = Template { line, form: @add_call(@rng.between(number, page_number - 1), depth) }
       @text.add(`{/if}`)
-      :condition([recursion], [])
+      :condition([[recursion], []])
     }
     else => {
       tag = tags[@rng.below(tags.size)]
@@ -114,15 +131,47 @@ fn Site.add_form(edit self, depth: Int) -> Form {
   }
 }
 
+fn Site.add_condition(edit self, depth: Int) -> Form {
+  var branches: List<List<Template>> = [@add_between(`{#if x}`, "", depth)]
+  while @rng.chance(0.3) { branches.push(@add_between(`{:else if y}`, "", depth)) }
+  branches.push(@add_else(`{/if}`, depth))
+  :condition(branches)
+}
+
+fn Site.add_else(edit self, closing: Str, depth: Int) -> List<Template> {
+  if @rng.chance(0.6) { return @add_between(`{:else}`, closing, depth) }
+  @text.add(closing)
+  []
+}
+
+fn Site.add_slot(edit self, name: Str, depth: Int) -> Form {
+  @slots[@bodies.size].add(name)
+  opening: Text = if name == "default" and @rng.chance(0.5) {
+    "<slot>"
+  } else {
+    "<slot name={name}>"
+  }
+
+  :slot(name, @add_between(opening, "</slot>", depth))
+}
+
 fn Site.add_call(edit self, callee: Int, depth: Int) -> Form {
   @text.add("<C{callee}>")
+  offered = @slots.get(callee)?.keys() else slot_names
+  filled = offered.filter(_ => @rng.chance(0.8))
+  for name in filled { @promised_slots.put((callee, name)) }
+
+  // Without a <fill>, the default slot's content may lie on both sides of another slot's.
+  is_loose = filled.has("default") and depth > 0 and @rng.chance(0.7)
   var fills = Map<Text, List<Template>>()
-  for name in @slots[callee].keys() {
-    if @rng.chance(0.8) {
+  if is_loose { fills["default"] = @add_block(depth, least: 1) }
+  for name in filled {
+    if not fills.has(name) {
       fills[name] = @add_between("<fill slot={name}>", "</fill>", depth)
     }
   }
 
+  if is_loose and @rng.chance(0.3) { fills["default"] += @add_block(depth, least: 1) }
   @text.add("</C{callee}>")
   :call(callee, fills)
 }
@@ -134,11 +183,23 @@ pub const unknown_tag = "?"
 pub data Element { tag: Text, path: List<Int>, children: List<Element> = [] }
 
 data Frame { fills: Map<Text, List<Template>>, caller: Int? }
-type Renderer { site: read Site, rng: Rng, frames: List<Frame> = [] }
 
-// Renders a definition on its own.
-pub fn Site.render(self, number: Int, seed: Int) -> List<Element> {
-  var renderer = Renderer { site: self, rng: random.new(seed) }
+type Renderer {
+  site: read Site,
+  rng: Rng,
+  route: List<Int>,
+  // These chances vary, since one fault needs a bare page before it, and another needs a loop to
+  // leave the route in an earlier turn.
+  liveliness: F64,
+  obedience: F64,
+  frames: List<Frame> = [],
+}
+
+// Renders a definition on its own. It favors the branches that lead along `route`,
+// since chance alone seldom finds a path that goes deep into a recursion.
+pub fn Site.render(self, number: Int, seed: Int, route: [Int] = []) -> List<Element> {
+  (liveliness, obedience) = ([1.0, 1.0, 0.3][seed % 3], [1.0, 0.7][seed % 2])
+  var renderer = Renderer { site: self, rng: random.new(seed), route, liveliness, obedience }
   renderer.block(@bodies[number], none, [])
 }
 
@@ -151,15 +212,31 @@ fn Renderer.block(edit self, block: [Template], frame: Int?, path: [Int]) -> Lis
   output
 }
 
+// A route can have gaps, since a trace shows each way into a slot only once.
+fn Renderer.is_on_route(self, block: [Template], path: [Int]) -> Bool {
+  var passed = 0
+  for line in path {
+    if @route.get(passed) == line { passed += 1 }
+  }
+
+  block.any(each => @route.get(passed) == each.line)
+}
+
 fn Renderer.form(edit self, form: Form, frame: Int?, path: [Int]) -> List<Element> {
-  may_grow = @frames.size < 20
+  may_grow = @frames.size < 20 and @rng.chance(@liveliness)
+  is_steered = @rng.chance(@obedience)
   match form {
     :element(tag, children) => [Element { tag, path, children: @block(children, frame, path) }]
-    :condition(yes, no) => @block(if may_grow and @rng.chance(0.5) { yes } else { no }, frame, path)
-    :turns(least, body) => {
-      var output = List<Element>()
-      turns = if may_grow { @rng.between(least, 3) } else { least }
-      for _ in 0..turns { output += @block(body, frame, path) }
+    :condition(branches) => {
+      drawn = if may_grow { @rng.below(branches.size) } else { branches.size - 1 }
+      taken = branches.find_where(branch => is_steered and @is_on_route(branch, path)) else drawn
+      @block(branches[taken], frame, path)
+    }
+    :turns(body, if_empty) => {
+      runs = (is_steered and @is_on_route(body, path)) or (may_grow and @rng.chance(0.75))
+      if not runs and if_empty is some(block) { return @block(block, frame, path) }
+      var output = @block(body, frame, path)
+      while may_grow and @rng.chance(0.5) { output += @block(body, frame, path) }
       output
     }
     :slot(name, fallback) => {
