@@ -1,15 +1,6 @@
 // Makes up small sites, and renders them with random choices. It uses none of the checker's code.
 import random { Rng }
 
-pub const site_rules = """
-  p: (#text | a | h1 | h2 | h3)*;
-  ul: li+;
-  q: #text | li #text? li;
-  a: transparent, never a;
-  li h1 h2: anything;
-  h3: anything, only #text a li;
-  """
-
 const tags: List<Text> = ["p", "ul", "ul", "q", "q", "a", "a", "li", "li", "li", "h1", "h2", "h3"]
 const slot_names: List<Text> = ["default", "extra"]
 

@@ -1,6 +1,9 @@
 import ./fixtures { component }
-import ./random_sites { Element, Site, page_number, site_rules }
+import ./random_rules
+import ./random_sites { Element, Site, page_number }
 import ./shape_matcher { is_described }
+
+const site_rules: Text = random_rules.written(random_rules.fixed())
 
 // Returns the first component's summary.
 fn summarized(markup: Str) -> Text {
