@@ -1,4 +1,8 @@
+import ./emits_reader { as_markup, possible }
 import ./fixtures { component }
+import ./pattern { Tag, text_tag }
+import ./random_rules
+import ./random_sites { Site, page_number }
 
 fn emits(body: Str, others: Str = "") -> Text {
   loaded = fixtures.load(component("A", body) + others)
@@ -30,4 +34,41 @@ test "so is a use that's too large to write out" {
   var layers = component("L0", "<p/>")
   for n in 0..40 { layers.add(component("L{n + 1}", "<L{n}/><L{n}/>")) }
   expect emits("<L40/><L1/>", layers) == "L40 p p"
+}
+
+fn joined(tags: [Tag]) -> List<Tag> {
+  var kept = List<Tag>()
+  for tag in tags {
+    if tag != text_tag or kept.last() != text_tag { kept.push(tag) }
+  }
+
+  kept
+}
+
+// Returns the sequence with each of its elements left out, and with each doubled.
+fn near_misses(tags: [Tag]) -> List<List<Tag>> {
+  List.filled_by(tags.size, at => joined(tags[..at] + tags[at + 1..]))
+    + List.filled_by(tags.size, at => joined(tags[..=at] + tags[at..]))
+}
+
+test "what's printed covers every rendering, and for a definition with no slots, no more" {
+  set_time_limit(120s)
+  for seed in 0..1000 {
+    site = Site(seed)
+    loaded = fixtures.load(site.text, random_rules.written(random_rules.fixed()))
+    for number in 0..=page_number {
+      definition = loaded.markup.components["C{number}"]
+      filled = definition.slots.keys().first_items(seed % 3)
+      described = as_markup(sequences(loaded.markup, definition).show(Map()), filled)
+      rendered = Set.of(List.filled_by(10, sample => {
+        joined(site.render_use(number, filled, sample).map(element => copy element.tag))
+      }))
+
+      expect (seed, possible(site.text, described, rendered)) == (seed, rendered)
+      if not definition.slots.is_empty() { continue }
+      others = Set.of(rendered.keys().flat_map(tags => near_misses(tags.first_items(6))))
+      expect (seed, possible(site.text, described, others))
+        == (seed, possible(site.text, "<C{number}/>", others))
+    }
+  }
 }

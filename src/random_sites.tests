@@ -189,9 +189,24 @@ type Renderer {
 // Renders a definition on its own. It favors the branches that lead along `route`,
 // since chance alone seldom finds a path that goes deep into a recursion.
 pub fn Site.render(self, number: Int, seed: Int, route: [Int] = []) -> List<Element> {
-  (liveliness, obedience) = ([1.0, 1.0, 0.3][seed % 3], [1.0, 0.7][seed % 2])
-  var renderer = Renderer { site: self, rng: random.new(seed), route, liveliness, obedience }
+  var renderer = Renderer(self, seed, route)
   renderer.block(@bodies[number], none, [])
+}
+
+// Renders a use of a definition. Each filled slot holds an element that has the slot's name.
+pub fn Site.render_use(self, number: Int, filled: [Text], seed: Int) -> List<Element> {
+  var fills = Map<Text, List<Template>>()
+  for slot in filled {
+    fills[slot] = [Template { line: 0, form: :element(slot, []) }]
+  }
+
+  var renderer = Renderer(self, seed, [])
+  renderer.form(:call(number, fills), none, [])
+}
+
+fn Renderer.new(site: Site, seed: Int, take route: List<Int>) -> Renderer {
+  (liveliness, obedience) = ([1.0, 1.0, 0.3][seed % 3], [1.0, 0.7][seed % 2])
+  Renderer { site, rng: random.new(seed), route, liveliness, obedience }
 }
 
 fn Renderer.block(edit self, block: [Template], frame: Int?, path: [Int]) -> List<Element> {

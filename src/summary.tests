@@ -1,7 +1,6 @@
 import ./fixtures { component }
 import ./random_rules
-import ./random_sites { Element, Site, page_number }
-import ./shape_matcher { is_described }
+import ./random_sites { Element, Site, page_number, unknown_tag }
 
 const site_rules: Text = random_rules.written(random_rules.fixed())
 
@@ -63,24 +62,27 @@ fn tags_in_order(elements: [Element]) -> List<Tag> {
   tags
 }
 
-test "a page's summary covers what it renders" {
+test "a summary covers the elements and the outer headings that are rendered" {
   set_time_limit(120s)
   for seed in 0..1000 {
     site = Site(seed)
     loaded = fixtures.load(site.text, site_rules)
-    name = "C{page_number}"
-    emits = emitted.sequences(loaded.markup, loaded.markup.components[name])
-    names_a_component = emits.show(Map()).has('C')
-    nesting = copy descendants.infer(loaded)[name]
-    order = copy outline.infer(loaded)[name]
-    for sample in 0..10 {
-      rendered = site.render(page_number, sample)
-      expect names_a_component or is_described(emits, rendered.map(element => copy element.tag))
-      tags = tags_in_order(rendered)
-      expect tags.all(tag => nesting.contains.has(tag))
-      levels = tags.filter_map(tag => headings.level_of(tag))
-      if levels.first() is some(level) { expect order.levels_after(:start).has(level) }
-      if levels.last() is some(level) { expect order.levels_before(:end).has(level) }
+    (nestings, outlines) = (descendants.infer(loaded), outline.infer(loaded))
+    for number in 0..=page_number {
+      order = outlines["C{number}"]
+      for sample in 0..10 {
+        tags = tags_in_order(site.render(number, sample))
+        expect tags.all(tag => tag == unknown_tag or nestings["C{number}"].contains.has(tag))
+        landmarks = tags.filter(tag => tag == unknown_tag or tag.starts_with("h"))
+        levels = landmarks.map(tag => tag[1..].to_int() else 0)
+        if levels.first() is some(level) and level > 0 {
+          expect order.levels_after(:start).any(each => each == level)
+        }
+
+        if levels.last() is some(level) and level > 0 {
+          expect order.levels_before(:end).any(each => each == level)
+        }
+      }
     }
   }
 }
