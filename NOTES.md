@@ -29,6 +29,9 @@
   empty wrapper or a forwarded slot that's unfilled, still replaces it.
 - Every component is also checked on its own, used or not, with its fallbacks. Its parent and its
   slots' content are then unknown, so the order of children after a slot is checked only at each use.
+  Inside its own fallback, a slot counts as unfilled.
+- A summary's `first heading` is one that no slot comes before, and its `last heading` is one that no
+  slot follows and that isn't in a fallback.
 - A slot's `must match` may be looser than the check if the slot follows or precedes another slot in
   the same parent, is in a loop, or is in a fallback. If it's very long, it isn't written out.
 - A heading may be any number of levels above the one before it. Only `h1` to `h6` are headings.

@@ -26,7 +26,7 @@ pub trait Watcher {
   after_unknown(self, rules: Rules, slot: Text) -> List<Self>
 
   // The state in which such a slot's fallback is explored.
-  before_unknown_fallback(take self) -> Self { self }
+  before_unknown_fallback(take self, _slot: Text) -> Self { self }
 }
 
 pub type Exploration<W: Watcher + Key + Copy + Owned> {
@@ -143,7 +143,7 @@ fn Exploration.enter_slot(edit self, id: PointId, slot: Text, fallback: BlockId)
       @advance(Step { previous: id }, @number(next))
     }
 
-    return @enter_block(id, fallback, @number(@state_at(id).before_unknown_fallback()))
+    return @enter_block(id, fallback, @number(@state_at(id).before_unknown_fallback(slot)))
   }
 
   if not filled_slots.has(slot) { return @enter_block(id, fallback, state) }

@@ -31,3 +31,9 @@ pub fn Markup.add_block(edit self, take nodes: List<Node>) -> BlockId {
 pub fn Component.title(self) -> Text {
   if @is_page { "page {@name}" } else { "component {@name}" }
 }
+
+pub fn show_slot(name: Str) -> Text {
+  if name == default_slot { "<slot>" } else { "<slot name=\"{name}\">" }
+}
+
+pub fn show_unfilled_slot(name: Str) -> Text { "{show_slot(name)} isn't filled" }

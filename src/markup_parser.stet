@@ -1,5 +1,5 @@
 // Reads files of components. README.md describes the format.
-import ./markup { BlockId, Branch, Component, Kind, Markup, Node, default_slot }
+import ./markup { BlockId, Branch, Component, Kind, Markup, Node, default_slot, show_unfilled_slot }
 import ./pattern { text_tag }
 import ./source { InputError, Location, max_nesting }
 import ./tokens { OpenTag, Token, tokenize }
@@ -14,7 +14,8 @@ type Parser {
   tokens: List<(Location, Token)>,
   position: Int = 0,
   parsed: Markup,
-  slots: Set<Text> = Set(),  // of the component that's being read
+  slots: Set<Text> = Set(),         // of the component that's being read
+  open_fallbacks: List<Text> = [],  // the slots whose fallbacks are being read
 }
 
 // Returns `earlier` with this file's components added.
@@ -120,14 +121,25 @@ fn Parser.tagged(edit self, tag: OpenTag) -> Kind {
     "fill" => fail @error("<fill> has to be directly inside the use of a component")
     // Elsewhere this attribute picks a slot, so ignoring it would check the wrong page.
     _ if tag.attributes.has("slot") => fail @error("to fill a slot, write <fill slot=\"…\">")
-    "slot" => {
-      name = @name_in(tag, "name") else default_slot
-      @slots.add(name)
-      :slot(name, @children(tag))
-    }
+    "slot" => @slot(tag)
     _ if is_component_name(tag.name) => :call(tag.name, @fills(tag))
     else => :element(tag.name, @children(tag))
   }
+}
+
+fn Parser.slot(edit self, tag: OpenTag) -> Kind {
+  name = @name_in(tag, "name") else default_slot
+  @slots.add(name)
+
+  // Inside its own fallback, a slot is known to be unfilled.
+  if @open_fallbacks.has(name) {
+    return :choice([Branch { label: show_unfilled_slot(name), body: @children(tag) }])
+  }
+
+  @open_fallbacks.push(name)
+  fallback = @children(tag)
+  _ = @open_fallbacks.pop()
+  :slot(name, fallback)
 }
 
 fn Parser.fills(edit self, call: OpenTag) -> Map<Text, BlockId> {

@@ -7,7 +7,7 @@ import ./project { Project }
 import ./rules { Rules }
 
 // Something in a component that matters to the order of headings.
-pub type Landmark = start | heading(Level) | slot(Text) | end
+pub type Landmark = start | heading(Level) | slot(Text) | end | unknown
 
 // The state is the last landmark that was passed.
 Landmark is Watcher {
@@ -17,6 +17,11 @@ Landmark is Watcher {
 
   fn after(self, _rules: Rules, _tag: Tag, inner: Landmark) -> Landmark { inner }
   fn after_unknown(self, _rules: Rules, slot: Text) -> List<Landmark> { [:slot(slot)] }
+
+  // A slot's fallback never follows that slot's content, since only one of them is rendered.
+  fn before_unknown_fallback(take self, slot: Text) -> Landmark {
+    if self == :slot(slot) { :unknown } else { self }
+  }
 }
 
 // The pairs of landmarks that can come one after the other.

@@ -2,7 +2,7 @@
 import random { Rng }
 
 const elements: List<Text> = ["p", "ul", "q", "a", "li", "h1", "h2", "h3"]
-const all_tags: List<Text> = elements + ["#text"]
+pub const all_tags: List<Text> = elements + ["#text"]
 
 pub type Order =
   | empty

@@ -184,6 +184,8 @@ type Renderer {
   liveliness: F64,
   obedience: F64,
   frames: List<Frame> = [],
+  // The unknown slots whose fallbacks are being rendered.
+  unfilled: List<Text> = [],
 }
 
 // Renders a definition on its own. It favors the branches that lead along `route`,
@@ -246,7 +248,7 @@ fn Renderer.form(edit self, form: Form, frame: Int?, path: [Int]) -> List<Elemen
       output
     }
     :slot(name, fallback) => {
-      index = frame else return @block(fallback, frame, path) + [Element { tag: unknown_tag, path }]
+      index = frame else return @unknown_slot(name, fallback, path)
       fill = copy @frames[index].fills.get(name) else return @block(fallback, frame, path)
       @block(fill, @frames[index].caller, path)
     }
@@ -255,4 +257,12 @@ fn Renderer.form(edit self, form: Form, frame: Int?, path: [Int]) -> List<Elemen
       @block(@site.bodies[callee], @frames.size - 1, path)
     }
   }
+}
+
+fn Renderer.unknown_slot(edit self, name: Str, fallback: [Template], path: [Int]) -> List<Element> {
+  if @unfilled.has(name) { return @block(fallback, none, path) }
+  @unfilled.push(name)
+  output = @block(fallback, none, path)
+  _ = @unfilled.pop()
+  output + [Element { tag: unknown_tag, path }]
 }

@@ -34,7 +34,7 @@ Probe is Watcher {
   }
 
   // A fallback may never render, so it can't rule out a guess.
-  fn before_unknown_fallback(take self) -> Probe { Probe { children: @certain() } }
+  fn before_unknown_fallback(take self, _slot: Text) -> Probe { Probe { children: @certain() } }
 }
 
 fn Probe.certain(self) -> Children {

@@ -34,6 +34,19 @@ test "a wrapper demands nothing" {
     """
 }
 
+test "a slot's own fallback demands nothing of its content" {
+  body = each("<slot><a><h1/><ul><slot/></ul></a></slot>", `{#each xs}<slot><h3/></slot>{/each}`)
+  expect summarized(component("A", body)).ends_with("slot default: no demands")
+}
+
+test "headings of every level make demands" {
+  (before, after) = (each(1..=6), each(1..=6))
+  markup = component("A", "<h{before}/><slot/><h{after}/>")
+  text = lines(fixtures.load(markup, "h1 h2 h3 h4 h5 h6: empty;")).join("\n")
+  expect text.contains("can't be deeper than <h{before + 1}>") == (before <= 4)
+  expect text.contains("must be <h{after - 1}> or deeper") == (after >= 2)
+}
+
 test "headings can depend on a condition, and descendants can be limited to a list" {
   expect summarized(component("A", `<button><slot/></button><h1/>{#if x}<h2/>{/if}`)) == """
     component A (f:1:1)

@@ -1,7 +1,7 @@
 // Reads one rendering that has a fault back out of the chart.
 import ./chart { Chart, Passage, PointId, Step }
 import ./headings { level_of }
-import ./markup { default_slot }
+import ./markup { show_slot, show_unfilled_slot }
 import ./pattern { Tag, show_tag }
 import ./problems { Fault }
 import ./source { Location }
@@ -153,9 +153,10 @@ fn Tracer.label(self, outer: PointId, inner: PointId) -> Text? {
     :choice(branches) => branches.first_where(branch => branch.body == block)?.label
     :repeat(label, _) => label
     :call(name, _) => "<{name}>"
-    :slot(name, fallback) => {
-      slot = if name == default_slot { "<slot>" } else { "<slot name=\"{name}\">" }
-      if block == fallback { "{slot} isn't filled" } else { slot }
+    :slot(name, fallback) => if block == fallback {
+      show_unfilled_slot(name)
+    } else {
+      show_slot(name)
     }
   }
 }

@@ -73,3 +73,11 @@ test "a rendering with 2^40 nodes has a short trace" {
   // Each layer has two calls, and each of those is traced once, in three lines.
   expect shown.lines().size <= 6 * 40 + 2 and shown.ends_with("<-- here")
 }
+
+test "a slot inside its own fallback isn't filled" {
+  expect traced(component("A", "<slot><ul><slot/></ul></slot>")) == """
+    A    <slot> isn't filled
+    A      <ul>  <-- its rule is broken
+    A        <slot> isn't filled
+    """
+}
