@@ -33,6 +33,24 @@ pub spec fn matches(pattern: Pattern, children: [Tag]) -> Bool {
   }
 }
 
+// The children once adjacent pieces of text count as one.
+pub spec fn joined(children: [Tag], follows_text: Bool) -> [Tag] {
+  claim result.size <= children.size
+
+  first = children.first() else return []
+  rest = joined(children[1..], first == text_tag)
+  if follows_text and first == text_tag { rest } else { [first] + rest }
+}
+
+pub proof fn joining_loses_no_tag(children: [Tag], follows_text: Bool, tag: Tag) {
+  require children.has(tag), not (follows_text and tag == text_tag)
+  claim joined(children, follows_text).has(tag)
+
+  if children[0] != tag {
+    joining_loses_no_tag(children[1..], children[0] == text_tag, tag)
+  }
+}
+
 spec fn node_count(pattern: Pattern) -> Int {
   claim result >= 1
 
@@ -95,6 +113,14 @@ pub fn Pattern.after(self, tag: Tag) -> List<Pattern> {
   }
 }
 
+pub fn after_any(patterns: [Pattern], tag: Tag) -> List<Pattern> {
+  claim every others: [Tag] {
+    matches_any(result, others) == matches_any(patterns, [tag] + others)
+  }
+
+  patterns.flat_map(pattern => pattern.after(tag))
+}
+
 fn each_followed_by(patterns: [Pattern], next: Pattern) -> List<Pattern> {
   claim every children: [Tag] {
     matches_any(result, children) == matches_any_then(patterns, next, children)
@@ -146,8 +172,59 @@ proof fn unroll(pattern: Pattern, item: Pattern, more: Pattern, children: [Tag])
   claim matches(pattern, children) == matches_split(item, more, children)
 }
 
+pub spec fn mentions(pattern: Pattern, tag: Tag) -> Bool {
+  match pattern {
+    :empty => false
+    :one_of(tags) => tags.has(tag)
+    :then(left, right) | :either(left, right) => mentions(left, tag) or mentions(right, tag)
+    :repeated(item) => mentions(item, tag)
+  }
+}
+
+pub proof fn matched_is_mentioned(pattern: Pattern, children: [Tag], index: Int) {
+  require 0 <= index < children.size
+  decreases (children.size, node_count(pattern))
+  claim if matches(pattern, children) { mentions(pattern, children[index]) }
+
+  if pattern is :either(left, right) {
+    matched_is_mentioned(left, children, index)
+    matched_is_mentioned(right, children, index)
+  }
+
+  if pattern is :then(first, second) {
+    prove every at in 0..=children.size {
+      if matches(first, children[..at]) and matches(second, children[at..]) {
+        mentions(pattern, children[index])
+      }
+    } by {
+      if index < at {
+        matched_is_mentioned(first, children[..at], index)
+      } else {
+        matched_is_mentioned(second, children[at..], index - at)
+      }
+    }
+  }
+
+  if pattern is :repeated(item) {
+    matched_is_mentioned(item, children, index)
+    prove every at in 1..=children.size {
+      if matches(item, children[..at]) and matches(pattern, children[at..]) {
+        mentions(pattern, children[index])
+      }
+    } by {
+      if index < at {
+        matched_is_mentioned(item, children[..at], index)
+      } else {
+        matched_is_mentioned(pattern, children[at..], index - at)
+      }
+    }
+  }
+}
+
 // Returns the tags that the pattern mentions, in the order that they're written.
 pub fn Pattern.tags(self) -> Set<Tag> {
+  claim every tag: Tag { result.has(tag) == mentions(self, tag) }
+
   match self {
     :empty => Set()
     :one_of(tags) => Set.of(tags)
