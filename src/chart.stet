@@ -1,6 +1,8 @@
 // A record of every way to render some components, as a chart parser keeps one of every parse.
 // explore.stet fills it in. A state is a watcher's state, by its number.
-import ./markup { BlockId, Markup, Node }
+part proofs/chart
+
+import ./markup { BlockId, Kind, Markup, Node }
 import ./pattern { Tag }
 
 // Each id is a position in one of the Chart's maps.

@@ -4,6 +4,8 @@
 // A call first enters its component with nothing known about its fills. When the body reaches a
 // slot, the caller renders that fill from that state, and then enters the component again with the
 // passages that it found. All of this runs from queues, so depth costs no stack.
+part proofs/explore
+
 import ./chart {
   Call, Chart, Context, ContextId, ContextLinks, Entrance, Passage, Point, PointId, StateId, Step,
   Visit, VisitId, VisitLinks,
@@ -15,9 +17,10 @@ import ./rules { Rules }
 
 // A state machine that reads the rendered elements in document order. It sees no components, so it
 // can't tell whether content was wrapped in one. It must have finitely many states.
-pub trait Watcher {
+pub trait Watcher: Key + Copy + Owned {
   // The states at the start of an element's children.
   inside(self, rules: Rules, tag: Tag) -> List<Self>
+    claim result.size > 0
 
   // The state after an element that opened in this state, and whose children ended in `inner`.
   after(self, rules: Rules, tag: Tag, inner: Self) -> Self
@@ -29,9 +32,9 @@ pub trait Watcher {
   before_unknown_fallback(take self, _slot: Text) -> Self { self }
 }
 
-pub type Exploration<W: Watcher + Key + Copy + Owned> {
+pub type Exploration<W: Watcher> {
   pub readonly chart: Chart,
-  rules: read Rules,
+  pub readonly rules: read Rules,
   states: Set<W> = Set(),
   calls_with_new_passages: Set<PointId> = Set(),
 }
@@ -39,37 +42,72 @@ pub type Exploration<W: Watcher + Key + Copy + Owned> {
 // What's in the slots of the component that a rendering starts from.
 pub type RootSlots = unknown | unfilled
 
-pub fn explore<W: Watcher + Key + Copy + Owned>(
+pub fn explore<W: Watcher>(
   rules: Rules,
   markup: Markup,
   root_slots: RootSlots,
   start: fn(Component) -> W,
 ) -> Exploration<W> {
+  claim identical(result.chart.markup, markup) and identical(result.rules, rules)
+  claim result.is_finished()
+  claim if root_slots is :unknown {
+    every _, component in markup.components { result.has_started(component.body, start(component)) }
+  }
+
   var exploration = Exploration<W> { chart: Chart { markup }, rules }
   for name, component in markup.components {
-    entry = exploration.number(start(component))
-    filled_slots: List<Text>? = if root_slots is :unknown { none } else { [] }
-    body = component.body
-    context = exploration.add_context(Context { component: name, body, entry, filled_slots })
-    root = exploration.add_visit(Visit { context, block: body, entry })
-    exploration.chart.roots[name] = root
+    invariant identical(exploration.chart.markup, markup) and identical(exploration.rules, rules)
+    invariant exploration.owes_nothing()
+    invariant if root_slots is :unknown {
+      every key, each in markup.components {
+        _rest.has(key) or exploration.has_started(each.body, start(each))
+      }
+    }
+
+    exploration.add_root(name, component.body, root_slots, start(component))
   }
 
   exploration.run()
   exploration
 }
 
+fn Exploration.add_root(edit self, name: Str, body: BlockId, slots: RootSlots, state: W) {
+  claim @builds_on(old self)
+  claim if slots is :unknown { @has_started(body, state) }
+
+  entry = @number(state)
+  filled_slots: List<Text>? = if slots is :unknown { none } else { [] }
+  context = @add_context(Context { component: name, body, entry, filled_slots })
+  root = @add_visit(Visit { context, block: body, entry })
+  @chart.roots[name] = root
+  prove if slots is :unknown {
+    @is_start(Point { visit: root, position: 0, state: entry }, body, state)
+  }
+}
+
 pub fn Exploration.state_at(self, id: PointId) -> read W {
   @states.key_at(Int(@chart.point(id).state))
 }
 
-fn Exploration.number(edit self, state: W) -> StateId { StateId(intern(edit @states, state)) }
+fn Exploration.number(edit self, state: W) -> StateId {
+  claim @builds_on(old self)
+  claim @find_state(result) == state
+
+  StateId(intern(edit @states, state))
+}
 
 fn Exploration.add_context(edit self, context: Context) -> ContextId {
+  claim @builds_on(old self)
+  claim @chart.find_context(result) == context
+
   ContextId(@chart.contexts.position_or_insert(context, ContextLinks {}))
 }
 
 fn Exploration.add_visit(edit self, visit: Visit) -> VisitId {
+  claim @builds_on(old self)
+  claim @chart.find_visit(result) == visit
+  claim @chart.points.has(Point { visit: result, position: 0, state: visit.entry })
+
   id = VisitId(@chart.visits.position_or_insert(visit, VisitLinks {}))
   _ = @chart.points.position_or_insert(Point { visit: id, position: 0, state: visit.entry }, none)
   id
@@ -78,48 +116,125 @@ fn Exploration.add_visit(edit self, visit: Visit) -> VisitId {
 // The chart's points are their own queue. Calls wait until it's empty, so that passages that are
 // found together make only one new context.
 fn Exploration.run(edit self) {
+  proved require @owes_nothing()
+  claim @includes(old self) and @is_finished()
+
   var done = 0
   while done < @chart.points.size or not @calls_with_new_passages.is_empty() {
+    invariant @includes(old self) and @owes_nothing()
+    invariant every id: PointId {
+      if 0 <= Int(id) < done { @has_handled(id) }
+    }
+
     if done < @chart.points.size {
       @continue_from(PointId(done))
       done += 1
     } else {
-      for call in replace(edit @calls_with_new_passages, Set()) { @enter_component(call) }
+      @enter_waiting_calls()
     }
   }
 }
 
+fn Exploration.enter_waiting_calls(edit self) {
+  proved require @owes_nothing()
+  claim @includes(old self) and @owes_nothing()
+  claim every id: PointId {
+    if (old self).has_handled(id) { @has_handled(id) }
+  }
+
+  waiting = replace(edit @calls_with_new_passages, Set())
+  spec emptied = self
+  prove @includes(old self) and @owes_nothing()
+  for call in waiting {
+    invariant @builds_on(emptied)
+    invariant every each in waiting { _rest.has(each) or @keeps_up_with(each) }
+
+    @enter_component(call)
+  }
+}
+
 fn Exploration.continue_from(edit self, id: PointId) {
+  proved require @owes_nothing()
+  claim @builds_on(old self)
+  claim @has_handled(id)
+
   node = copy @chart.next_node(id) else return @end_visit(id)
   state = @chart.point(id).state
   match node.kind {
-    :element(tag, children) => for inner in @state_at(id).inside(@rules, tag) {
-      @enter_block(id, children, @number(inner))
+    :element(tag, children) => @enter_element(id, tag, children)
+    :choice(branches) => for done, branch in branches {
+      invariant @builds_on(old self)
+      invariant every earlier in 0..done {
+        @chart.has_entered_block(id, branches[earlier].body, state)
+      }
+
+      @enter_block(id, branch.body, state)
     }
-    :choice(branches) => for branch in branches { @enter_block(id, branch.body, state) }
     :repeat(_, body) => @enter_block(id, body, state)
     :slot(name, fallback) => @enter_slot(id, name, fallback)
     :call(_, _) => @enter_component(id)
   }
 }
 
+fn Exploration.enter_element(edit self, id: PointId, tag: Tag, children: BlockId) {
+  claim @builds_on(old self)
+  claim if (old self).chart.place(id) is not none { @has_opened(id, tag, children) }
+
+  inners = @state_at(id).inside(@rules, tag)
+  for done, inner in inners {
+    invariant @builds_on(old self)
+    invariant every earlier in 0..done { @has_entered_children(id, children, inners[earlier]) }
+
+    @enter_block(id, children, @number(inner))
+  }
+}
+
 fn Exploration.enter_block(edit self, id: PointId, block: BlockId, entry: StateId) {
+  claim @builds_on(old self)
+  claim @chart.has_entered_block(id, block, entry)
+
   @enter(Visit { context: @chart.context_at(id), block, entry }, :within(id))
 }
 
 fn Exploration.enter(edit self, visit: Visit, entrance: Entrance) {
+  claim @builds_on(old self)
+  claim @chart.has_entered(visit, entrance)
+
   id = @add_visit(visit)
   @chart.visit_links(id).entrances.push(entrance)
-  for end in copy @chart.visit_links(id).ends { @leave(entrance, end) }
+  spec linked = self
+  prove @includes(old self)
+  ends = copy @chart.visit_links(id).ends
+  for done, end in ends {
+    invariant @builds_on(linked)
+    invariant every earlier in 0..done { @has_left(entrance, ends[earlier]) }
+
+    @leave(entrance, end)
+  }
 }
 
 fn Exploration.end_visit(edit self, end: PointId) {
+  claim @builds_on(old self)
+  claim @chart.find_point(end) is some(point) and @chart.has_end(point.visit, end)
+
   id = @chart.point(end).visit
   @chart.visit_links(id).ends.push(end)
-  for entrance in copy @chart.visit_links(id).entrances { @leave(entrance, end) }
+  spec linked = self
+  prove @includes(old self)
+  entrances = copy @chart.visit_links(id).entrances
+  for done, entrance in entrances {
+    invariant @builds_on(linked)
+    invariant every earlier in 0..done { @has_left(entrances[earlier], end) }
+
+    @leave(entrance, end)
+  }
 }
 
 fn Exploration.enter_component(edit self, call: PointId) {
+  proved require @owes_nothing()
+  claim @builds_on(old self)
+  claim @keeps_up_with(call)
+
   :call(name, fills) = copy @chart.node_at(call).kind else panic("the point is at a call")
   body = @chart.markup.components[name].body
   entry = @chart.point(call).state
@@ -128,18 +243,42 @@ fn Exploration.enter_component(edit self, call: PointId) {
   context = @add_context(Context { component: name, body, entry, filled_slots, passages })
 
   @chart.context_links(context).callers.push(call)
+  spec linked = self
+  prove @includes(old self)
+  prove @chart.knows_passages(context, call)
   @enter(Visit { context, block: body, entry }, :within(call))
-  for (slot, _), slot_point in copy @chart.context_links(context).slot_points {
+  prove @chart.has_called(call, context)
+  spec entered = self
+  slot_points = copy @chart.context_links(context).slot_points
+  prove every use, slot_point in slot_points {
+    not @owes(:find_slot(context, use)) and @chart.is_at_slot(slot_point, use)
+  }
+
+  for (slot, _), slot_point in slot_points {
+    invariant @builds_on(entered)
+    invariant every use, _ in slot_points { _rest.has(use) or @chart.has_rendered(call, use) }
+
     @enter_fill(call, slot, slot_point)
   }
+
+  prove @chart.has_called(call, context) and @builds_on(linked)
 }
 
 fn Exploration.enter_slot(edit self, id: PointId, slot: Text, fallback: BlockId) {
-  state = @chart.point(id).state
+  proved require @chart.place(id)?.next is some(:slot(name, block))
+    and name == slot
+    and block == fallback
+  claim @builds_on(old self)
+  claim @chart.has_entered_slot(id, slot, fallback)
+
+  point = @chart.point(id)
+  state = point.state
   context_id = @chart.context_at(id)
   context = @chart.context(context_id)
   filled_slots = context.filled_slots else {
     for next in @state_at(id).after_unknown(@rules, slot) {
+      invariant @builds_on(old self)
+
       @advance(Step { previous: id }, @number(next))
     }
 
@@ -147,17 +286,46 @@ fn Exploration.enter_slot(edit self, id: PointId, slot: Text, fallback: BlockId)
   }
 
   if not filled_slots.has(slot) { return @enter_block(id, fallback, state) }
-  for passage in context.passages.filter(each => each.entry == state and each.slot == slot) {
+  passages = context.passages.filter(each => each.entry == state and each.slot == slot)
+  for done, passage in passages {
+    invariant @builds_on(old self)
+    invariant every earlier in 0..done { @chart.has_advanced(point, passages[earlier].exit) }
+
     @advance(Step { previous: id }, passage.exit)
   }
 
-  edit links = @chart.context_links(context_id)
+  @tell_callers(id, slot)
+}
+
+// Has each caller render its fill for this slot, unless it was reached in the same state before.
+fn Exploration.tell_callers(edit self, id: PointId, slot: Text) {
+  proved require @chart.place(id)?.next is some(:slot(name, _)) and name == slot
+  claim @builds_on(old self)
+  claim @chart.place(id) is some(at)
+    and @chart.slot_point(at.context, (slot, at.point.state)) is not none
+
+  state = @chart.point(id).state
+  edit links = @chart.context_links(@chart.context_at(id))
   if links.slot_points.has((slot, state)) { return }
   links.slot_points[(slot, state)] = id
-  for call in copy links.callers { @enter_fill(call, slot, id) }
+  callers = copy links.callers
+  spec linked = self
+  prove @includes(old self)
+  prove @chart.is_at_slot(id, (slot, state))
+  for done, call in callers {
+    invariant @builds_on(linked)
+    invariant every earlier in 0..done { @chart.has_rendered(callers[earlier], (slot, state)) }
+
+    @enter_fill(call, slot, id)
+  }
 }
 
 fn Exploration.enter_fill(edit self, call: PointId, slot: Text, slot_point: PointId) {
+  proved require @chart.place(slot_point)?.next is some(:slot(name, _)) and name == slot
+  claim @builds_on(old self)
+  claim @chart.find_point(slot_point) is some(point)
+    and @chart.has_rendered(call, (slot, point.state))
+
   entry = @chart.point(slot_point).state
   if not @chart.calls.get_or_insert(call, Call {}).rendered_slots.put((slot, entry)) { return }
   :call(_, fills) = @chart.node_at(call).kind else panic("the point is at a call")
@@ -166,6 +334,9 @@ fn Exploration.enter_fill(edit self, call: PointId, slot: Text, slot_point: Poin
 }
 
 fn Exploration.leave(edit self, entrance: Entrance, end: PointId) {
+  claim @builds_on(old self)
+  claim @has_left(entrance, end)
+
   match entrance {
     :within(id) => @leave_node(id, end)
     :fill(call, slot_point) => {
@@ -179,6 +350,9 @@ fn Exploration.leave(edit self, entrance: Entrance, end: PointId) {
 }
 
 fn Exploration.leave_node(edit self, id: PointId, end: PointId) {
+  claim @builds_on(old self)
+  claim @has_left(:within(id), end)
+
   step = Step { previous: id, inner_end: end }
   exit = @chart.point(end).state
   match @chart.node_at(id).kind {
@@ -197,6 +371,9 @@ fn Exploration.leave_node(edit self, id: PointId, end: PointId) {
 }
 
 fn Exploration.advance(edit self, step: Step, state: StateId) {
+  claim @builds_on(old self)
+  claim @chart.find_point(step.previous) is some(from) and @chart.has_advanced(from, state)
+
   previous = @chart.point(step.previous)
   next = Point { visit: previous.visit, position: previous.position + 1, state }
   _ = @chart.points.position_or_insert(next, step)

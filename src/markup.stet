@@ -28,6 +28,8 @@ pub fn Markup.add_block(edit self, take nodes: List<Node>) -> BlockId {
   BlockId.at(@blocks, @blocks.size - 1)
 }
 
+pub spec fn Markup.nodes(self, block: BlockId) -> [Node] { @blocks.get(Int(block)) else [] }
+
 pub fn Component.title(self) -> Text {
   if @is_page { "page {@name}" } else { "component {@name}" }
 }

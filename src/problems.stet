@@ -35,10 +35,7 @@ pub trait Inspector {
   fault_at_close(self, rules: Rules) -> Fault?
 }
 
-pub fn find<W: Watcher + Inspector + Key + Copy + Owned>(
-  project: Project,
-  start: fn(Component) -> W,
-) -> List<Problem> {
+pub fn find<W: Watcher + Inspector>(project: Project, start: fn(Component) -> W) -> List<Problem> {
   found = explore.explore(project.rules, project.markup, :unknown, start)
   chart = found.chart
 

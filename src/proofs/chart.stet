@@ -1,0 +1,213 @@
+// What proofs say of a chart: the work that it records, and that this stays done as it grows.
+part of chart
+
+// These read the chart as its own methods do, but have an answer for every id.
+
+pub spec fn Chart.find_point(self, id: PointId) -> Point? {
+  if 0 <= Int(id) < @points.size { @points.key_at(Int(id)) } else { none }
+}
+
+pub spec fn Chart.find_visit(self, id: VisitId) -> Visit? {
+  if 0 <= Int(id) < @visits.size { @visits.key_at(Int(id)) } else { none }
+}
+
+pub spec fn Chart.find_context(self, id: ContextId) -> Context? {
+  if 0 <= Int(id) < @contexts.size { @contexts.key_at(Int(id)) } else { none }
+}
+
+pub spec fn Chart.has_entrance(self, id: VisitId, entrance: Entrance) -> Bool {
+  0 <= Int(id) < @visits.size and @visits.value_at(Int(id)).entrances.has(entrance)
+}
+
+pub spec fn Chart.has_end(self, id: VisitId, end: PointId) -> Bool {
+  0 <= Int(id) < @visits.size and @visits.value_at(Int(id)).ends.has(end)
+}
+
+pub spec fn Chart.has_caller(self, id: ContextId, call: PointId) -> Bool {
+  0 <= Int(id) < @contexts.size and @contexts.value_at(Int(id)).callers.has(call)
+}
+
+pub spec fn Chart.slot_point(self, id: ContextId, use: (Text, StateId)) -> PointId? {
+  if 0 <= Int(id) < @contexts.size {
+    @contexts.value_at(Int(id)).slot_points.get(use)
+  } else {
+    none
+  }
+}
+
+pub spec fn Chart.has_rendered(self, call: PointId, use: (Text, StateId)) -> Bool {
+  @calls.get(call) is some(known) and known.rendered_slots.has(use)
+}
+
+pub spec fn Chart.has_passage(self, call: PointId, passage: Passage) -> Bool {
+  @calls.get(call) is some(known) and known.passages.has(passage)
+}
+
+// A point, with what it's in and what comes next.
+pub spec data Place { point: Point, context: ContextId, next: Kind? }
+
+pub spec fn Chart.place(self, id: PointId) -> Place? {
+  point = try @find_point(id)
+  visit = try @find_visit(point.visit)
+  Place {
+    point,
+    context: visit.context,
+    next: @markup.nodes(visit.block).get(point.position)?.kind,
+  }
+}
+
+// Each of these says that some work has been done.
+
+pub spec fn Chart.has_entered(self, visit: Visit, entrance: Entrance) -> Bool {
+  any id: VisitId {
+    @find_visit(id) == visit
+      and @has_entrance(id, entrance)
+      and @points.has(Point { visit: id, position: 0, state: visit.entry })
+  }
+}
+
+pub spec fn Chart.has_entered_block(self, id: PointId, block: BlockId, entry: StateId) -> Bool {
+  @place(id) is some(at) and @has_entered(Visit { context: at.context, block, entry }, :within(id))
+}
+
+pub spec fn Chart.has_advanced(self, from: Point, state: StateId) -> Bool {
+  from.position < Int.max_value()
+    and @points.has(Point { visit: from.visit, position: from.position + 1, state })
+}
+
+pub spec fn Chart.is_at_slot(self, id: PointId, use: (Text, StateId)) -> Bool {
+  @place(id) is some(at) and at.next is some(:slot(name, _)) and use == (name, at.point.state)
+}
+
+pub spec fn Chart.has_entered_fill(self, call: PointId, use: (Text, StateId)) -> Bool {
+  at = @place(call) else return false
+  some(:call(_, fills)) = at.next else return false
+  block = fills.get(use.0) else return false
+  any slot: PointId {
+    @is_at_slot(slot, use)
+      and @has_entered(Visit { context: at.context, block, entry: use.1 }, :fill(call, slot))
+  }
+}
+
+pub spec fn Chart.has_called(self, call: PointId, id: ContextId) -> Bool {
+  at = @place(call) else return false
+  some(:call(name, fills)) = at.next else return false
+  component = @markup.components.get(name) else return false
+  filled_slots = @find_context(id)?.filled_slots else return false
+  @has_caller(id, call)
+    and @has_entered(
+      Visit { context: id, block: component.body, entry: at.point.state },
+      :within(call),
+    )
+    and every slot: Text { filled_slots.has(slot) == fills.has(slot) }
+}
+
+pub spec fn Chart.knows_passages(self, id: ContextId, call: PointId) -> Bool {
+  @find_context(id) is some(context) and every passage: Passage {
+    if @has_passage(call, passage) { context.passages.has(passage) }
+  }
+}
+
+pub spec fn Chart.has_entered_slot(self, id: PointId, slot: Text, fallback: BlockId) -> Bool {
+  at = @place(id) else return false
+  context = @find_context(at.context) else return false
+  filled_slots = context.filled_slots else return true
+  if not filled_slots.has(slot) { return @has_entered_block(id, fallback, at.point.state) }
+  @slot_point(at.context, (slot, at.point.state)) is not none
+    and every passage in context.passages {
+      if passage.slot == slot and passage.entry == at.point.state {
+        @has_advanced(at.point, passage.exit)
+      }
+    }
+}
+
+// Nothing has been changed or removed.
+pub spec fn Chart.includes(self, earlier: Chart) -> Bool {
+  identical(@markup, earlier.markup)
+    and (every point: Point {
+      if earlier.points.has(point) { @points.has(point) }
+    })
+    and (every id: PointId {
+      if earlier.find_point(id) is some(point) { @find_point(id) == point }
+    })
+    and (every id: VisitId {
+      if earlier.find_visit(id) is some(visit) { @find_visit(id) == visit }
+    })
+    and (every id: ContextId {
+      if earlier.find_context(id) is some(context) { @find_context(id) == context }
+    })
+    and (every id: VisitId {
+      every entrance: Entrance {
+        if earlier.has_entrance(id, entrance) { @has_entrance(id, entrance) }
+      }
+    })
+    and (every id: VisitId {
+      every end: PointId {
+        if earlier.has_end(id, end) { @has_end(id, end) }
+      }
+    })
+    and (every id: ContextId {
+      every call: PointId {
+        if earlier.has_caller(id, call) { @has_caller(id, call) }
+      }
+    })
+    and (every id: ContextId {
+      every use: (Text, StateId) {
+        if earlier.slot_point(id, use) is not none { @slot_point(id, use) is not none }
+      }
+    })
+    and (every call: PointId {
+      every use: (Text, StateId) {
+        if earlier.has_rendered(call, use) { @has_rendered(call, use) }
+      }
+    })
+    and (every call: PointId {
+      every passage: Passage {
+        if earlier.has_passage(call, passage) { @has_passage(call, passage) }
+      }
+    })
+}
+
+pub proof fn place_lasts(later: Chart, earlier: Chart, id: PointId) {
+  about later.includes(earlier), earlier.place(id)
+  claim if later.includes(earlier) and earlier.place(id) is not none {
+    identical(later.place(id), earlier.place(id))
+  }
+}
+
+pub proof fn entering_lasts(later: Chart, earlier: Chart, visit: Visit, entrance: Entrance) {
+  about later.includes(earlier), earlier.has_entered(visit, entrance)
+  claim if later.includes(earlier) and earlier.has_entered(visit, entrance) {
+    later.has_entered(visit, entrance)
+  }
+}
+
+pub proof fn entering_a_block_lasts(
+  later: Chart,
+  earlier: Chart,
+  id: PointId,
+  block: BlockId,
+  entry: StateId,
+) {
+  about later.includes(earlier), earlier.has_entered_block(id, block, entry)
+  claim if later.includes(earlier) and earlier.has_entered_block(id, block, entry) {
+    later.has_entered_block(id, block, entry)
+  }
+}
+
+pub proof fn entering_a_fill_lasts(
+  later: Chart,
+  earlier: Chart,
+  call: PointId,
+  use: (Text, StateId),
+) {
+  about later.includes(earlier), earlier.has_entered_fill(call, use)
+  claim if later.includes(earlier) and earlier.has_entered_fill(call, use) {
+    later.has_entered_fill(call, use)
+  }
+}
+
+pub proof fn calling_lasts(later: Chart, earlier: Chart, call: PointId, id: ContextId) {
+  about later.includes(earlier), earlier.has_called(call, id)
+  claim if later.includes(earlier) and earlier.has_called(call, id) { later.has_called(call, id) }
+}
