@@ -84,15 +84,22 @@ pub fn Chart.node_at(self, id: PointId) -> read Node {
 
 // If the point is before an element, returns that element's tag.
 pub fn Chart.opening_tag(self, id: PointId) -> Tag? {
+  claim every tag: Tag { (result == tag) == @opens(id, tag) }
+
   node = try @next_node(id)
   if node.kind is :element(tag, _) { tag } else { none }
 }
 
 // If the point ends an element's children, returns the point before that element.
 pub fn Chart.closing_element(self, id: PointId) -> PointId? {
+  claim (result is not none) == @closes(id)
+
   if @next_node(id) is not none { return none }
-  :within(outer) = try @visit_links(@point(id).visit).entrances.first() else return none
-  if @node_at(outer).kind is :element(_, _) { outer } else { none }
+  for entrance in @visit_links(@point(id).visit).entrances {
+    if entrance is :within(outer) and @node_at(outer).kind is :element(_, _) { return outer }
+  }
+
+  none
 }
 
 // If the point is before a slot of a component that's on its own, returns the slot's name.

@@ -4,16 +4,20 @@
 // A call first enters its component with nothing known about its fills. When the body reaches a
 // slot, the caller renders that fill from that state, and then enters the component again with the
 // passages that it found. All of this runs from queues, so depth costs no stack.
-part proofs/explore
+part proofs/explore, proofs/nothing_missed
 
 import ./chart {
   Call, Chart, Context, ContextId, ContextLinks, Entrance, Passage, Point, PointId, StateId, Step,
   Visit, VisitId, VisitLinks,
 }
 import ./interning { intern }
-import ./markup { BlockId, Component, Markup }
+import ./markup { BlockId, Component, Markup, Node }
 import ./pattern { Tag }
+import ./rendering { Depth, Piece, Use, can_render, renders, renders_one }
 import ./rules { Rules }
+import ./sights {
+  Sight, sees, sees_in, state_after, state_before_fallback, states_after_unknown, states_inside,
+}
 
 // A state machine that reads the rendered elements in document order. It sees no components, so it
 // can't tell whether content was wrapped in one. It must have finitely many states.
@@ -183,7 +187,7 @@ fn Exploration.enter_element(edit self, id: PointId, tag: Tag, children: BlockId
   inners = @state_at(id).inside(@rules, tag)
   for done, inner in inners {
     invariant @builds_on(old self)
-    invariant every earlier in 0..done { @has_entered_children(id, children, inners[earlier]) }
+    invariant every earlier in 0..done { @has_entered_in(id, children, inners[earlier]) }
 
     @enter_block(id, children, @number(inner))
   }
@@ -250,13 +254,15 @@ fn Exploration.enter_component(edit self, call: PointId) {
   prove @chart.has_called(call, context)
   spec entered = self
   slot_points = copy @chart.context_links(context).slot_points
-  prove every use, slot_point in slot_points {
-    not @owes(:find_slot(context, use)) and @chart.is_at_slot(slot_point, use)
+  prove every reached, slot_point in slot_points {
+    not @owes(:find_slot(context, reached)) and @chart.is_at_slot(slot_point, reached)
   }
 
   for (slot, _), slot_point in slot_points {
     invariant @builds_on(entered)
-    invariant every use, _ in slot_points { _rest.has(use) or @chart.has_rendered(call, use) }
+    invariant every reached, _ in slot_points {
+      _rest.has(reached) or @chart.has_rendered(call, reached)
+    }
 
     @enter_fill(call, slot, slot_point)
   }
@@ -269,22 +275,13 @@ fn Exploration.enter_slot(edit self, id: PointId, slot: Text, fallback: BlockId)
     and name == slot
     and block == fallback
   claim @builds_on(old self)
-  claim @chart.has_entered_slot(id, slot, fallback)
+  claim @has_continued(id)
 
   point = @chart.point(id)
   state = point.state
   context_id = @chart.context_at(id)
   context = @chart.context(context_id)
-  filled_slots = context.filled_slots else {
-    for next in @state_at(id).after_unknown(@rules, slot) {
-      invariant @builds_on(old self)
-
-      @advance(Step { previous: id }, @number(next))
-    }
-
-    return @enter_block(id, fallback, @number(@state_at(id).before_unknown_fallback(slot)))
-  }
-
+  filled_slots = context.filled_slots else return @pass_unknown_slot(id, slot, fallback)
   if not filled_slots.has(slot) { return @enter_block(id, fallback, state) }
   passages = context.passages.filter(each => each.entry == state and each.slot == slot)
   for done, passage in passages {
@@ -295,6 +292,23 @@ fn Exploration.enter_slot(edit self, id: PointId, slot: Text, fallback: BlockId)
   }
 
   @tell_callers(id, slot)
+}
+
+fn Exploration.pass_unknown_slot(edit self, id: PointId, slot: Text, fallback: BlockId) {
+  claim @builds_on(old self)
+  claim @has_passed_unknown(id, slot, fallback)
+
+  nexts = @state_at(id).after_unknown(@rules, slot)
+  for done, next in nexts {
+    invariant @builds_on(old self)
+    invariant every earlier in 0..done {
+      @chart.find_point(id) is some(from) and @has_advanced_to(from, nexts[earlier])
+    }
+
+    @advance(Step { previous: id }, @number(next))
+  }
+
+  @enter_block(id, fallback, @number(@state_at(id).before_unknown_fallback(slot)))
 }
 
 // Has each caller render its fill for this slot, unless it was reached in the same state before.

@@ -4,7 +4,9 @@ import ./explore { Exploration, Watcher }
 import ./markup { BlockId, Component }
 import ./pattern { Tag }
 import ./project { Project }
+import ./rendering { Output, Piece, can_render }
 import ./rules { Rules }
+import ./sights { Sight, sees, states_inside }
 import ./source { Location }
 import ./tracing
 
@@ -35,19 +37,123 @@ pub trait Inspector {
   fault_at_close(self, rules: Rules) -> Fault?
 }
 
-pub fn find<W: Watcher + Inspector>(project: Project, start: fn(Component) -> W) -> List<Problem> {
-  found = explore.explore(project.rules, project.markup, :unknown, start)
-  chart = found.chart
+// Whether the inspector reads all of the output without finding a fault, or panicking.
+pub spec fn passes<W: Watcher + Inspector>(start: W, rules: Rules, output: [Piece]) -> Bool {
+  every sight: Sight<W> {
+    if sees(start, rules, output, sight) { is_fine(sight, rules) }
+  }
+}
 
-  // One node can have the same fault in many contexts.
-  var sightings = Map<(BlockId, Int, Fault), List<PointId>>()
+pub spec fn is_fine<W: Watcher + Inspector>(sight: Sight<W>, rules: Rules) -> Bool {
+  match sight {
+    :opening(state, tag) => state.fault_at(rules, tag) returns _
+      and state.fault_at(rules, tag) is none
+      and states_inside(state, rules, tag).size > 0
+    :closing(state) => state.fault_at_close(rules) returns _ and state.fault_at_close(rules) is none
+    :end(_) => true
+  }
+}
+
+pub spec fn always_passes<W: Watcher + Inspector>(
+  project: Project,
+  definition: Component,
+  start: W,
+) -> Bool {
+  every output: Output {
+    if can_render(project.markup, definition, output.pieces) {
+      passes(start, project.rules, output.pieces)
+    }
+  }
+}
+
+spec fn is_fine_at<W: Watcher + Inspector>(found: Exploration<W>, id: PointId) -> Bool {
+  every sight: Sight<W> {
+    if found.shows(id, sight) { is_fine(sight, found.rules) }
+  }
+}
+
+proof fn no_fault_is_missed<W: Watcher + Inspector>(
+  found: Exploration<W>,
+  project: Project,
+  definition: Component,
+  start: W,
+) {
+  require identical(found.chart.markup, project.markup), identical(found.rules, project.rules)
+  require found.is_finished(), found.has_started(definition.body, start)
+  require every id: PointId { is_fine_at(found, id) }
+  claim always_passes(project, definition, start)
+
+  prove every output: Output {
+    if can_render(project.markup, definition, output.pieces) {
+      passes(start, project.rules, output.pieces)
+    }
+  } by {
+    prove every sight: Sight<W> {
+      if sees(start, project.rules, output.pieces, sight) { is_fine(sight, project.rules) }
+    } by {
+      explore.misses_nothing(found, definition, start, output.pieces, sight)
+    }
+  }
+}
+
+// One node can have the same fault in many contexts.
+type Sightings = Map<(BlockId, Int, Fault), List<PointId>>
+
+pub fn find<W: Watcher + Inspector>(project: Project, start: fn(Component) -> W) -> List<Problem> {
+  claim if result.is_empty() {
+    every _, definition in project.markup.components {
+      always_passes(project, definition, start(definition))
+    }
+  }
+
+  found = explore.explore(project.rules, project.markup, :unknown, start)
+  sightings = sightings_in(found)
+  prove every _, definition in project.markup.components {
+    if sightings.is_empty() { always_passes(project, definition, start(definition)) }
+  } by {
+    no_fault_is_missed(found, project, definition, start(definition))
+  }
+
+  if sightings.is_empty() { return [] }
+  problems = problems_of(found.chart, sightings)
+  if problems.is_empty() { panic("some component is responsible for each fault") }
+  problems
+}
+
+fn sightings_in<W: Watcher + Inspector>(found: Exploration<W>) -> Sightings {
+  proved require found.is_finished()
+  claim result.is_empty() == every id: PointId { is_fine_at(found, id) }
+
+  chart = found.chart
+  var sightings: Sightings = Map()
   for number in 0..chart.points.size {
+    invariant sightings.is_empty()
+      == every earlier: PointId { Int(earlier) >= number or is_fine_at(found, earlier) }
+
     id = PointId(number)
-    fault = fault_at(chart, id, found.state_at(id), project.rules) else continue
+    fault = fault_in(found, id) else continue
     point = chart.point(id)
     sightings.get_or_insert((chart.visit(point.visit).block, point.position, fault), []).push(id)
   }
 
+  sightings
+}
+
+fn fault_in<W: Watcher + Inspector>(found: Exploration<W>, id: PointId) -> Fault? {
+  proved require found.is_finished()
+  claim (result is none) == is_fine_at(found, id)
+
+  state = found.state_at(id)
+  prove found.state_of(id) == state and found.has_handled(id)
+  prove found.shows(id, :closing(state)) == found.chart.closes(id)
+  prove if found.chart.place(id)?.next is some(:element(tag, _)) {
+    found.shows(id, :opening(state, tag)) and states_inside(state, found.rules, tag).size > 0
+  }
+
+  fault_at(found.chart, id, state, found.rules)
+}
+
+fn problems_of(chart: Chart, sightings: Sightings) -> List<Problem> {
   var problems = List<Problem>()
   for (_, _, fault), points in sightings {
     var reported = Set<Location>()

@@ -27,16 +27,16 @@ pub spec fn Chart.has_caller(self, id: ContextId, call: PointId) -> Bool {
   0 <= Int(id) < @contexts.size and @contexts.value_at(Int(id)).callers.has(call)
 }
 
-pub spec fn Chart.slot_point(self, id: ContextId, use: (Text, StateId)) -> PointId? {
+pub spec fn Chart.slot_point(self, id: ContextId, reached: (Text, StateId)) -> PointId? {
   if 0 <= Int(id) < @contexts.size {
-    @contexts.value_at(Int(id)).slot_points.get(use)
+    @contexts.value_at(Int(id)).slot_points.get(reached)
   } else {
     none
   }
 }
 
-pub spec fn Chart.has_rendered(self, call: PointId, use: (Text, StateId)) -> Bool {
-  @calls.get(call) is some(known) and known.rendered_slots.has(use)
+pub spec fn Chart.has_rendered(self, call: PointId, reached: (Text, StateId)) -> Bool {
+  @calls.get(call) is some(known) and known.rendered_slots.has(reached)
 }
 
 pub spec fn Chart.has_passage(self, call: PointId, passage: Passage) -> Bool {
@@ -56,14 +56,51 @@ pub spec fn Chart.place(self, id: PointId) -> Place? {
   }
 }
 
+pub spec fn Place.visit_to(self, block: BlockId) -> Visit {
+  Visit { context: @context, block, entry: @point.state }
+}
+
+pub spec fn Chart.id_of(self, point: Point) -> PointId {
+  claim if @points.has(point) { @find_point(result) == point }
+
+  PointId(@points.position(point) else 0)
+}
+
+// Whether `nodes` are the rest of the point's block.
+pub spec fn Chart.is_before(self, point: Point, nodes: [Node]) -> Bool {
+  visit = @find_visit(point.visit) else return false
+  all = @markup.nodes(visit.block)
+  0 <= point.position <= all.size and identical(nodes, all[point.position..])
+}
+
+pub spec fn Chart.is_on_its_own(self, id: ContextId) -> Bool {
+  @find_context(id) is some(context) and context.filled_slots is none
+}
+
+pub spec fn Chart.ends_after(self, entrance: Entrance, end: PointId) -> Bool {
+  @place(end) is some(at) and at.next is none and @has_entrance(at.point.visit, entrance)
+}
+
+pub spec fn Chart.opens(self, id: PointId, tag: Tag) -> Bool {
+  @place(id)?.next is some(:element(opened, _)) and opened == tag
+}
+
+pub spec fn Chart.closes(self, id: PointId) -> Bool {
+  any outer: PointId {
+    @place(outer)?.next is some(:element(_, _)) and @ends_after(:within(outer), id)
+  }
+}
+
 // Each of these says that some work has been done.
 
 pub spec fn Chart.has_entered(self, visit: Visit, entrance: Entrance) -> Bool {
-  any id: VisitId {
-    @find_visit(id) == visit
-      and @has_entrance(id, entrance)
-      and @points.has(Point { visit: id, position: 0, state: visit.entry })
-  }
+  any id: VisitId { @is_entered(id, visit, entrance) }
+}
+
+pub spec fn Chart.is_entered(self, id: VisitId, visit: Visit, entrance: Entrance) -> Bool {
+  @find_visit(id) == visit
+    and @has_entrance(id, entrance)
+    and @points.has(Point { visit: id, position: 0, state: visit.entry })
 }
 
 pub spec fn Chart.has_entered_block(self, id: PointId, block: BlockId, entry: StateId) -> Bool {
@@ -75,17 +112,17 @@ pub spec fn Chart.has_advanced(self, from: Point, state: StateId) -> Bool {
     and @points.has(Point { visit: from.visit, position: from.position + 1, state })
 }
 
-pub spec fn Chart.is_at_slot(self, id: PointId, use: (Text, StateId)) -> Bool {
-  @place(id) is some(at) and at.next is some(:slot(name, _)) and use == (name, at.point.state)
+pub spec fn Chart.is_at_slot(self, id: PointId, reached: (Text, StateId)) -> Bool {
+  @place(id) is some(at) and at.next is some(:slot(name, _)) and reached == (name, at.point.state)
 }
 
-pub spec fn Chart.has_entered_fill(self, call: PointId, use: (Text, StateId)) -> Bool {
+pub spec fn Chart.has_entered_fill(self, call: PointId, reached: (Text, StateId)) -> Bool {
   at = @place(call) else return false
   some(:call(_, fills)) = at.next else return false
-  block = fills.get(use.0) else return false
+  block = fills.get(reached.0) else return false
   any slot: PointId {
-    @is_at_slot(slot, use)
-      and @has_entered(Visit { context: at.context, block, entry: use.1 }, :fill(call, slot))
+    @is_at_slot(slot, reached)
+      and @has_entered(Visit { context: at.context, block, entry: reached.1 }, :fill(call, slot))
   }
 }
 
@@ -111,7 +148,7 @@ pub spec fn Chart.knows_passages(self, id: ContextId, call: PointId) -> Bool {
 pub spec fn Chart.has_entered_slot(self, id: PointId, slot: Text, fallback: BlockId) -> Bool {
   at = @place(id) else return false
   context = @find_context(at.context) else return false
-  filled_slots = context.filled_slots else return true
+  filled_slots = context.filled_slots else return false
   if not filled_slots.has(slot) { return @has_entered_block(id, fallback, at.point.state) }
   @slot_point(at.context, (slot, at.point.state)) is not none
     and every passage in context.passages {
@@ -152,13 +189,13 @@ pub spec fn Chart.includes(self, earlier: Chart) -> Bool {
       }
     })
     and (every id: ContextId {
-      every use: (Text, StateId) {
-        if earlier.slot_point(id, use) is not none { @slot_point(id, use) is not none }
+      every reached: (Text, StateId) {
+        if earlier.slot_point(id, reached) is not none { @slot_point(id, reached) is not none }
       }
     })
     and (every call: PointId {
-      every use: (Text, StateId) {
-        if earlier.has_rendered(call, use) { @has_rendered(call, use) }
+      every reached: (Text, StateId) {
+        if earlier.has_rendered(call, reached) { @has_rendered(call, reached) }
       }
     })
     and (every call: PointId {
@@ -199,11 +236,11 @@ pub proof fn entering_a_fill_lasts(
   later: Chart,
   earlier: Chart,
   call: PointId,
-  use: (Text, StateId),
+  reached: (Text, StateId),
 ) {
-  about later.includes(earlier), earlier.has_entered_fill(call, use)
-  claim if later.includes(earlier) and earlier.has_entered_fill(call, use) {
-    later.has_entered_fill(call, use)
+  about later.includes(earlier), earlier.has_entered_fill(call, reached)
+  claim if later.includes(earlier) and earlier.has_entered_fill(call, reached) {
+    later.has_entered_fill(call, reached)
   }
 }
 

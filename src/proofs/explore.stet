@@ -14,7 +14,7 @@ spec fn Exploration.keeps_up_with(self, call: PointId) -> Bool {
   }
 }
 
-spec fn Exploration.has_entered_children(self, id: PointId, children: BlockId, inner: W) -> Bool {
+spec fn Exploration.has_entered_in(self, id: PointId, children: BlockId, inner: W) -> Bool {
   any entry: StateId {
     @find_state(entry) == inner and @chart.has_entered_block(id, children, entry)
   }
@@ -24,7 +24,19 @@ spec fn Exploration.has_opened(self, id: PointId, tag: Tag, children: BlockId) -
   at = @chart.place(id) else return false
   state = @find_state(at.point.state) else return false
   inners = states_inside(state, @rules, tag)
-  inners.size > 0 and every inner in inners { @has_entered_children(id, children, inner) }
+  inners.size > 0 and every inner in inners { @has_entered_in(id, children, inner) }
+}
+
+spec fn Exploration.has_advanced_to(self, from: Point, next: W) -> Bool {
+  any id: StateId { @find_state(id) == next and @chart.has_advanced(from, id) }
+}
+
+spec fn Exploration.has_passed_unknown(self, id: PointId, slot: Text, fallback: BlockId) -> Bool {
+  from = @chart.find_point(id) else return false
+  state = @find_state(from.state) else return false
+  inner = state_before_fallback(state, slot) else return false
+  @has_entered_in(id, fallback, inner)
+    and every next in states_after_unknown(state, @rules, slot) { @has_advanced_to(from, next) }
 }
 
 // A call is the exception, since it needs more work whenever it gets a new passage.
@@ -37,7 +49,11 @@ spec fn Exploration.has_continued(self, id: PointId) -> Bool {
       @chart.has_entered_block(id, branch.body, at.point.state)
     }
     :repeat(_, body) => @chart.has_entered_block(id, body, at.point.state)
-    :slot(name, fallback) => @chart.has_entered_slot(id, name, fallback)
+    :slot(name, fallback) => if @chart.is_on_its_own(at.context) {
+      @has_passed_unknown(id, name, fallback)
+    } else {
+      @chart.has_entered_slot(id, name, fallback)
+    }
     :call(_, _) => false
   }
 }
@@ -46,7 +62,7 @@ spec fn Exploration.has_closed(self, from: Point, tag: Tag, exit: StateId) -> Bo
   state = @find_state(from.state) else return false
   inner = @find_state(exit) else return false
   next = state_after(state, @rules, tag, inner) else return false
-  any id: StateId { @find_state(id) == next and @chart.has_advanced(from, id) }
+  @has_advanced_to(from, next)
 }
 
 spec fn Exploration.has_left_node(self, id: PointId, exit: StateId) -> Bool {
@@ -56,8 +72,7 @@ spec fn Exploration.has_left_node(self, id: PointId, exit: StateId) -> Bool {
     :element(tag, _) => @has_closed(at.point, tag, exit)
     :repeat(_, _) =>
       @chart.has_advanced(at.point, exit) and @chart.points.has(Point { ..at.point, state: exit })
-    :slot(_, _) => @chart.has_advanced(at.point, exit)
-      or (@chart.find_context(at.context) is some(context) and context.filled_slots is none)
+    :slot(_, _) => @chart.has_advanced(at.point, exit) or @chart.is_on_its_own(at.context)
     :choice(_) | :call(_, _) => @chart.has_advanced(at.point, exit)
   }
 }
@@ -74,22 +89,22 @@ spec fn Exploration.has_left(self, entrance: Entrance, end: PointId) -> Bool {
 
 type Debt =
   | leave(VisitId, Entrance, end: PointId)
-  | find_slot(ContextId, use: (Text, StateId))
-  | tell_caller(ContextId, call: PointId, use: (Text, StateId))
-  | enter_fill(call: PointId, use: (Text, StateId))
+  | find_slot(ContextId, reached: (Text, StateId))
+  | tell_caller(ContextId, call: PointId, reached: (Text, StateId))
+  | enter_fill(call: PointId, reached: (Text, StateId))
 
 spec fn Exploration.owes(self, debt: Debt) -> Bool {
   match debt {
     :leave(visit, entrance, end) => @chart.has_entrance(visit, entrance)
       and @chart.has_end(visit, end)
       and not @has_left(entrance, end)
-    :find_slot(context, use) =>
-      @chart.slot_point(context, use) is some(id) and not @chart.is_at_slot(id, use)
-    :tell_caller(context, call, use) => @chart.has_caller(context, call)
-      and @chart.slot_point(context, use) is not none
-      and not @chart.has_rendered(call, use)
-    :enter_fill(call, use) =>
-      @chart.has_rendered(call, use) and not @chart.has_entered_fill(call, use)
+    :find_slot(context, reached) =>
+      @chart.slot_point(context, reached) is some(id) and not @chart.is_at_slot(id, reached)
+    :tell_caller(context, call, reached) => @chart.has_caller(context, call)
+      and @chart.slot_point(context, reached) is not none
+      and not @chart.has_rendered(call, reached)
+    :enter_fill(call, reached) =>
+      @chart.has_rendered(call, reached) and not @chart.has_entered_fill(call, reached)
   }
 }
 
@@ -103,7 +118,7 @@ spec fn Exploration.owes_nothing(self) -> Bool {
   every debt: Debt { not @owes(debt) }
 }
 
-spec fn Exploration.has_handled(self, id: PointId) -> Bool {
+pub spec fn Exploration.has_handled(self, id: PointId) -> Bool {
   if @chart.place(id)?.next is some(:call(_, _)) { @keeps_up_with(id) } else { @has_continued(id) }
 }
 
@@ -147,14 +162,6 @@ spec fn Exploration.builds_on(self, earlier: Exploration<W>) -> Bool {
   @includes(earlier) and @queues_calls_since(earlier) and every debt: Debt {
     if @owes(debt) { earlier.owes(debt) }
   }
-}
-
-pub spec fn states_inside<W: Watcher>(state: W, rules: Rules, tag: Tag) -> [W] {
-  if state.inside(rules, tag) returns _ { state.inside(rules, tag) } else { [] }
-}
-
-pub spec fn state_after<W: Watcher>(state: W, rules: Rules, tag: Tag, inner: W) -> W? {
-  if state.after(rules, tag, inner) returns _ { state.after(rules, tag, inner) } else { none }
 }
 
 // Work that's done stays done.

@@ -1,0 +1,65 @@
+// What markup can render. Only claims use this, so it's written to be plain and not to run.
+import ./markup { BlockId, Component, Kind, Markup, Node }
+
+// A spec type's own text could be too long to pass to a watcher.
+pub data Name { text: Text }
+
+pub spec type Piece =
+  | element(tag: Name, children: List<Piece>)
+  | unknown(slot: Name, fallback: List<Piece>)  // a slot of a component that's on its own
+  | unfinished  // The rendering hasn't got past here, so whatever follows means nothing.
+
+// The use of the component that's being rendered. Its fills belong to `caller`.
+pub spec type Use = on_its_own | called(fills: Map<Text, BlockId>, caller: Use)
+
+// Whether the nodes can render as `output`, by going no more than `depth` blocks or turns deep.
+pub spec fn renders(markup: Markup, use: Use, nodes: [Node], output: [Piece], depth: Int) -> Bool {
+  decreases (max(depth, 0), nodes.size + 1)
+
+  if output.first() is some(:unfinished) { return true }
+  first = nodes.first() else return output.size == 0
+  any split in 0..=output.size {
+    renders_one(markup, use, first.kind, output[..split], depth)
+      and renders(markup, use, nodes[1..], output[split..], depth)
+  }
+}
+
+pub spec fn renders_one(markup: Markup, use: Use, kind: Kind, output: [Piece], depth: Int) -> Bool {
+  decreases (max(depth, 0), 0)
+
+  if depth <= 0 { return false }
+  match kind {
+    :element(tag, block) => output is [:element(shown, children)]
+      and shown.text == tag
+      and renders(markup, use, markup.nodes(block), children, depth - 1)
+    :choice(branches) => any branch in branches {
+      renders(markup, use, markup.nodes(branch.body), output, depth - 1)
+    }
+    :repeat(_, body) => any split in 0..=output.size {
+      renders(markup, use, markup.nodes(body), output[..split], depth - 1)
+        and (split == output.size or renders_one(markup, use, kind, output[split..], depth - 1))
+    }
+    :slot(name, fallback) => match use {
+      :on_its_own => output is [:unknown(slot, inner)]
+        and slot.text == name
+        and renders(markup, use, markup.nodes(fallback), inner, depth - 1)
+      :called(fills, caller) => if fills.get(name) is some(fill) {
+        renders(markup, caller, markup.nodes(fill), output, depth - 1)
+      } else {
+        renders(markup, use, markup.nodes(fallback), output, depth - 1)
+      }
+    }
+    :call(name, fills) => markup.components.get(name) is some(component)
+      and renders(markup, :called(fills, use), markup.nodes(component.body), output, depth - 1)
+  }
+}
+
+// Unlike an Int or a List of the code's, these have no upper limit.
+pub spec data Output { pieces: List<Piece> }
+pub spec data Depth { levels: Int }
+
+pub spec fn can_render(markup: Markup, definition: Component, output: [Piece]) -> Bool {
+  any depth: Depth {
+    renders(markup, :on_its_own, markup.nodes(definition.body), output, depth.levels)
+  }
+}
