@@ -1,9 +1,48 @@
 // Watches each element's children against its content rule.
-import ./automaton { Automaton }
+part proofs/children
+
+import ./automaton { accepts }
 import ./explore { Watcher }
-import ./pattern { Tag, text_tag }
-import ./problems { Fault, Inspector }
-import ./rules { Rules }
+import ./pattern { Tag, joined, matches, mentions, text_tag }
+import ./problems { Fault, Inspector, is_fine, passes }
+import ./rendering { Piece, is_complete }
+import ./rules { Order, Rules }
+import ./sights { sees, states_inside }
+
+// What this watcher guarantees. `ruler` is the nearest ancestor that isn't transparent, if it has a
+// pattern.
+pub spec fn fit(rules: Rules, ruler: Tag?, output: [Piece]) -> Bool {
+  every piece in output {
+    piece is :element(name, _)
+      and permits(rules, ruler, name.text)
+      and has_its_children(rules, ruler, piece)
+  }
+}
+
+pub spec fn permits(rules: Rules, ruler: Tag?, child: Tag) -> Bool {
+  parent = ruler else return true
+  rules.elements.get(parent)?.content is some(:ordered(order)) and mentions(order.pattern, child)
+}
+
+pub spec fn has_its_children(rules: Rules, ruler: Tag?, piece: Piece) -> Bool {
+  :element(name, children) = piece else return false
+  if name.text == text_tag { return true }
+  rule = rules.elements.get(name.text) else return false
+  match rule.content {
+    :ordered(order) =>
+      matches(order.pattern, joined(tags_of(children), false)) and fit(rules, name.text, children)
+    :transparent => fit(rules, ruler, children)
+    :anything => fit(rules, none, children)
+  }
+}
+
+pub spec fn tags_of(output: [Piece]) -> [Tag] {
+  claim result.size <= output.size
+  claim every at, tag in result { output[at] is :element(name, _) and tag == name.text }
+
+  some(:element(name, _)) = output.first() else return []
+  [name.text] + tags_of(output[1..])
+}
 
 pub type Children =
   | unconstrained  // The parent is unknown, or permits anything.
@@ -12,7 +51,14 @@ pub type Children =
   // wherever the order is lost: after an unknown slot, or after a child that's already a fault.
   | unordered(parent: Tag)
 
-pub fn order_of(rules: Rules, parent: Tag) -> read Automaton {
+pub spec fn Children.ruler(self) -> Tag? {
+  match self {
+    :unconstrained => none
+    :ordered(parent, _) | :unordered(parent) => parent
+  }
+}
+
+pub fn order_of(rules: Rules, parent: Tag) -> read Order {
   :ordered(order) = rules.elements[parent].content else panic("only a pattern gives an order")
   order
 }
@@ -28,12 +74,21 @@ pub Children is Watcher {
   }
 
   fn after(self, rules: Rules, tag: Tag, _inner: Children) -> Children {
+    // No child, not even an illegal one, lets its later siblings off their parent's rule.
+    claim result.ruler() == @ruler()
+
     :ordered(parent, state) = self else return self
-    next = order_of(rules, parent).states[state].next.get(tag) else return :unordered(parent)
+    next =
+      order_of(rules, parent).automaton.states[state].next.get(tag) else return :unordered(parent)
     :ordered(parent, next)
   }
 
-  fn after_unknown(self, _rules: Rules, _slot: Text) -> List<Children> { [@without_order()] }
+  fn after_unknown(self, _rules: Rules, _slot: Text) -> List<Children> {
+    // Nor does an unknown slot, though it leaves their order open.
+    claim result is [next] and next.ruler() == @ruler() and next is not :ordered(_, _)
+
+    [@without_order()]
+  }
 }
 
 pub fn Children.without_order(self) -> Children {
@@ -43,17 +98,18 @@ pub fn Children.without_order(self) -> Children {
 pub Children is Inspector {
   fn fault_at(self, rules: Rules, tag: Tag) -> Fault? {
     match self {
-      :ordered(parent, _) | :unordered(parent) if not rules.elements[parent].children.has(tag) =>
+      :ordered(parent, _) | :unordered(parent) if not order_of(rules, parent).children.has(tag) =>
         :not_permitted(tag, parent)
-      :ordered(parent, state) if not order_of(rules, parent).states[state].next.has(tag) =>
-        :out_of_order(tag, parent)
+      :ordered(parent, state)
+        if not order_of(rules, parent).automaton.states[state].next.has(tag) =>
+          :out_of_order(tag, parent)
       else => none
     }
   }
 
   fn fault_at_close(self, rules: Rules) -> Fault? {
     :ordered(parent, state) = self else return none
-    order = order_of(rules, parent)
+    order = order_of(rules, parent).automaton
     if order.states[state].is_final { none } else { :missing(order.needed(state), parent) }
   }
 }

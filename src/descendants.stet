@@ -1,10 +1,34 @@
 // Watches for descendants that an ancestor forbids.
+part proofs/descendants
+
 import ./chart { PointId }
 import ./explore { Exploration, Watcher }
 import ./pattern { Tag }
-import ./problems { Fault, Inspector }
+import ./problems { Fault, Inspector, passes }
 import ./project { Project }
-import ./rules { Rules }
+import ./rendering { Piece, is_complete }
+import ./rules { Rule, Rules }
+import ./sights { sees }
+
+// What this watcher guarantees: no element has a descendant that its rule forbids.
+pub spec fn has_none_forbidden(rules: Rules, output: [Piece]) -> Bool {
+  every piece in output {
+    if piece is :element(name, children) {
+      has_none_forbidden(rules, children)
+        and if rules.elements.get(name.text) is some(rule) { suits(rule, children) }
+    }
+  }
+}
+
+pub spec fn suits(rule: Rule, descendants: [Piece]) -> Bool {
+  every piece in descendants {
+    if piece is :element(name, children) {
+      not rule.forbidden_descendants.has(name.text)
+        and suits(rule, children)
+        and if rule.only_descendants is some(permitted) { permitted.has(name.text) }
+    }
+  }
+}
 
 // Each state watches one ancestor, or has yet to choose one. Tracking the set of all ancestors
 // would take exponentially many states.
@@ -25,12 +49,32 @@ pub Descendants is Watcher {
     if @ancestor is none and has_limits { [self, Descendants { ancestor: tag }] } else { [self] }
   }
 
-  fn after(self, _rules: Rules, _tag: Tag, _inner: Descendants) -> Descendants { self }
-  fn after_unknown(self, _rules: Rules, _slot: Text) -> List<Descendants> { [self] }
+  fn after(self, _rules: Rules, _tag: Tag, _inner: Descendants) -> Descendants {
+    // An ancestor is still watched after a sibling, and one that has closed no longer is.
+    claim result.ancestor == @ancestor
+
+    self
+  }
+
+  fn after_unknown(self, _rules: Rules, _slot: Text) -> List<Descendants> {
+    // Nor does an unknown slot change the watch.
+    claim result.size == 1 and result[0].ancestor == @ancestor
+
+    [self]
+  }
 }
 
 pub Descendants is Inspector {
   fn fault_at(self, rules: Rules, tag: Tag) -> Fault? {
+    // A tag is a fault just when the watched ancestor forbids it, and the fault names them both.
+    claim if @ancestor is some(above)
+        and rules.elements.get(above) is some(rule)
+        and rule.forbids(tag) {
+      result == :forbidden(tag, above)
+    } else {
+      result is none
+    }
+
     ancestor = try @ancestor
     if rules.elements[ancestor].forbids(tag) { :forbidden(tag, ancestor) } else { none }
   }

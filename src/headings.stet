@@ -1,9 +1,13 @@
 // Watches for skipped heading levels.
+part proofs/headings
+
 import ./explore { Watcher }
 import ./markup { Component }
 import ./pattern { Tag }
-import ./problems { Fault, Inspector }
+import ./problems { Fault, Inspector, passes }
+import ./rendering { Piece, is_complete }
 import ./rules { Rules }
+import ./sights { sees }
 
 // Level 0 is the start of a page.
 pub type Level = Int where 0 <= it <= 6
@@ -16,6 +20,17 @@ pub table level_of(tag: Str) -> Level? {
   "h5" => 5
   "h6" => 6
   else => none
+}
+
+// The levels of a document's headings, in order.
+pub spec fn levels_in(output: [Piece]) -> [Level] {
+  some(:element(name, children)) = output.first() else return []
+  later = levels_in(children) + levels_in(output[1..])
+  if level_of(name.text) is some(level) { [level] + later } else { later }
+}
+
+pub spec fn skips_no_level(levels: [Level]) -> Bool {
+  every at in 1..levels.size { levels[at] - levels[at - 1] <= 1 }
 }
 
 // The level of the last heading, or none if that isn't known.

@@ -1,4 +1,6 @@
 // Finds the faults that a watcher sees, and decides which component is responsible for each.
+part proofs/problems
+
 import ./chart { Chart, ContextId, PointId }
 import ./explore { Exploration, Watcher }
 import ./markup { BlockId, Component }
@@ -62,36 +64,6 @@ pub spec fn always_passes<W: Watcher + Inspector>(
   every output: Output {
     if can_render(project.markup, definition, output.pieces) {
       passes(start, project.rules, output.pieces)
-    }
-  }
-}
-
-spec fn is_fine_at<W: Watcher + Inspector>(found: Exploration<W>, id: PointId) -> Bool {
-  every sight: Sight<W> {
-    if found.shows(id, sight) { is_fine(sight, found.rules) }
-  }
-}
-
-proof fn no_fault_is_missed<W: Watcher + Inspector>(
-  found: Exploration<W>,
-  project: Project,
-  definition: Component,
-  start: W,
-) {
-  require identical(found.chart.markup, project.markup), identical(found.rules, project.rules)
-  require found.is_finished(), found.has_started(definition.body, start)
-  require every id: PointId { is_fine_at(found, id) }
-  claim always_passes(project, definition, start)
-
-  prove every output: Output {
-    if can_render(project.markup, definition, output.pieces) {
-      passes(start, project.rules, output.pieces)
-    }
-  } by {
-    prove every sight: Sight<W> {
-      if sees(start, project.rules, output.pieces, sight) { is_fine(sight, project.rules) }
-    } by {
-      explore.misses_nothing(found, definition, start, output.pieces, sight)
     }
   }
 }

@@ -63,3 +63,9 @@ pub spec fn can_render(markup: Markup, definition: Component, output: [Piece]) -
     renders(markup, :on_its_own, markup.nodes(definition.body), output, depth.levels)
   }
 }
+
+// Whether this is a whole document: nothing but elements, and few enough to fit in memory.
+pub spec fn is_complete(output: [Piece]) -> Bool {
+  output.size <= Size.max_items()
+    and every piece in output { piece is :element(_, children) and is_complete(children) }
+}

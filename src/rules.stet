@@ -1,17 +1,32 @@
 // The rules for which children and descendants each element permits.
-import ./automaton { Automaton }
-import ./pattern { Tag }
+import ./automaton { Automaton, accepts }
+import ./pattern { Pattern, Tag, joined, matches, mentions }
 import ./source { Location }
 
+// A content pattern, in the forms that the check uses.
+pub type Order {
+  pub readonly pattern: ProofOnly<Pattern>,
+  pub readonly automaton: Automaton,
+  pub readonly children: Set<Tag>,
+}
+  claim every tags: [Tag] {
+    accepts(@automaton.states, 0, tags) == matches(@pattern, joined(tags, false))
+  }
+  claim every tag: Tag { @children.has(tag) == mentions(@pattern, tag) }
+
+pub fn Order.of(content: Pattern) -> Order {
+  claim result.pattern == content
+
+  Order { pattern: proof_only(content), automaton: Automaton.of(content), children: content.tags() }
+}
+
 pub type Content =
-  | ordered(Automaton)
+  | ordered(Order)
   | transparent  // whatever its parent permits, in any order
   | anything
 
 pub data Rule {
   content: Content,
-  // The children that an ordered content mentions.
-  children: Set<Tag> = Set(),
   forbidden_descendants: Set<Tag> = Set(),
   // If this is given, every other descendant is forbidden too.
   only_descendants: Set<Tag>? = none,

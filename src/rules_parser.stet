@@ -1,8 +1,7 @@
 // Reads a rules file. README.md describes the format.
 import scan
-import ./automaton { Automaton }
 import ./pattern { Pattern, Tag, optional, text_tag }
-import ./rules { Rule, Rules }
+import ./rules { Order, Rule, Rules }
 import ./source { InputError, Location, max_nesting }
 
 const name_chars =
@@ -98,13 +97,12 @@ fn Parser.content(edit self, edit rule: Rule) {
       fail @input.error_at(start, "this pattern is too large")
     }
 
-    order = Automaton.of(children)
-    if not order.states.any(state => state.is_final) {
+    order = Order.of(children)
+    if not order.automaton.states.any(state => state.is_final) {
       fail @input.error_at(start, "nothing can match this, since adjacent text counts as one #text")
     }
 
     rule.content = :ordered(order)
-    rule.children = children.tags()
   }
 }
 

@@ -9,10 +9,10 @@ fn permits(content: Str, children: Str) -> Bool {
   :ordered(order) = parsed.elements["x"].content else panic("the content is a pattern")
   var state = 0
   for child in children.words() {
-    state = order.states[state].next.get(child) else return false
+    state = order.automaton.states[state].next.get(child) else return false
   }
 
-  order.states[state].is_final
+  order.automaton.states[state].is_final
 }
 
 test "counts bind tighter than sequences, and sequences than choices" {

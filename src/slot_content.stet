@@ -27,7 +27,7 @@ Probe is Watcher {
 
   fn after_unknown(self, rules: Rules, slot: Text) -> List<Probe> {
     :ordered(parent, entry) = @certain() else return [Probe { children: @certain() }]
-    List.filled_by(order_of(rules, parent).states.size, exit => Probe {
+    List.filled_by(order_of(rules, parent).automaton.states.size, exit => Probe {
       children: :ordered(parent, exit),
       guess: Guess { slot, parent, entry, exit },
     })
@@ -68,9 +68,9 @@ fn demands(rules: Rules, facts: Set<Fact>) -> Map<Text, Demand> {
   for fact in facts {
     :placed(slot, place) = fact else continue
     (:ordered(parent, _) | :unordered(parent)) = place else continue
-    var accepted = Automaton.any_order(rules.elements[parent].children)
+    var accepted = Automaton.any_order(order_of(rules, parent).children)
     if place is :ordered(_, entry) {
-      accepted = order_of(rules, parent)
+      accepted = order_of(rules, parent).automaton
         .between(entry, exit => not facts.has(:ruled_out(Guess { slot, parent, entry, exit })))
     }
 
