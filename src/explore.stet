@@ -4,7 +4,7 @@
 // A call first enters its component with nothing known about its fills. When the body reaches a
 // slot, the caller renders that fill from that state, and then enters the component again with the
 // passages that it found. All of this runs from queues, so depth costs no stack.
-part proofs/explore, proofs/nothing_missed
+part proofs/explore, proofs/nothing_missed, proofs/reasons
 
 import ./chart {
   Call, Chart, Context, ContextId, ContextLinks, Entrance, Passage, Point, PointId, StateId, Step,
@@ -41,6 +41,7 @@ pub type Exploration<W: Watcher> {
   pub readonly rules: read Rules,
   states: Set<W> = Set(),
   calls_with_new_passages: Set<PointId> = Set(),
+  starts: ProofOnly<List<Visit>> = proof_only([]),
 }
 
 // What's in the slots of the component that a rendering starts from.
@@ -53,7 +54,7 @@ pub fn explore<W: Watcher>(
   start: fn(Component) -> W,
 ) -> Exploration<W> {
   claim identical(result.chart.markup, markup) and identical(result.rules, rules)
-  claim result.is_finished()
+  claim result.is_finished() and result.has_reasons()
   claim if root_slots is :unknown {
     every _, component in markup.components { result.has_started(component.body, start(component)) }
   }
@@ -61,7 +62,7 @@ pub fn explore<W: Watcher>(
   var exploration = Exploration<W> { chart: Chart { markup }, rules }
   for name, component in markup.components {
     invariant identical(exploration.chart.markup, markup) and identical(exploration.rules, rules)
-    invariant exploration.owes_nothing()
+    invariant exploration.owes_nothing() and exploration.has_reasons()
     invariant if root_slots is :unknown {
       every key, each in markup.components {
         _rest.has(key) or exploration.has_started(each.body, start(each))
@@ -76,14 +77,23 @@ pub fn explore<W: Watcher>(
 }
 
 fn Exploration.add_root(edit self, name: Str, body: BlockId, slots: RootSlots, state: W) {
+  proved require @has_reasons()
   claim @builds_on(old self)
   claim if slots is :unknown { @has_started(body, state) }
 
   entry = @number(state)
   filled_slots: List<Text>? = if slots is :unknown { none } else { [] }
   context = @add_context(Context { component: name, body, entry, filled_slots })
-  root = @add_visit(Visit { context, block: body, entry })
+  visit = Visit { context, block: body, entry }
+  spec before = self
+  @starts = proof_only(@starts + [visit])
+  prove @includes(before)
+  prove @builds_on(before)
+  root = @add_visit(visit)
+  spec rooted = self
   @chart.roots[name] = root
+  prove @includes(rooted)
+  prove @builds_on(rooted)
   prove if slots is :unknown {
     @is_start(Point { visit: root, position: 0, state: entry }, body, state)
   }
@@ -94,6 +104,7 @@ pub fn Exploration.state_at(self, id: PointId) -> read W {
 }
 
 fn Exploration.number(edit self, state: W) -> StateId {
+  proved require @has_reasons()
   claim @builds_on(old self)
   claim @find_state(result) == state
 
@@ -101,6 +112,7 @@ fn Exploration.number(edit self, state: W) -> StateId {
 }
 
 fn Exploration.add_context(edit self, context: Context) -> ContextId {
+  proved require @has_reasons()
   claim @builds_on(old self)
   claim @chart.find_context(result) == context
 
@@ -108,24 +120,36 @@ fn Exploration.add_context(edit self, context: Context) -> ContextId {
 }
 
 fn Exploration.add_visit(edit self, visit: Visit) -> VisitId {
+  proved require @has_reasons(), @may_visit(visit, @chart.points.size)
   claim @builds_on(old self)
   claim @chart.find_visit(result) == visit
   claim @chart.points.has(Point { visit: result, position: 0, state: visit.entry })
 
   id = VisitId(@chart.visits.position_or_insert(visit, VisitLinks {}))
-  _ = @chart.points.position_or_insert(Point { visit: id, position: 0, state: visit.entry }, none)
+  prove @includes(old self)
+  prove @builds_on(old self)
+  @add_point(Point { visit: id, position: 0, state: visit.entry }, none)
   id
+}
+
+fn Exploration.add_point(edit self, point: Point, step: Step?) {
+  proved require @has_reasons(), @has_reason(point, @chart.points.size)
+  claim @builds_on(old self)
+  claim @chart.points.has(point)
+
+  _ = @chart.points.position_or_insert(point, step)
+  prove @includes(old self)
 }
 
 // The chart's points are their own queue. Calls wait until it's empty, so that passages that are
 // found together make only one new context.
 fn Exploration.run(edit self) {
-  proved require @owes_nothing()
+  proved require @owes_nothing() and @has_reasons()
   claim @includes(old self) and @is_finished()
 
   var done = 0
   while done < @chart.points.size or not @calls_with_new_passages.is_empty() {
-    invariant @includes(old self) and @owes_nothing()
+    invariant @includes(old self) and @owes_nothing() and @has_reasons()
     invariant every id: PointId {
       if 0 <= Int(id) < done { @has_handled(id) }
     }
@@ -140,15 +164,15 @@ fn Exploration.run(edit self) {
 }
 
 fn Exploration.enter_waiting_calls(edit self) {
-  proved require @owes_nothing()
-  claim @includes(old self) and @owes_nothing()
+  proved require @owes_nothing() and @has_reasons()
+  claim @includes(old self) and @owes_nothing() and @has_reasons()
   claim every id: PointId {
     if (old self).has_handled(id) { @has_handled(id) }
   }
 
   waiting = replace(edit @calls_with_new_passages, Set())
   spec emptied = self
-  prove @includes(old self) and @owes_nothing()
+  prove @includes(old self) and @owes_nothing() and @has_reasons()
   for call in waiting {
     invariant @builds_on(emptied)
     invariant every each in waiting { _rest.has(each) or @keeps_up_with(each) }
@@ -158,7 +182,7 @@ fn Exploration.enter_waiting_calls(edit self) {
 }
 
 fn Exploration.continue_from(edit self, id: PointId) {
-  proved require @owes_nothing()
+  proved require @has_reasons()
   claim @builds_on(old self)
   claim @has_handled(id)
 
@@ -181,6 +205,7 @@ fn Exploration.continue_from(edit self, id: PointId) {
 }
 
 fn Exploration.enter_element(edit self, id: PointId, tag: Tag, children: BlockId) {
+  proved require @has_reasons(), @chart.place(id)?.next == :element(tag, children)
   claim @builds_on(old self)
   claim if (old self).chart.place(id) is not none { @has_opened(id, tag, children) }
 
@@ -194,6 +219,9 @@ fn Exploration.enter_element(edit self, id: PointId, tag: Tag, children: BlockId
 }
 
 fn Exploration.enter_block(edit self, id: PointId, block: BlockId, entry: StateId) {
+  proved require @has_reasons(),
+    @chart.place(id) is some(at)
+      and @leads_into(:within(id), Visit { context: at.context, block, entry }, @chart.points.size)
   claim @builds_on(old self)
   claim @chart.has_entered_block(id, block, entry)
 
@@ -201,11 +229,17 @@ fn Exploration.enter_block(edit self, id: PointId, block: BlockId, entry: StateI
 }
 
 fn Exploration.enter(edit self, visit: Visit, entrance: Entrance) {
+  proved require @has_reasons(), @leads_into(entrance, visit, @chart.points.size)
   claim @builds_on(old self)
   claim @chart.has_entered(visit, entrance)
 
   id = @add_visit(visit)
+  spec visited = self
   @chart.visit_links(id).entrances.push(entrance)
+  prove @includes(visited)
+  prove @includes(old self)
+  prove @explains(:entrance(id, entrance))
+  prove @has_reasons()
   spec linked = self
   prove @includes(old self)
   ends = copy @chart.visit_links(id).ends
@@ -213,11 +247,13 @@ fn Exploration.enter(edit self, visit: Visit, entrance: Entrance) {
     invariant @builds_on(linked)
     invariant every earlier in 0..done { @has_left(entrance, ends[earlier]) }
 
+    prove linked.explains(:end(id, end))
     @leave(entrance, end)
   }
 }
 
 fn Exploration.end_visit(edit self, end: PointId) {
+  proved require @has_reasons(), @chart.visit_ended_by(end) is not none
   claim @builds_on(old self)
   claim @chart.find_point(end) is some(point) and @chart.has_end(point.visit, end)
 
@@ -230,12 +266,13 @@ fn Exploration.end_visit(edit self, end: PointId) {
     invariant @builds_on(linked)
     invariant every earlier in 0..done { @has_left(entrances[earlier], end) }
 
+    prove @explains(:entrance(id, entrance))
     @leave(entrance, end)
   }
 }
 
 fn Exploration.enter_component(edit self, call: PointId) {
-  proved require @owes_nothing()
+  proved require @has_reasons()
   claim @builds_on(old self)
   claim @keeps_up_with(call)
 
@@ -246,7 +283,16 @@ fn Exploration.enter_component(edit self, call: PointId) {
   filled_slots = fills.keys().sorted()
   context = @add_context(Context { component: name, body, entry, filled_slots, passages })
 
+  prove every passage in @chart.context(context).passages {
+    (old self).explains(:passage(call, passage))
+  }
+
+  prove @chart.is_use(call, context, @chart.points.size)
+  spec before = self
   @chart.context_links(context).callers.push(call)
+  prove @includes(before)
+  prove @explains(:caller(context, call))
+  prove @has_reasons()
   spec linked = self
   prove @includes(old self)
   prove @chart.knows_passages(context, call)
@@ -255,7 +301,7 @@ fn Exploration.enter_component(edit self, call: PointId) {
   spec entered = self
   slot_points = copy @chart.context_links(context).slot_points
   prove every reached, slot_point in slot_points {
-    not @owes(:find_slot(context, reached)) and @chart.is_at_slot(slot_point, reached)
+    @explains(:slot_point(context, reached, slot_point))
   }
 
   for (slot, _), slot_point in slot_points {
@@ -271,9 +317,8 @@ fn Exploration.enter_component(edit self, call: PointId) {
 }
 
 fn Exploration.enter_slot(edit self, id: PointId, slot: Text, fallback: BlockId) {
-  proved require @chart.place(id)?.next is some(:slot(name, block))
-    and name == slot
-    and block == fallback
+  proved require @has_reasons()
+  proved require @chart.place(id)?.next == :slot(slot, fallback)
   claim @builds_on(old self)
   claim @has_continued(id)
 
@@ -295,6 +340,10 @@ fn Exploration.enter_slot(edit self, id: PointId, slot: Text, fallback: BlockId)
 }
 
 fn Exploration.pass_unknown_slot(edit self, id: PointId, slot: Text, fallback: BlockId) {
+  proved require @has_reasons(),
+    @chart.place(id) is some(at)
+      and at.next == :slot(slot, fallback)
+      and @chart.is_on_its_own(at.context)
   claim @builds_on(old self)
   claim @has_passed_unknown(id, slot, fallback)
 
@@ -313,6 +362,7 @@ fn Exploration.pass_unknown_slot(edit self, id: PointId, slot: Text, fallback: B
 
 // Has each caller render its fill for this slot, unless it was reached in the same state before.
 fn Exploration.tell_callers(edit self, id: PointId, slot: Text) {
+  proved require @has_reasons()
   proved require @chart.place(id)?.next is some(:slot(name, _)) and name == slot
   claim @builds_on(old self)
   claim @chart.place(id) is some(at)
@@ -330,11 +380,14 @@ fn Exploration.tell_callers(edit self, id: PointId, slot: Text) {
     invariant @builds_on(linked)
     invariant every earlier in 0..done { @chart.has_rendered(callers[earlier], (slot, state)) }
 
+    prove linked.chart.place(id) is some(at) and @explains(:caller(at.context, call))
     @enter_fill(call, slot, id)
   }
 }
 
 fn Exploration.enter_fill(edit self, call: PointId, slot: Text, slot_point: PointId) {
+  proved require @has_reasons(),
+    @chart.place(slot_point) is some(at) and @chart.is_use(call, at.context, @chart.points.size)
   proved require @chart.place(slot_point)?.next is some(:slot(name, _)) and name == slot
   claim @builds_on(old self)
   claim @chart.find_point(slot_point) is some(point)
@@ -344,10 +397,13 @@ fn Exploration.enter_fill(edit self, call: PointId, slot: Text, slot_point: Poin
   if not @chart.calls.get_or_insert(call, Call {}).rendered_slots.put((slot, entry)) { return }
   :call(_, fills) = @chart.node_at(call).kind else panic("the point is at a call")
   visit = Visit { context: @chart.context_at(call), block: fills[slot], entry }
+  prove @includes(old self)
+  prove @has_reasons()
   @enter(visit, :fill(call, slot_point))
 }
 
 fn Exploration.leave(edit self, entrance: Entrance, end: PointId) {
+  proved require @has_reasons(), @returns_to(entrance, end, @chart.points.size)
   claim @builds_on(old self)
   claim @has_left(entrance, end)
 
@@ -364,6 +420,7 @@ fn Exploration.leave(edit self, entrance: Entrance, end: PointId) {
 }
 
 fn Exploration.leave_node(edit self, id: PointId, end: PointId) {
+  proved require @has_reasons(), @returns_to(:within(id), end, @chart.points.size)
   claim @builds_on(old self)
   claim @has_left(:within(id), end)
 
@@ -375,8 +432,11 @@ fn Exploration.leave_node(edit self, id: PointId, end: PointId) {
       @advance(step, @number(next))
     }
     :repeat(_, _) => {
+      prove @may_pass(id, exit, @chart.points.size)
       @advance(step, exit)
-      _ = @chart.points.position_or_insert(Point { ..@chart.point(id), state: exit }, step)
+      again = Point { ..@chart.point(id), state: exit }
+      prove @steps_to(id, again, @chart.points.size)
+      @add_point(again, step)
     }
     // An unknown slot's fallback is checked, but what follows can't count on it.
     :slot(_, _) if @chart.unknown_slot(id) is not none => {}
@@ -385,10 +445,12 @@ fn Exploration.leave_node(edit self, id: PointId, end: PointId) {
 }
 
 fn Exploration.advance(edit self, step: Step, state: StateId) {
+  proved require @has_reasons(), @may_pass(step.previous, state, @chart.points.size)
   claim @builds_on(old self)
   claim @chart.find_point(step.previous) is some(from) and @chart.has_advanced(from, state)
 
   previous = @chart.point(step.previous)
   next = Point { visit: previous.visit, position: previous.position + 1, state }
-  _ = @chart.points.position_or_insert(next, step)
+  prove @steps_to(step.previous, next, @chart.points.size)
+  @add_point(next, step)
 }

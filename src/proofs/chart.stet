@@ -161,6 +161,7 @@ pub spec fn Chart.has_entered_slot(self, id: PointId, slot: Text, fallback: Bloc
 // Nothing has been changed or removed.
 pub spec fn Chart.includes(self, earlier: Chart) -> Bool {
   identical(@markup, earlier.markup)
+    and @points.size >= earlier.points.size
     and (every point: Point {
       if earlier.points.has(point) { @points.has(point) }
     })
@@ -247,4 +248,80 @@ pub proof fn entering_a_fill_lasts(
 pub proof fn calling_lasts(later: Chart, earlier: Chart, call: PointId, id: ContextId) {
   about later.includes(earlier), earlier.has_called(call, id)
   claim if later.includes(earlier) and earlier.has_called(call, id) { later.has_called(call, id) }
+}
+
+// These are for the reasons that a chart has. They only involve the points below `bound`.
+
+pub spec fn Chart.body_of(self, id: ContextId) -> Visit? {
+  context = try @find_context(id)
+  Visit { context: id, block: context.body, entry: context.entry }
+}
+
+pub spec fn Chart.visit_ended_by(self, end: PointId) -> Visit? {
+  at = try @place(end)
+  if at.next is none { @find_visit(at.point.visit) } else { none }
+}
+
+pub spec fn Chart.fill_of(self, call: PointId, slot: Text, entry: StateId) -> Visit? {
+  at = try @place(call)
+  some(:call(_, fills)) = at.next else return none
+  Visit { context: at.context, block: try fills.get(slot), entry }
+}
+
+pub spec fn Chart.offers(self, call: PointId, passage: Passage, bound: Int) -> Bool {
+  any end: PointId { Int(end) < bound and @ends_passage(end, call, passage) }
+}
+
+pub spec fn Chart.ends_passage(self, end: PointId, call: PointId, passage: Passage) -> Bool {
+  @fill_of(call, passage.slot, passage.entry) is some(visit)
+    and @visit_ended_by(end) == visit
+    and @find_point(end)?.state == passage.exit
+}
+
+pub spec fn Chart.is_use(self, call: PointId, id: ContextId, bound: Int) -> Bool {
+  at = @place(call) else return false
+  some(:call(name, fills)) = at.next else return false
+  context = @find_context(id) else return false
+  filled_slots = context.filled_slots else return false
+  Int(call) < bound
+    and @markup.components.get(name)?.body == context.body
+    and context.entry == at.point.state
+    and (every slot: Text { filled_slots.has(slot) == fills.has(slot) })
+    and every passage in context.passages { @offers(call, passage, bound) }
+}
+
+pub spec fn Chart.is_fill(self, call: PointId, slot: PointId, visit: Visit, bound: Int) -> Bool {
+  at = @place(slot) else return false
+  some(:slot(name, _)) = at.next else return false
+  @is_use(call, at.context, bound) and @fill_of(call, name, at.point.state) == visit
+}
+
+pub proof fn an_offer_lasts(
+  later: Chart,
+  earlier: Chart,
+  call: PointId,
+  passage: Passage,
+  low: Int,
+  high: Int,
+) {
+  about later.includes(earlier),
+    earlier.offers(call, passage, low),
+    later.offers(call, passage, high)
+  claim if later.includes(earlier) and low <= high and earlier.offers(call, passage, low) {
+    later.offers(call, passage, high)
+  }
+}
+
+pub proof fn a_use_lasts(
+  later: Chart,
+  earlier: Chart,
+  call: PointId,
+  id: ContextId,
+  low: Int,
+  high: Int,
+) {
+  about later.includes(earlier), earlier.is_use(call, id, low), later.is_use(call, id, high)
+  claim if later.includes(earlier) and low <= high and earlier.is_use(call, id, low) {
+    later.is_use(call, id, high)
+  }
 }

@@ -89,7 +89,6 @@ spec fn Exploration.has_left(self, entrance: Entrance, end: PointId) -> Bool {
 
 type Debt =
   | leave(VisitId, Entrance, end: PointId)
-  | find_slot(ContextId, reached: (Text, StateId))
   | tell_caller(ContextId, call: PointId, reached: (Text, StateId))
   | enter_fill(call: PointId, reached: (Text, StateId))
 
@@ -98,8 +97,6 @@ spec fn Exploration.owes(self, debt: Debt) -> Bool {
     :leave(visit, entrance, end) => @chart.has_entrance(visit, entrance)
       and @chart.has_end(visit, end)
       and not @has_left(entrance, end)
-    :find_slot(context, reached) =>
-      @chart.slot_point(context, reached) is some(id) and not @chart.is_at_slot(id, reached)
     :tell_caller(context, call, reached) => @chart.has_caller(context, call)
       and @chart.slot_point(context, reached) is not none
       and not @chart.has_rendered(call, reached)
@@ -109,9 +106,12 @@ spec fn Exploration.owes(self, debt: Debt) -> Bool {
 }
 
 spec fn Exploration.includes(self, earlier: Exploration<W>) -> Bool {
-  @chart.includes(earlier.chart) and identical(@rules, earlier.rules) and every id: StateId {
-    if earlier.find_state(id) is some(state) { @find_state(id) == state }
-  }
+  @chart.includes(earlier.chart)
+    and identical(@rules, earlier.rules)
+    and (every visit in earlier.starts { @starts.has(visit) })
+    and every id: StateId {
+      if earlier.find_state(id) is some(state) { @find_state(id) == state }
+    }
 }
 
 spec fn Exploration.owes_nothing(self) -> Bool {
@@ -159,7 +159,7 @@ spec fn Exploration.queues_calls_since(self, earlier: Exploration<W>) -> Bool {
 
 // What each step of the search claims.
 spec fn Exploration.builds_on(self, earlier: Exploration<W>) -> Bool {
-  @includes(earlier) and @queues_calls_since(earlier) and every debt: Debt {
+  @includes(earlier) and @has_reasons() and @queues_calls_since(earlier) and every debt: Debt {
     if @owes(debt) { earlier.owes(debt) }
   }
 }
