@@ -5,7 +5,7 @@ import ./headings { Headings }
 import ./markup { Component }
 import ./problems { Problem, always_passes }
 import ./project { Project }
-import ./rendering { Output, Piece, can_render, is_complete }
+import ./rendering { Piece, Rendering, can_render, is_complete }
 import ./rules { Rules }
 
 // Whether a document keeps every rule. Only a page is known to have no heading before it.
@@ -17,8 +17,8 @@ pub spec fn is_legal(rules: Rules, document: [Piece], is_page: Bool) -> Bool {
 
 pub spec fn renders_only_legally(project: Project) -> Bool {
   every _, definition in project.markup.components {
-    every output: Output {
-      if can_render(project.markup, definition, output.pieces) and is_complete(output.pieces) {
+    every output: Rendering {
+      if can_render(project.markup, definition, output) and is_complete(output.pieces) {
         is_legal(project.rules, output.pieces, definition.is_page)
       }
     }
@@ -44,7 +44,9 @@ pub fn find_problems(project: Project) -> List<Problem> {
   // heading level, whatever its conditions and loops do, and however many slots its content passes
   // through.
   claim if result.is_empty() { renders_only_legally(project) } by { faultless_is_legal(project) }
-  claim if result.is_empty() { is_faultless(project) }
+
+  // And there are no false alarms: a problem is a fault that a watcher finds in some rendering.
+  claim result.is_empty() == is_faultless(project)
 
   found = problems.find(project, _ => Children.unconstrained)
     + problems.find(project, _ => Descendants {})
@@ -56,9 +58,9 @@ proof fn faultless_is_legal(project: Project) {
   claim if is_faultless(project) { renders_only_legally(project) }
 
   prove every _, definition in project.markup.components {
-    every output: Output {
+    every output: Rendering {
       if passes_every_watcher(project, definition)
-          and can_render(project.markup, definition, output.pieces)
+          and can_render(project.markup, definition, output)
           and is_complete(output.pieces) {
         is_legal(project.rules, output.pieces, definition.is_page)
       }

@@ -4,7 +4,7 @@
 // A call first enters its component with nothing known about its fills. When the body reaches a
 // slot, the caller renders that fill from that state, and then enters the component again with the
 // passages that it found. All of this runs from queues, so depth costs no stack.
-part proofs/explore, proofs/nothing_missed, proofs/reasons
+part proofs/explore, proofs/nothing_missed, proofs/reasons, proofs/nothing_invented
 
 import ./chart {
   Call, Chart, Context, ContextId, ContextLinks, Entrance, Passage, Point, PointId, StateId, Step,
@@ -13,10 +13,11 @@ import ./chart {
 import ./interning { intern }
 import ./markup { BlockId, Component, Markup, Node }
 import ./pattern { Tag }
-import ./rendering { Depth, Piece, Use, can_render, renders, renders_one }
+import ./rendering { Piece, Use, can_render, renders, renders_one }
 import ./rules { Rules }
 import ./sights {
-  Sight, sees, sees_in, state_after, state_before_fallback, states_after_unknown, states_inside,
+  Scene, Sight, can_see, can_see_in, sees, sees_in, state_after, state_before_fallback,
+  states_after_unknown, states_inside,
 }
 
 // A state machine that reads the rendered elements in document order. It sees no components, so it
@@ -41,7 +42,7 @@ pub type Exploration<W: Watcher> {
   pub readonly rules: read Rules,
   states: Set<W> = Set(),
   calls_with_new_passages: Set<PointId> = Set(),
-  starts: ProofOnly<List<Visit>> = proof_only([]),
+  pub readonly starts: ProofOnly<List<Visit>> = proof_only([]),
 }
 
 // What's in the slots of the component that a rendering starts from.
@@ -59,6 +60,11 @@ pub fn explore<W: Watcher>(
     every _, component in markup.components { result.has_started(component.body, start(component)) }
   }
 
+  claim if root_slots is :unknown { result.starts_on_their_own() }
+  claim every visit in result.starts {
+    any _, each in markup.components { result.starts_with(visit, each.body, start(each)) }
+  }
+
   var exploration = Exploration<W> { chart: Chart { markup }, rules }
   for name, component in markup.components {
     invariant identical(exploration.chart.markup, markup) and identical(exploration.rules, rules)
@@ -67,6 +73,11 @@ pub fn explore<W: Watcher>(
       every key, each in markup.components {
         _rest.has(key) or exploration.has_started(each.body, start(each))
       }
+    }
+
+    invariant if root_slots is :unknown { exploration.starts_on_their_own() }
+    invariant every visit in exploration.starts {
+      any _, each in markup.components { exploration.starts_with(visit, each.body, start(each)) }
     }
 
     exploration.add_root(name, component.body, root_slots, start(component))
@@ -80,6 +91,8 @@ fn Exploration.add_root(edit self, name: Str, body: BlockId, slots: RootSlots, s
   proved require @has_reasons()
   claim @builds_on(old self)
   claim if slots is :unknown { @has_started(body, state) }
+  claim if slots is :unknown and (old self).starts_on_their_own() { @starts_on_their_own() }
+  claim every visit in @starts { (old @starts).has(visit) or @starts_with(visit, body, state) }
 
   entry = @number(state)
   filled_slots: List<Text>? = if slots is :unknown { none } else { [] }

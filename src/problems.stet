@@ -1,12 +1,12 @@
 // Finds the faults that a watcher sees, and decides which component is responsible for each.
 part proofs/problems
 
-import ./chart { Chart, ContextId, PointId }
+import ./chart { Chart, ContextId, PointId, Visit }
 import ./explore { Exploration, Watcher }
 import ./markup { BlockId, Component }
 import ./pattern { Tag }
 import ./project { Project }
-import ./rendering { Output, Piece, can_render }
+import ./rendering { Piece, Rendering, can_render }
 import ./rules { Rules }
 import ./sights { Sight, sees, states_inside }
 import ./source { Location }
@@ -61,8 +61,8 @@ pub spec fn always_passes<W: Watcher + Inspector>(
   definition: Component,
   start: W,
 ) -> Bool {
-  every output: Output {
-    if can_render(project.markup, definition, output.pieces) {
+  every output: Rendering {
+    if can_render(project.markup, definition, output) {
       passes(start, project.rules, output.pieces)
     }
   }
@@ -72,10 +72,8 @@ pub spec fn always_passes<W: Watcher + Inspector>(
 type Sightings = Map<(BlockId, Int, Fault), List<PointId>>
 
 pub fn find<W: Watcher + Inspector>(project: Project, start: fn(Component) -> W) -> List<Problem> {
-  claim if result.is_empty() {
-    every _, definition in project.markup.components {
-      always_passes(project, definition, start(definition))
-    }
+  claim result.is_empty() == every _, definition in project.markup.components {
+    always_passes(project, definition, start(definition))
   }
 
   found = explore.explore(project.rules, project.markup, :unknown, start)
@@ -87,6 +85,7 @@ pub fn find<W: Watcher + Inspector>(project: Project, start: fn(Component) -> W)
   }
 
   if sightings.is_empty() { return [] }
+  proof no_fault_is_invented(found, project)
   problems = problems_of(found.chart, sightings)
   if problems.is_empty() { panic("some component is responsible for each fault") }
   problems

@@ -1,4 +1,6 @@
 // What markup can render. Only claims use this, so it's written to be plain and not to run.
+part proofs/rendering
+
 import ./markup { BlockId, Component, Kind, Markup, Node }
 
 // A spec type's own text could be too long to pass to a watcher.
@@ -54,14 +56,15 @@ pub spec fn renders_one(markup: Markup, use: Use, kind: Kind, output: [Piece], d
   }
 }
 
-// Unlike an Int or a List of the code's, these have no upper limit.
-pub spec data Output { pieces: List<Piece> }
-pub spec data Depth { levels: Int }
+// Neither its size nor its depth has a limit.
+pub spec data Rendering { pieces: List<Piece>, depth: Int }
 
-pub spec fn can_render(markup: Markup, definition: Component, output: [Piece]) -> Bool {
-  any depth: Depth {
-    renders(markup, :on_its_own, markup.nodes(definition.body), output, depth.levels)
-  }
+pub spec fn Rendering.then(self, rest: Rendering, extra_depth: Int) -> Rendering {
+  Rendering { pieces: @pieces + rest.pieces, depth: max(@depth, rest.depth) + extra_depth }
+}
+
+pub spec fn can_render(markup: Markup, definition: Component, output: Rendering) -> Bool {
+  renders(markup, :on_its_own, markup.nodes(definition.body), output.pieces, output.depth)
 }
 
 // Whether this is a whole document: nothing but elements, and few enough to fit in memory.

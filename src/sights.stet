@@ -1,7 +1,10 @@
 // What a watcher sees as it reads one rendering. Only claims use this.
+part proofs/sights
+
 import ./explore { Watcher }
+import ./markup { BlockId, Kind, Markup, Node }
 import ./pattern { Tag }
-import ./rendering { Name, Piece }
+import ./rendering { Name, Piece, Rendering, Use, renders, renders_one }
 import ./rules { Rules }
 
 pub type Sight<W> =
@@ -58,32 +61,5 @@ pub spec fn state_before_fallback<W: Watcher>(state: W, slot: Text) -> W? {
     state.before_unknown_fallback(slot)
   } else {
     none
-  }
-}
-
-// Reading an output is reading its first part, and then the rest.
-pub proof fn sees_in_two_parts<W: Watcher>(
-  state: W,
-  rules: Rules,
-  first: [Piece],
-  rest: [Piece],
-  sight: Sight<W>,
-) {
-  decreases first.size
-  claim sees(state, rules, first + rest, sight)
-    == ((sight is not :end(_) and sees(state, rules, first, sight)) or any middle: W {
-      sees(state, rules, first, :end(middle)) and sees(middle, rules, rest, sight)
-    })
-
-  if first.size > 0 {
-    prove (first + rest)[1..] == first[1..] + rest
-    prove every next: W {
-      sees(next, rules, first[1..] + rest, sight)
-        == ((sight is not :end(_) and sees(next, rules, first[1..], sight)) or any middle: W {
-          sees(next, rules, first[1..], :end(middle)) and sees(middle, rules, rest, sight)
-        })
-    } by {
-      sees_in_two_parts(next, rules, first[1..], rest, sight)
-    }
   }
 }

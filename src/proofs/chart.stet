@@ -257,6 +257,15 @@ pub spec fn Chart.body_of(self, id: ContextId) -> Visit? {
   Visit { context: id, block: context.body, entry: context.entry }
 }
 
+pub spec fn Chart.visit_of(self, id: PointId) -> Visit? { @find_visit((try @find_point(id)).visit) }
+
+pub spec fn Chart.rest_of_block(self, id: PointId) -> [Node] {
+  position = @find_point(id)?.position else return []
+  block = @visit_of(id)?.block else return []
+  nodes = @markup.nodes(block)
+  if 0 <= position <= nodes.size { nodes[position..] } else { [] }
+}
+
 pub spec fn Chart.visit_ended_by(self, end: PointId) -> Visit? {
   at = try @place(end)
   if at.next is none { @find_visit(at.point.visit) } else { none }

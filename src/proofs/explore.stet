@@ -133,6 +133,10 @@ pub spec fn Exploration.has_started(self, body: BlockId, state: W) -> Bool {
   any point: Point { @is_start(point, body, state) }
 }
 
+pub spec fn Exploration.starts_with(self, visit: Visit, body: BlockId, state: W) -> Bool {
+  visit.block == body and @find_state(visit.entry) == state
+}
+
 spec fn Exploration.is_start(self, point: Point, body: BlockId, state: W) -> Bool {
   visit = @chart.find_visit(point.visit) else return false
   context = @chart.find_context(visit.context) else return false

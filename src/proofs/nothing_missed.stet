@@ -23,38 +23,19 @@ pub proof fn misses_nothing<W: Watcher>(
   found: Exploration<W>,
   definition: Component,
   start: W,
-  output: [Piece],
+  output: rendering.Rendering,
   sight: Sight<W>,
 ) {
   require found.is_finished(), found.has_started(definition.body, start)
   require can_render(found.chart.markup, definition, output)
-  require sees(start, found.rules, output, sight), sight is not :end(_)
+  require sees(start, found.rules, output.pieces, sight), sight is not :end(_)
   claim found.has_seen(sight)
 
   prove every point: Point {
     if found.is_start(point, definition.body, start) { found.has_seen(sight) }
   } by {
-    prove every depth: Depth {
-      if renders(
-        found.chart.markup,
-        :on_its_own,
-        found.chart.markup.nodes(definition.body),
-        output,
-        depth.levels,
-      ) {
-        found.has_seen(sight)
-      }
-    } by {
-      follow_nodes(
-        found,
-        point,
-        :on_its_own,
-        found.chart.markup.nodes(definition.body),
-        output,
-        depth.levels,
-        sight,
-      )
-    }
+    nodes = found.chart.markup.nodes(definition.body)
+    follow_nodes(found, point, :on_its_own, nodes, output.pieces, output.depth, sight)
   }
 }
 

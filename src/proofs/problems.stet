@@ -18,16 +18,93 @@ proof fn no_fault_is_missed<W: Watcher + Inspector>(
   require every id: PointId { is_fine_at(found, id) }
   claim always_passes(project, definition, start)
 
-  prove every output: Output {
-    if can_render(project.markup, definition, output.pieces) {
+  prove every output: Rendering {
+    if can_render(project.markup, definition, output) {
       passes(start, project.rules, output.pieces)
     }
   } by {
     prove every sight: Sight<W> {
       if sees(start, project.rules, output.pieces, sight) { is_fine(sight, project.rules) }
     } by {
-      explore.misses_nothing(found, definition, start, output.pieces, sight)
+      explore.misses_nothing(found, definition, start, output, sight)
     }
+  }
+}
+
+// Whether a watcher can see a fault in the definition at which this visit starts it.
+spec fn fails_from<W: Watcher + Inspector>(
+  found: Exploration<W>,
+  project: Project,
+  visit: Visit,
+) -> Bool {
+  every definition: Component {
+    every start: W {
+      if found.starts_with(visit, definition.body, start) {
+        not always_passes(project, definition, start)
+      }
+    }
+  }
+}
+
+proof fn no_fault_is_invented<W: Watcher + Inspector>(found: Exploration<W>, project: Project) {
+  spec one_fails = any each in found.starts { fails_from(found, project, each) }
+
+  require identical(found.chart.markup, project.markup), identical(found.rules, project.rules)
+  require found.has_reasons(),
+    found.starts_on_their_own(),
+    any id: PointId { not is_fine_at(found, id) }
+
+  claim one_fails
+
+  prove every id: PointId {
+    every sight: Sight<W> {
+      if found.shows(id, sight) and not is_fine(sight, found.rules) { one_fails }
+    }
+  } by {
+    explore.invents_nothing(found, id, sight)
+    prove every definition: Component {
+      every start: W {
+        if can_see_in_definition(project, definition, start, sight) {
+          not always_passes(project, definition, start)
+        }
+      }
+    } by {
+      a_fault_is_a_failure(project, definition, start, sight)
+    }
+  }
+}
+
+spec fn alone_in(project: Project) -> sights.Scene {
+  sights.Scene { markup: project.markup, rules: project.rules, use: :on_its_own }
+}
+
+spec fn can_see_in_definition<W: Watcher>(
+  project: Project,
+  definition: Component,
+  start: W,
+  sight: Sight<W>,
+) -> Bool {
+  sights.can_see(alone_in(project), project.markup.nodes(definition.body), start, sight)
+}
+
+proof fn a_fault_is_a_failure<W: Watcher + Inspector>(
+  project: Project,
+  definition: Component,
+  start: W,
+  sight: Sight<W>,
+) {
+  require can_see_in_definition(project, definition, start, sight),
+    not is_fine(sight, project.rules)
+  claim not always_passes(project, definition, start)
+
+  nodes = project.markup.nodes(definition.body)
+  prove every shown: Rendering {
+    if sights.is_shown(alone_in(project), nodes, start, sight, shown) {
+      not always_passes(project, definition, start)
+    }
+  } by {
+    prove can_render(project.markup, definition, shown)
+      and not passes(start, project.rules, shown.pieces)
   }
 }
 
