@@ -27,6 +27,7 @@ pub spec fn renders_only_legally(project: Project) -> Bool {
 
 // Whether no watcher finds a fault in any rendering, even one that has unknown slots.
 pub spec fn is_faultless(project: Project) -> Bool {
+  opaque
   every _, definition in project.markup.components { passes_every_watcher(project, definition) }
 }
 

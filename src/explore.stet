@@ -13,7 +13,7 @@ import ./chart {
 import ./interning { intern }
 import ./markup { BlockId, Component, Markup, Node }
 import ./pattern { Tag }
-import ./rendering { Piece, Use, can_render, renders, renders_one }
+import ./rendering { Piece, Use, can_render, goes_on, renders, renders_one }
 import ./rules { Rules }
 import ./sights {
   Scene, Sight, can_see, can_see_in, sees, sees_in, state_after, state_before_fallback,

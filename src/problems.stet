@@ -47,13 +47,12 @@ pub spec fn passes<W: Watcher + Inspector>(start: W, rules: Rules, output: [Piec
 }
 
 pub spec fn is_fine<W: Watcher + Inspector>(sight: Sight<W>, rules: Rules) -> Bool {
-  match sight {
-    :opening(state, tag) => state.fault_at(rules, tag) returns _
-      and state.fault_at(rules, tag) is none
-      and states_inside(state, rules, tag).size > 0
-    :closing(state) => state.fault_at_close(rules) returns _ and state.fault_at_close(rules) is none
-    :end(_) => true
+  if sight is :opening(state, tag) and state.fault_at(rules, tag) returns fault {
+    return fault is none and states_inside(state, rules, tag).size > 0
   }
+
+  if sight is :closing(state) and state.fault_at_close(rules) returns fault { return fault is none }
+  sight is :end(_)
 }
 
 pub spec fn always_passes<W: Watcher + Inspector>(

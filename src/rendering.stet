@@ -16,14 +16,33 @@ pub spec type Use = on_its_own | called(fills: Map<Text, BlockId>, caller: Use)
 
 // Whether the nodes can render as `output`, by going no more than `depth` blocks or turns deep.
 pub spec fn renders(markup: Markup, use: Use, nodes: [Node], output: [Piece], depth: Int) -> Bool {
-  decreases (max(depth, 0), nodes.size + 1)
+  decreases (max(depth, 0), 2 * nodes.size + 1)
 
   if output.first() is some(:unfinished) { return true }
   first = nodes.first() else return output.size == 0
   any split in 0..=output.size {
     renders_one(markup, use, first.kind, output[..split], depth)
-      and renders(markup, use, nodes[1..], output[split..], depth)
+      and goes_on(markup, use, nodes[1..], output, split, depth)
   }
+}
+
+// Whether the nodes can render what follows `split`, if the rendering gets that far.
+pub spec fn goes_on(
+  markup: Markup,
+  use: Use,
+  nodes: [Node],
+  output: [Piece],
+  split: Int,
+  depth: Int,
+) -> Bool {
+  decreases (max(depth, 0), 2 * nodes.size + 2)
+
+  0 <= split <= output.size
+    and (is_cut_short(output[..split]) or renders(markup, use, nodes, output[split..], depth))
+}
+
+pub spec fn is_cut_short(output: [Piece]) -> Bool {
+  any piece in output { piece is :unfinished }
 }
 
 pub spec fn renders_one(markup: Markup, use: Use, kind: Kind, output: [Piece], depth: Int) -> Bool {

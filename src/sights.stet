@@ -4,7 +4,7 @@ part proofs/sights
 import ./explore { Watcher }
 import ./markup { BlockId, Kind, Markup, Node }
 import ./pattern { Tag }
-import ./rendering { Name, Piece, Rendering, Use, renders, renders_one }
+import ./rendering { Name, Piece, Rendering, Use, goes_on, renders, renders_one }
 import ./rules { Rules }
 
 pub type Sight<W> =
@@ -13,6 +13,8 @@ pub type Sight<W> =
   | end(W)           // The whole output ends in this state.
 
 pub spec fn sees<W: Watcher>(state: W, rules: Rules, output: [Piece], sight: Sight<W>) -> Bool {
+  claim if result and sight is :end(_) { not rendering.is_cut_short(output) }
+
   first = output.first() else return sight == :end(state)
   (sight is not :end(_) and sees_in(state, rules, first, sight)) or any next: W {
     sees_in(state, rules, first, :end(next)) and sees(next, rules, output[1..], sight)
@@ -45,21 +47,21 @@ pub spec fn sees_in<W: Watcher>(state: W, rules: Rules, piece: Piece, sight: Sig
 // These are the watcher's own moves. One that would panic leads nowhere.
 
 pub spec fn states_inside<W: Watcher>(state: W, rules: Rules, tag: Tag) -> [W] {
-  if state.inside(rules, tag) returns _ { state.inside(rules, tag) } else { [] }
+  if state.inside(rules, tag) returns next { return next }
+  []
 }
 
 pub spec fn state_after<W: Watcher>(state: W, rules: Rules, tag: Tag, inner: W) -> W? {
-  if state.after(rules, tag, inner) returns _ { state.after(rules, tag, inner) } else { none }
+  if state.after(rules, tag, inner) returns next { return next }
+  none
 }
 
 pub spec fn states_after_unknown<W: Watcher>(state: W, rules: Rules, slot: Text) -> [W] {
-  if state.after_unknown(rules, slot) returns _ { state.after_unknown(rules, slot) } else { [] }
+  if state.after_unknown(rules, slot) returns next { return next }
+  []
 }
 
 pub spec fn state_before_fallback<W: Watcher>(state: W, slot: Text) -> W? {
-  if state.before_unknown_fallback(slot) returns _ {
-    state.before_unknown_fallback(slot)
-  } else {
-    none
-  }
+  if state.before_unknown_fallback(slot) returns next { return next }
+  none
 }

@@ -153,7 +153,7 @@ proof fn follow_nodes<W: Watcher>(
     id = found.chart.id_of(from)
     prove every split in 0..=output.size {
       if renders_one(found.chart.markup, use, nodes[0].kind, output[..split], depth)
-          and renders(found.chart.markup, use, nodes[1..], output[split..], depth) {
+          and goes_on(found.chart.markup, use, nodes[1..], output, split, depth) {
         found.records(from, nodes.size, sight)
       }
     } by {
@@ -233,10 +233,10 @@ proof fn follow_element<W: Watcher>(
       and found.state_of(id) is some(state) {
     prove sees(state, found.rules, output, sight) == sees_in(state, found.rules, output[0], sight)
     prove found.shows(id, :opening(state, tag))
-    prove every inner in states_inside(state, found.rules, tag) {
-      found.follows_within(id, inner, children)
+    prove found.has_opened(id, tag, block)
+    prove every inner: W {
+      if found.has_entered_in(id, block, inner) { found.follows_within(id, inner, children) }
     } by {
-      prove found.has_entered_in(id, block, inner)
       follow_inner_block(found, id, block, inner, use, children, depth - 1)
     }
 

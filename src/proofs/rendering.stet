@@ -16,7 +16,7 @@ pub proof fn depth_is_only_a_limit(
   if nodes.size > 0 {
     prove every split in 0..=output.size {
       if renders_one(markup, use, nodes[0].kind, output[..split], depth)
-          and renders(markup, use, nodes[1..], output[split..], depth) {
+          and goes_on(markup, use, nodes[1..], output, split, depth) {
         renders(markup, use, nodes, output, more)
       }
     } by {
@@ -106,6 +106,7 @@ pub proof fn a_node_then_the_rest(
   depth_is_only_a_limit(markup, use, nodes[1..], rest.pieces, rest.depth, depth)
   whole = first.pieces + rest.pieces
   prove whole[..first.pieces.size] == first.pieces and whole[first.pieces.size..] == rest.pieces
+  prove goes_on(markup, use, nodes[1..], whole, first.pieces.size, depth)
 }
 
 pub proof fn a_turn_then_the_rest(

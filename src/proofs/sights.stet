@@ -130,7 +130,7 @@ proof fn seen_in_or_after_the_first<W: Watcher>(
     prove output.pieces.first() is not some(:unfinished)
     prove every split in 0..=output.pieces.size {
       if renders_one(at.markup, at.use, nodes[0].kind, output.pieces[..split], output.depth)
-          and renders(at.markup, at.use, nodes[1..], output.pieces[split..], output.depth) {
+          and goes_on(at.markup, at.use, nodes[1..], output.pieces, split, output.depth) {
         is_in_either
       }
     } by {
