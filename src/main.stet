@@ -46,6 +46,9 @@ fn printable(lines: [Text]) -> Text {
 }
 
 fn main() -> u8 {
+  // It never exits with 0 once the check has found a problem.
+  claim every checker.find_problems(_) returned found { found.is_empty() or result != 0 }
+
   options = cli.read<Options>("nestcheck") catch error { return cli.report(error) }
   loaded = load(options) catch failure {
     messages: List<Text> = match failure {

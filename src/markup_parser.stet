@@ -38,6 +38,28 @@ fn Parser.eat(edit self, token: Token) -> Bool {
   true
 }
 
+// It only reads on, and only adds blocks.
+spec fn Parser.continues(self, earlier: Parser) -> Bool {
+  identical(@tokens, earlier.tokens)
+    and @position >= earlier.position
+    and @parsed.blocks.size >= earlier.parsed.blocks.size
+    and every at, block in earlier.parsed.blocks { identical(@parsed.blocks[at], block) }
+}
+
+spec fn Parser.is_at(self, keyword: Str) -> Bool {
+  @tokens.get(@position) is some((_, :directive(found, _))) and found == keyword
+}
+
+// Whether this is a choice between running a loop and not. Then it renders nothing, unless an
+// {:else} has been read since `start`.
+spec fn Parser.may_be_empty(self, kind: Kind, start: Int) -> Bool {
+  :choice([runs, is_empty]) = kind else return false
+  has_else = any at in start..@position { @tokens.get(at) is some((_, :directive(":else", _))) }
+  @parsed.nodes(runs.body) is [only]
+    and only.kind is :repeat(_, _)
+    and (@parsed.nodes(is_empty.body).size == 0 or has_else)
+}
+
 fn is_component_name(name: Str) -> Bool { name.get(0) is some('A'..='Z') }
 
 fn Parser.definition(edit self) {
@@ -67,6 +89,8 @@ fn Parser.name_in(self, tag: OpenTag, attribute: Str) -> Text? {
 
 // Reads from `tag`, which is the next token, to its closing tag.
 fn Parser.children(edit self, tag: OpenTag) -> BlockId {
+  claim @continues(old self)
+
   opened_at = @here()
   @position += 1
   if tag.is_self_closing or void_elements.has(tag.name) { return @parsed.add_block([]) }
@@ -88,6 +112,8 @@ fn Parser.expect_end_of(edit self, keyword: Str, opened_at: Location) {
 }
 
 fn Parser.block(edit self) -> BlockId {
+  claim @continues(old self)
+
   var nodes = List<Node>()
   while @node() is some(node) { nodes.push(node) }
   @parsed.add_block(nodes)
@@ -96,6 +122,16 @@ fn Parser.block(edit self) -> BlockId {
 // Returns none at a token that ends a block.
 fn Parser.node(edit self) -> Node? {
   max_depth max_nesting
+  claim @continues(old self)
+
+  // A loop may be empty, unless it's declared otherwise.
+  claim if succeeds and (old self).is_at("#each") {
+    result is some(node) and @may_be_empty(node.kind, old @position)
+  }
+
+  claim if succeeds {
+    (result?.kind is some(:repeat(_, _))) == (old self).is_at("#each+")
+  }
 
   at = @here()
   kind: Kind = match copy @peek() {
@@ -116,6 +152,9 @@ fn Parser.node(edit self) -> Node? {
 }
 
 fn Parser.tagged(edit self, tag: OpenTag) -> Kind {
+  claim @continues(old self)
+  claim if succeeds { result is not :repeat(_, _) }
+
   match tag.name {
     "component" | "page" => fail @error("<{tag.name}> can't be inside another definition")
     "fill" => fail @error("<fill> has to be directly inside the use of a component")
@@ -128,6 +167,8 @@ fn Parser.tagged(edit self, tag: OpenTag) -> Kind {
 }
 
 fn Parser.slot(edit self, tag: OpenTag) -> Kind {
+  claim @continues(old self)
+
   name = @name_in(tag, "name") else default_slot
   @slots.add(name)
 
@@ -143,6 +184,8 @@ fn Parser.slot(edit self, tag: OpenTag) -> Kind {
 }
 
 fn Parser.fills(edit self, call: OpenTag) -> Map<Text, BlockId> {
+  claim @continues(old self)
+
   opened_at = @here()
   @position += 1
   var fills = Map<Text, BlockId>(), loose = List<Node>()
@@ -171,6 +214,9 @@ fn Parser.fills(edit self, call: OpenTag) -> Map<Text, BlockId> {
 }
 
 fn Parser.condition(edit self, condition: Str) -> Kind {
+  claim @continues(old self)
+  claim if succeeds { result is :choice(_) }
+
   opened_at = @here()
   @position += 1
   var last_test = "\{#if {condition}}"
@@ -191,6 +237,9 @@ fn Parser.else_block(edit self) -> BlockId {
 }
 
 fn Parser.possibly_empty_loop(edit self, items: Str) -> Kind {
+  claim @continues(old self)
+  claim if succeeds { @may_be_empty(result, old @position) }
+
   at = @here()
   @position += 1
   repeat = Node { at, kind: :repeat("\{#each {items}}", @block()) }

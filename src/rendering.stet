@@ -1,7 +1,7 @@
 // What markup can render. Only claims use this, so it's written to be plain and not to run.
 part proofs/rendering
 
-import ./markup { BlockId, Component, Kind, Markup, Node }
+import ./markup { BlockId, Branch, Component, Kind, Markup, Node }
 
 // A spec type's own text could be too long to pass to a watcher.
 pub data Name { text: Text }
@@ -90,4 +90,10 @@ pub spec fn can_render(markup: Markup, definition: Component, output: Rendering)
 pub spec fn is_complete(output: [Piece]) -> Bool {
   output.size <= Size.max_items()
     and every piece in output { piece is :element(_, children) and is_complete(children) }
+}
+
+// A choice with an empty branch, as a loop that may be empty has, can render nothing.
+pub proof fn an_empty_branch_renders_nothing(markup: Markup, use: Use, branches: List<Branch>) {
+  require any branch in branches { markup.nodes(branch.body).size == 0 }
+  claim renders_one(markup, use, :choice(branches), [], 1)
 }
