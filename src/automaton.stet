@@ -78,16 +78,7 @@ fn Progress.moves(
   }
 
   var next = Map<Tag, Int>()
-  for tag in tags {
-    invariant (old found).keys().is_prefix_of(found.keys())
-    invariant (old numbered).keys().is_prefix_of(numbered.keys())
-    invariant every later: [Pattern] {
-      if numbered.keys().is_prefix_of(later) { has_moves(next, self, found.keys(), later) }
-    }
-
-    next[tag] = intern(edit found, @after(tag, edit numbered))
-  }
-
+  for tag in tags { next[tag] = intern(edit found, @after(tag, edit numbered)) }
   next
 }
 
@@ -106,7 +97,6 @@ fn Progress.after(self, tag: Tag, edit numbered: Set<Pattern>) -> Progress {
     follows_text: tag == text_tag,
   }
 
-  prove next.is_final == matches_any(rests, [])
   prove every later: [Pattern] {
     if numbered.keys().is_prefix_of(later) { is_move(self, tag, next, later) }
   } by {
@@ -171,7 +161,6 @@ fn merge_equivalent(states: [State]) -> List<State> {
     }
 
     invariant merged.size == class_count(classes[..number])
-    invariant every earlier in 0..number { classes[earlier] < merged.size }
 
     if classes[number] >= merged.size { merged.push(state.renumbered(classes)) }
   }
@@ -257,7 +246,6 @@ fn distances_to_end(states: [State]) -> List<Int?> {
   }
 
   while queue.pop_front() is some((number, distance)) {
-    invariant distances.size == states.size
     invariant every each, state in states {
       if state.is_final {
         has_distance(distances, each) or is_queued(queue.items(), each)

@@ -75,11 +75,6 @@ pub fn explore<W: Watcher>(
       }
     }
 
-    invariant if root_slots is :unknown { exploration.starts_on_their_own() }
-    invariant every visit in exploration.starts {
-      any _, each in markup.components { exploration.starts_with(visit, each.body, start(each)) }
-    }
-
     exploration.add_root(name, component.body, root_slots, start(component))
   }
 
@@ -106,10 +101,6 @@ fn Exploration.add_root(edit self, name: Str, body: BlockId, slots: RootSlots, s
   spec rooted = self
   @chart.roots[name] = root
   prove @includes(rooted)
-  prove @builds_on(rooted)
-  prove if slots is :unknown {
-    @is_start(Point { visit: root, position: 0, state: entry }, body, state)
-  }
 }
 
 pub fn Exploration.state_at(self, id: PointId) -> read W {
@@ -140,7 +131,6 @@ fn Exploration.add_visit(edit self, visit: Visit) -> VisitId {
 
   id = VisitId(@chart.visits.position_or_insert(visit, VisitLinks {}))
   prove @includes(old self)
-  prove @builds_on(old self)
   @add_point(Point { visit: id, position: 0, state: visit.entry }, none)
   id
 }
@@ -151,7 +141,6 @@ fn Exploration.add_point(edit self, point: Point, step: Step?) {
   claim @chart.points.has(point)
 
   _ = @chart.points.position_or_insert(point, step)
-  prove @includes(old self)
 }
 
 // The chart's points are their own queue. Calls wait until it's empty, so that passages that are
@@ -254,7 +243,6 @@ fn Exploration.enter(edit self, visit: Visit, entrance: Entrance) {
   prove @explains(:entrance(id, entrance))
   prove @has_reasons()
   spec linked = self
-  prove @includes(old self)
   ends = copy @chart.visit_links(id).ends
   for done, end in ends {
     invariant @builds_on(linked)
@@ -304,8 +292,6 @@ fn Exploration.enter_component(edit self, call: PointId) {
   spec before = self
   @chart.context_links(context).callers.push(call)
   prove @includes(before)
-  prove @explains(:caller(context, call))
-  prove @has_reasons()
   spec linked = self
   prove @includes(old self)
   prove @chart.knows_passages(context, call)
@@ -464,6 +450,5 @@ fn Exploration.advance(edit self, step: Step, state: StateId) {
 
   previous = @chart.point(step.previous)
   next = Point { visit: previous.visit, position: previous.position + 1, state }
-  prove @steps_to(step.previous, next, @chart.points.size)
   @add_point(next, step)
 }

@@ -114,7 +114,6 @@ fn fault_in<W: Watcher + Inspector>(found: Exploration<W>, id: PointId) -> Fault
   claim (result is none) == is_fine_at(found, id)
 
   state = found.state_at(id)
-  prove found.state_of(id) == state and found.has_handled(id)
   prove found.shows(id, :closing(state)) == found.chart.closes(id)
   prove if found.chart.place(id)?.next is some(:element(tag, _)) {
     found.shows(id, :opening(state, tag)) and states_inside(state, found.rules, tag).size > 0

@@ -20,6 +20,8 @@ pub proof fn wrapping_keeps_the_verdict(plain: Project, wrapped: Project, steps:
   }
 
   faultless_carries_over(plain, wrapped, steps)
+
+  // Wrappers may be on either side, so the same lemma gives the other direction.
   faultless_carries_over(wrapped, plain, steps)
 }
 

@@ -17,17 +17,6 @@ spec fn names(numbers: [Int], patterns: [Pattern], numbered: [Pattern]) -> Bool 
     }
 }
 
-proof fn allows_what_it_names(
-  progress: Progress,
-  patterns: [Pattern],
-  numbered: [Pattern],
-  children: [Tag],
-) {
-  require names(progress.rests, patterns, numbered)
-  claim progress.allows(numbered, children)
-    == matches_any(patterns, joined(children, progress.follows_text))
-}
-
 spec fn knows_if_final(progress: Progress, numbered: [Pattern]) -> Bool {
   progress.is_final == progress.allows(numbered, [])
 }
@@ -55,15 +44,6 @@ proof fn derivatives_make_a_move(
   require to.is_final == matches_any(rests, []), to.follows_text == (tag == text_tag)
   require not (from.follows_text and to.follows_text)
   claim is_move(from, tag, to, numbered)
-
-  prove knows_if_final(to, numbered)
-  prove every others: [Tag] {
-    to.allows(numbered, others) == from.allows(numbered, [tag] + others)
-  } by {
-    prove joined([tag] + others, from.follows_text) == [tag] + joined(others, to.follows_text)
-    allows_what_it_names(from, patterns, numbered, [tag] + others)
-    allows_what_it_names(to, rests, numbered, others)
-  }
 }
 
 spec fn has_moves(
@@ -103,10 +83,6 @@ proof fn states_follow_progress(
   }
 
   if children.size > 0 and states[from].next.get(children[0]) is some(target) {
-    prove has_moves(states[from].next, found[from], found, numbered)
-    prove is_move(found[from], children[0], found[target], numbered)
-    unfold is_move(found[from], children[0], found[target], numbered)
-    prove children == [children[0]] + children[1..]
     states_follow_progress(states, found, tags, numbered, target, children[1..])
   }
 }
@@ -214,8 +190,6 @@ proof fn merging_changes_nothing(
 
   decreases children.size
   claim accepts(merged, classes[from], children) == accepts(states, from, children)
-
-  prove is_renumbered(merged[classes[from]], states[from], classes)
 
   if children.size > 0
       and states[from].next.get(children[0]) is some(target)

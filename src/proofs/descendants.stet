@@ -13,11 +13,15 @@ pub proof fn passing_is_enough(state: Descendants, rules: Rules, output: [Piece]
   if output.first() is some(:element(name, children)) {
     problems.passing_an_element(state, rules, output, name.text, children, state)
     passing_is_enough(state, rules, children)
+
+    // The same ancestor is still watched after this element.
     problems.passing_the_rest(state, rules, output, name.text, children, state, state, state)
     passing_is_enough(state, rules, output[1..])
     if state.ancestor is none and rules.elements.get(name.text) is some(rule) {
       if rule.limits_descendants() {
         watching = Descendants { ancestor: name.text }
+
+        // Its children are also read with this element as the one that's watched.
         problems.passing_an_element(state, rules, output, name.text, children, watching)
         passing_is_enough(watching, rules, children)
       } else {

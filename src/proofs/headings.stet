@@ -30,18 +30,9 @@ pub proof fn passing_is_enough(previous: Level, rules: Rules, output: [Piece]) {
       next,
     )
     passing_is_enough(last, rules, output[1..])
-    joining_skips_no_level(inner, levels_in(children), levels_in(output[1..]))
-    prove inner <= previous + 1
-    joining_skips_no_level(previous, [inner], levels_in(children) + levels_in(output[1..]))
-    prove last_level(previous, output) == last_level(last, output[1..])
   }
 }
 
 pub spec fn last_level(previous: Level, output: [Piece]) -> Level {
   levels_in(output).last() else previous
-}
-
-proof fn joining_skips_no_level(previous: Level, first: [Level], second: [Level]) {
-  require skips_no_level([previous] + first), skips_no_level([first.last() else previous] + second)
-  claim skips_no_level([previous] + (first + second))
 }

@@ -12,6 +12,8 @@ pub proof fn invents_nothing<W: Watcher>(found: Exploration<W>, id: PointId, sig
   } by {
     if sight is :opening(state, tag) and found.chart.place(id)?.next is some(:element(_, block)) {
       sights.an_opening_is_seen(found.scene(use), tag, block, state)
+
+      // What's seen at a node is seen in its component's body, and so from the start.
       back_to_body(found, id, use, sight)
     }
 
@@ -116,7 +118,6 @@ proof fn a_call_is_true<W: Watcher>(
   if found.chart.find_context(id) is some(context)
       and found.chart.place(call)?.next is some(:call(_, fills)) {
     prove every passage in context.passages { found.is_offered(passage, fills, use) } by {
-      prove found.chart.offers(call, passage, bound)
       prove every end: PointId {
         if Int(end) < bound and found.chart.ends_passage(end, call, passage) {
           found.is_offered(passage, fills, use)
@@ -155,7 +156,6 @@ proof fn a_pass_is_seen<W: Watcher>(
   if found.chart.place(id) is some(at) and at.next is some(kind) {
     if found.may_skip_slot(id, exit) and kind is :slot(slot, fallback) {
       if use is :called(fills, caller) {
-        prove found.is_offered(Passage { slot, entry: at.point.state, exit }, fills, caller)
         if found.state_of(id) is some(state) {
           sights.seen_through(found.scene(use), kind, caller, fills[slot], state, :end(next))
         }
@@ -170,7 +170,6 @@ proof fn a_pass_is_seen<W: Watcher>(
       if found.passes_through(id, end, exit, bound) { found.can_end_at(id, use, next) }
     } by {
       if found.chart.visit_ended_by(end) is some(visit) and found.state_of(end) is some(last) {
-        prove found.is_within(id, visit, bound)
         if kind is :call(_, _) { a_call_is_true(found, id, visit.context, use, bound) }
         an_end_is_seen(found, end, found.use_within(id, use), last)
         out_of_a_node(found, id, visit, use, :end(last), :end(next), bound)
@@ -252,7 +251,6 @@ proof fn back_to_visit<W: Watcher>(found: Exploration<W>, id: PointId, use: Use,
             sight,
           )
         } else {
-          prove identical(nodes[1..], found.chart.rest_of_block(id))
           sights.seen_after_the_first(found.scene(use), nodes, state, next, sight)
         }
 
@@ -273,7 +271,6 @@ proof fn a_visit_has_a_reason<W: Watcher>(found: Exploration<W>, id: PointId, bo
 
   prove found.explains(:point(id)) and found.includes(found)
   if found.chart.find_point(id) is some(point) {
-    a_reason_lasts(found, found, point, Int(id), bound)
     unfold found.has_reason(point, Int(id))
     prove every previous: PointId {
       if found.steps_to(previous, point, Int(id)) { may_be_made }
@@ -369,10 +366,6 @@ proof fn some_use_reaches<W: Watcher>(found: Exploration<W>, id: PointId) {
             out_of_a_node(found, outer, visit, use, sight, sight, Int(id))
             back_to_body(found, outer, use, sight)
           }
-
-          prove found.is_reached_by(id, inner)
-        } else {
-          prove found.is_reached_by(id, use)
         }
       }
     }

@@ -118,9 +118,6 @@ proof fn follow_block<W: Watcher>(
       } by {
         end = found.chart.id_of(to)
         prove found.has_handled(end) and not found.owes(:leave(id, entrance, end))
-        prove found.state_of(end) == state
-          and found.chart.ends_after(entrance, end)
-          and found.has_left(entrance, end)
       }
     }
   }
@@ -142,13 +139,8 @@ proof fn follow_nodes<W: Watcher>(
   decreases (max(depth, 0), 2, nodes.size)
   claim found.records(from, nodes.size, sight)
 
-  prove output.first() is not some(:unfinished)
-
   if found.find_state(from.state) is some(state) {
-    if nodes.size == 0 {
-      prove found.is_ahead(from, from, 0, state)
-      return
-    }
+    if nodes.size == 0 { return }
 
     id = found.chart.id_of(from)
     prove every split in 0..=output.size {
@@ -157,7 +149,6 @@ proof fn follow_nodes<W: Watcher>(
         found.records(from, nodes.size, sight)
       }
     } by {
-      prove output == output[..split] + output[split..]
       sights.sees_in_two_parts(state, found.rules, output[..split], output[split..], sight)
       follow_node(found, id, use, output[..split], depth, sight)
       prove every middle: W {
@@ -203,8 +194,6 @@ proof fn follow_node<W: Watcher>(
   require found.renders_at(id, use, output, depth)
   decreases (max(depth, 0), 1, 0)
   claim found.follows_at(id, output, sight)
-
-  prove found.has_handled(id)
 
   follow_element(found, id, use, output, depth, sight)
   follow_choice(found, id, use, output, depth, sight)
@@ -310,7 +299,6 @@ proof fn follow_repeat<W: Watcher>(
         found.follows_at(id, output, sight)
       }
     } by {
-      prove output == output[..split] + output[split..]
       follow_block(found, at.visit_to(body), :within(id), use, output[..split], depth - 1, sight)
       if split < output.size {
         sights.sees_in_two_parts(state, found.rules, output[..split], output[split..], sight)
@@ -361,7 +349,6 @@ proof fn follow_call<W: Watcher>(
         found.follows_at(id, output, sight)
       }
     } by {
-      prove found.is_latest_use(id, context, fills)
       visit = Visit { context, block: component.body, entry: at.point.state }
       follow_block(found, visit, :within(id), :called(fills, use), output, depth - 1, sight)
     }
@@ -411,7 +398,6 @@ proof fn follow_slot<W: Watcher>(
 
     if use is :on_its_own and output is [:unknown(_, shown)] and found.state_of(id) is some(state) {
       prove found.has_passed_unknown(id, name, fallback)
-      prove sees(state, found.rules, output, sight) == sees_in(state, found.rules, output[0], sight)
       if state_before_fallback(state, name) is some(inner) {
         follow_inner_block(found, id, fallback, inner, use, shown, depth - 1)
       }

@@ -68,8 +68,6 @@ proof fn no_fault_is_invented<W: Watcher + Inspector>(found: Exploration<W>, pro
           not always_passes(project, definition, start)
         }
       }
-    } by {
-      a_fault_is_a_failure(project, definition, start, sight)
     }
   }
 }
@@ -87,27 +85,6 @@ spec fn can_see_in_definition<W: Watcher>(
   sights.can_see(alone_in(project), project.markup.nodes(definition.body), start, sight)
 }
 
-proof fn a_fault_is_a_failure<W: Watcher + Inspector>(
-  project: Project,
-  definition: Component,
-  start: W,
-  sight: Sight<W>,
-) {
-  require can_see_in_definition(project, definition, start, sight),
-    not is_fine(sight, project.rules)
-  claim not always_passes(project, definition, start)
-
-  nodes = project.markup.nodes(definition.body)
-  prove every shown: Rendering {
-    if sights.is_shown(alone_in(project), nodes, start, sight, shown) {
-      not always_passes(project, definition, start)
-    }
-  } by {
-    prove can_render(project.markup, definition, shown)
-      and not passes(start, project.rules, shown.pieces)
-  }
-}
-
 pub proof fn passing_an_element<W: Watcher + Inspector>(
   state: W,
   rules: Rules,
@@ -121,13 +98,6 @@ pub proof fn passing_an_element<W: Watcher + Inspector>(
     and identical(below, children)
   require passes(state, rules, output), states_inside(state, rules, tag).has(inner)
   claim is_fine(:opening(state, tag), rules) and passes(inner, rules, children)
-
-  prove sees(state, rules, output, :opening(state, tag))
-  prove every sight: Sight<W> {
-    if sight is not :end(_) and sees(inner, rules, children, sight) {
-      sees(state, rules, output, sight)
-    }
-  }
 }
 
 // The first element's children take the watcher from `inner` to `last`, and it goes on from `next`.
@@ -149,12 +119,6 @@ pub proof fn passing_the_rest<W: Watcher + Inspector>(
     sights.state_after(state, rules, tag, last) == next
   claim is_fine(:closing(last), rules) and passes(next, rules, output[1..])
   claim every sight: Sight<W> {
-    if sees(next, rules, output[1..], sight) { sees(state, rules, output, sight) }
-  }
-
-  prove sees(state, rules, output, :closing(last))
-  prove sights.sees_in(state, rules, output[0], :end(next))
-  prove every sight: Sight<W> {
     if sees(next, rules, output[1..], sight) { sees(state, rules, output, sight) }
   }
 }

@@ -105,7 +105,6 @@ pub proof fn a_node_then_the_rest(
   depth_only_limits_one(markup, use, nodes[0].kind, first.pieces, first.depth, depth)
   depth_is_only_a_limit(markup, use, nodes[1..], rest.pieces, rest.depth, depth)
   whole = first.pieces + rest.pieces
-  prove whole[..first.pieces.size] == first.pieces and whole[first.pieces.size..] == rest.pieces
   prove goes_on(markup, use, nodes[1..], whole, first.pieces.size, depth)
 }
 

@@ -79,7 +79,6 @@ pub proof fn seen_in_the_first<W: Watcher>(at: Scene, nodes: [Node], state: W, s
   } by {
     rendering.a_node_then_the_rest(at.markup, at.use, nodes, first, rest)
     sees_in_two_parts(state, at.rules, first.pieces, rest.pieces, sight)
-    prove is_shown(at, nodes, state, sight, first.then(rest, 0))
   }
 }
 
@@ -105,7 +104,6 @@ pub proof fn seen_after_the_first<W: Watcher>(
   } by {
     rendering.a_node_then_the_rest(at.markup, at.use, nodes, first, rest)
     sees_in_two_parts(state, at.rules, first.pieces, rest.pieces, sight)
-    prove is_shown(at, nodes, state, sight, first.then(rest, 0))
   }
 }
 
@@ -127,7 +125,6 @@ proof fn seen_in_or_after_the_first<W: Watcher>(
   prove every output: Rendering {
     if is_shown(at, nodes, state, sight, output) { is_in_either }
   } by {
-    prove output.pieces.first() is not some(:unfinished)
     prove every split in 0..=output.pieces.size {
       if renders_one(at.markup, at.use, nodes[0].kind, output.pieces[..split], output.depth)
           and goes_on(at.markup, at.use, nodes[1..], output.pieces, split, output.depth) {
@@ -136,17 +133,7 @@ proof fn seen_in_or_after_the_first<W: Watcher>(
     } by {
       first = Rendering { ..output, pieces: output.pieces[..split] }
       rest = Rendering { ..output, pieces: output.pieces[split..] }
-      prove output.pieces == first.pieces + rest.pieces
       sees_in_two_parts(state, at.rules, first.pieces, rest.pieces, sight)
-      prove every seen: Sight<W> {
-        if sees(state, at.rules, first.pieces, seen) {
-          is_shown_in(at, nodes[0].kind, state, seen, first)
-        }
-      }
-
-      prove every next: W {
-        if sees(next, at.rules, rest.pieces, sight) { is_shown(at, nodes[1..], next, sight, rest) }
-      }
     }
   }
 }
@@ -172,7 +159,6 @@ proof fn seen_in_a_later_turn<W: Watcher>(
   } by {
     rendering.a_turn_then_the_rest(at.markup, at.use, kind, first, rest)
     sees_in_two_parts(state, at.rules, first.pieces, rest.pieces, sight)
-    prove is_shown_in(at, kind, state, sight, first.then(rest, 1))
   }
 }
 
@@ -239,7 +225,6 @@ pub proof fn seen_through<W: Watcher>(
       can_see_in(at, kind, state, sight)
     }
   } by {
-    prove inner.pieces[..inner.pieces.size] == inner.pieces
     prove is_shown_in(at, kind, state, sight, Rendering { ..inner, depth: inner.depth + 1 })
   }
 }
@@ -283,7 +268,6 @@ pub proof fn seen_in_an_element<W: Watcher>(
     }
   } by {
     piece = Piece.element(Name { text: tag }, children.pieces)
-    prove sees_in(state, at.rules, piece, sight)
     prove is_shown_in(at, :element(tag, block), state, sight, Rendering {
       pieces: [piece],
       depth: children.depth + 1,
@@ -327,7 +311,6 @@ pub proof fn an_unknown_slot_is_passed<W: Watcher>(
   claim can_see_in(at, :slot(slot, block), state, :end(next))
 
   piece = Piece.unknown(Name { text: slot }, [:unfinished])
-  prove sees_in(state, at.rules, piece, :end(next))
   prove is_shown_in(at, :slot(slot, block), state, :end(next), Rendering {
     pieces: [piece],
     depth: 1,

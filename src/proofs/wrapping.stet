@@ -40,42 +40,9 @@ proof fn passing_carries_over<W: Watcher + Inspector>(
     if b.markup.components.get(name) is some(theirs) {
       sides = Sides { a: a.markup, my_use: :on_its_own, b: b.markup, their_use: :on_its_own, steps }
       a_block_carries_over(sides, mine.body, theirs.body, steps, output.pieces, output.depth)
-      prove every depth: Depth {
-        if renders(
-          b.markup,
-          :on_its_own,
-          b.markup.nodes(theirs.body),
-          output.pieces,
-          depth.levels,
-        ) {
-          passes(start, a.rules, output.pieces)
-        }
-      } by {
-        prove can_render(b.markup, theirs, Rendering { ..output, depth: depth.levels })
-      }
-    } else {
-      a_wrapper_passes(a, mine, start, output)
     }
   }
 }
-
-proof fn a_wrapper_passes<W: Watcher + Inspector>(
-  project: Project,
-  wrapper: Component,
-  start: W,
-  output: Rendering,
-) {
-  require only_slot(project.markup, wrapper) is not none,
-    can_render(project.markup, wrapper, output)
-  claim passes(start, project.rules, output.pieces)
-
-  prove is_blank(output.pieces)
-    or (output.pieces[0] is :unknown(_, fallback)
-      and is_blank(fallback)
-      and is_blank(output.pieces[1..]))
-}
-
-spec fn is_blank(output: [Piece]) -> Bool { output.size == 0 or output[0] is :unfinished }
 
 // Two sites, and a use in each that corresponds to the other.
 spec data Sides { a: Markup, my_use: Use, b: Markup, their_use: Use, steps: Int }
@@ -147,10 +114,7 @@ proof fn nodes_carry_over(
   claim is_rendered
 
   Sides { a, my_use, b, their_use, .. } = sides
-  if output.first() is some(:unfinished) or (mine.size == 0 and theirs.size == 0) {
-    rendered_at(sides, theirs, output, Depth { levels: 0 })
-    return
-  }
+  if output.first() is some(:unfinished) or (mine.size == 0 and theirs.size == 0) { return }
 
   if wrapped_content(a, mine) is some(content)
       and alike(a, a.nodes(content) + mine[1..], b, theirs, steps - 1) {
@@ -169,7 +133,6 @@ proof fn nodes_carry_over(
       }
     } by {
       adding_a_wrapper(b, their_use, theirs, content, output, bare.levels)
-      rendered_at(sides, theirs, output, Depth { levels: bare.levels + 2 })
     }
 
     return
@@ -211,7 +174,6 @@ proof fn nodes_carry_over(
             rest.levels,
             levels,
           )
-          rendered_at(sides, theirs, output, Depth { levels })
         }
       }
     }
@@ -287,7 +249,6 @@ proof fn a_node_carries_over(
 
   if mine is :call(name, xs) and theirs is :call(_, ys) {
     callees = Sides { ..sides, my_use: :called(xs, my_use), their_use: :called(ys, their_use) }
-    calls_correspond(sides, xs, ys, Depth { levels: steps })
     a_block_carries_over(
       callees,
       a.components[name].body,
@@ -297,16 +258,6 @@ proof fn a_node_carries_over(
       depth - 1,
     )
   }
-}
-
-proof fn calls_correspond(
-  sides: Sides,
-  mine: Map<Text, BlockId>,
-  theirs: Map<Text, BlockId>,
-  steps: Depth,
-) {
-  require sides.correspond(), fills_alike(sides.a, mine, sides.b, theirs, steps.levels)
-  claim uses_alike(sides.a, :called(mine, sides.my_use), sides.b, :called(theirs, sides.their_use))
 }
 
 proof fn turning_again(sides: Sides, kind: Kind, body: BlockId, output: [Piece], split: Int) {
@@ -360,15 +311,8 @@ proof fn removing_a_wrapper(
     }
   } by {
     shown = output[..split]
-    prove shown.first() is some(:unfinished) or any end in 0..=shown.size {
-      renders(markup, use, inner, shown[..end], depth - 2)
-        and goes_on(markup, use, [], shown, end, depth - 2)
-    }
-
-    prove identical(inner + [], inner)
     two_runs(markup, use, inner, [], shown, depth - 2)
     rendering.depth_is_only_a_limit(markup, use, inner, shown, depth - 2, depth)
-    prove renders(markup, use, inner, shown, depth)
     two_runs(markup, use, inner, nodes[1..], output, depth)
   }
 }
@@ -393,17 +337,6 @@ proof fn adding_a_wrapper(
     }
   } by {
     rendering.depth_is_only_a_limit(markup, use, nodes[1..], output[split..], depth, depth + 2)
-    if nodes[0].kind is :call(name, fills) {
-      body = markup.nodes(markup.components[name].body)
-      rendering.a_node_then_the_rest(
-        markup,
-        :called(fills, use),
-        body,
-        Rendering { pieces: output[..split], depth: depth + 1 },
-        Rendering { pieces: [], depth: 0 },
-      )
-      prove renders_one(markup, use, nodes[0].kind, output[..split], depth + 2)
-    }
   }
 }
 
@@ -426,29 +359,15 @@ proof fn two_runs(
 
   claim together == apart
 
-  if output.first() is some(:unfinished) {
-    prove renders(markup, use, first, output[..1], depth)
-      and goes_on(markup, use, rest, output, 1, depth)
-    return
-  }
+  if output.first() is some(:unfinished) or first.size == 0 { return }
 
-  if first.size == 0 {
-    prove renders(markup, use, first, output[..0], depth)
-      and goes_on(markup, use, rest, output, 0, depth) == together
-    return
-  }
-
-  prove identical((first + rest)[1..], first[1..] + rest)
   prove every split in 0..=output.size {
     if renders_one(markup, use, first[0].kind, output[..split], depth)
         and goes_on(markup, use, first[1..] + rest, output, split, depth) {
       apart
     }
   } by {
-    if rendering.is_cut_short(output[..split]) {
-      prove identical(output[..split][..split], output[..split])
-      prove renders(markup, use, first, output[..split], depth)
-    } else {
+    if not rendering.is_cut_short(output[..split]) {
       two_runs(markup, use, first[1..], rest, output[split..], depth)
       prove every more in 0..=output.size - split {
         if renders(markup, use, first[1..], output[split..][..more], depth)
@@ -456,7 +375,6 @@ proof fn two_runs(
           apart
         }
       } by {
-        slicing_twice(output, split, split + more)
         prove renders(markup, use, first, output[..split + more], depth)
           and goes_on(markup, use, rest, output, split + more, depth)
       }
@@ -472,21 +390,9 @@ proof fn two_runs(
       }
     }
   } by {
-    slicing_twice(output, split, end)
     two_runs(markup, use, first[1..], rest, output[split..], depth)
     prove rendering.is_cut_short(output[..split])
       or (renders(markup, use, first[1..], output[split..][..end - split], depth)
         and goes_on(markup, use, rest, output[split..], end - split, depth))
-    prove goes_on(markup, use, first[1..] + rest, output, split, depth)
   }
-}
-
-proof fn slicing_twice(output: [Piece], split: Int, end: Int) {
-  require 0 <= split <= end <= output.size
-  claim identical(output[..end][..split], output[..split])
-  claim identical(output[..end][split..], output[split..][..end - split])
-  claim identical(output[end..], output[split..][end - split..])
-  claim rendering.is_cut_short(output[..end])
-    == (rendering.is_cut_short(output[..split])
-      or rendering.is_cut_short(output[split..][..end - split]))
 }
