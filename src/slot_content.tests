@@ -35,6 +35,12 @@ test "a slot that's rendered in two parents has to suit both" {
   expect demanded("<table><slot/></table><div><slot/></div>") == "tbody+ | tr+"
 }
 
+test "a later fallback rules nothing out, since its slot may be filled" {
+  definition = component("A", "<table><slot/><slot name=more><tbody/></slot></table>")
+  expect complaints(definition + page("<A><tr/><fill slot=more/></A>"), table_rules).is_empty()
+  expect accepted_by(definition) is some(accepted) and is_described(accepted, ["tr"])
+}
+
 test "the check accepts just the content that's demanded" {
   before = each("", "<tr/>", `{x}`, `{#if x}<tr/>{/if}`, `{#each+ xs}<tr/>{/each}`)
   after = each("", "<tfoot/>", `{x}`, `{#if x}<tr/>{/if}`, `{#if x}<tfoot/>{:else}{x}{/if}`)
