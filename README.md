@@ -82,25 +82,42 @@ examples/news.html:25:3: <ul> can end without a required <li>
 
 Each check is a small state machine that reads rendered elements (src/children.stet, descendants.stet
 and headings.stet). src/explore.stet finds every state that such a machine can reach, without
-unrolling any loop or recursion. A generated site of 5,000 components takes about 7 seconds to check,
-and as long again to summarize. Contrived rules or recursions can take exponential time.
+unrolling any loop or recursion. Generated sites of 5,000 components have taken 7 to 18 seconds to
+check. With summaries, the densest took a minute and 5 GB. Contrived rules or recursions can take
+exponential time.
 
 ## What's proved, and what's tested
 
-Proved, for every input:
-- The two steps that a content rule's automaton is built from are right: whether a pattern allows no
-  children, and what may follow a first child. Building the automaton from them is only tested.
-- Given the level before it, a heading is refused exactly when a level lies between the two. Finding
-  that earlier level is only tested.
-- Opening an element never ends the watch on an ancestor, and if none is being watched yet, an element
-  that forbids a descendant starts one. Carrying the watch on, and reporting from it, is only tested.
+The proofs start from the parsed rules and components, and end at the verdict: whether there are any
+problems. They cover runs that finish. src/rendering.stet says what a site can render, with every
+condition chosen afresh, and src/proofs/ has the lemmas.
 
-The rest is only tested:
-- On 3,000 random sites, the problems are just those that a separate validator finds in sampled
-  renderings, and each trace follows a path that a rendering took.
-- Adding wrappers to random sites changes no fault, and no slot's demands.
-- A page's summary covers its sampled renderings, and in small cases a slot's `must match` agrees with
-  the check.
-- Loops that may be empty have example tests, and a nested link is caught through 10,000 slots.
+Proved, for every site and all rules:
+- **If there are no problems, every page that the site can render is legal.** Each element's children
+  match its pattern, or if it's transparent, are ones that its parent permits. No heading level is
+  skipped. No element has a forbidden descendant, however many slots lie between them.
+- **If there's a problem, some rendering leads one of the three checks to a fault,** so the search
+  invents none. That rendering may be of a component on its own, and may end at the fault. A tag is
+  refused just when the watched ancestor forbids it, and a heading just when a level lies between it
+  and the one remembered. That the checks accept every legal page is only tested.
+- **Wrapping content never changes the verdict,** if the wrapper's body is just a slot with no
+  fallback. There can be any number of them, anywhere. Wrappers that pass their content on to
+  others, or to themselves, are only tested.
+- **A loop may be empty.** `{#each}` is read as a choice between running and not running, and without
+  an `{:else}` in it, the second renders nothing. Only `{#each+}` is read as a loop that has to run.
+- The command doesn't exit with 0 once a problem has been found.
 
-Indexes and arithmetic are checked at run time, where the compiler doesn't prove them.
+Checked on every run, by a panic: that some component is blamed if a fault was seen. The proofs of the
+verdict rest on that check. Indexes and arithmetic are checked too, where they aren't proved.
+
+Only tested:
+- The rest of reading the files, and refusing input that can't be checked.
+- Which problems are listed, whom they blame, and their traces. On 6,000 random sites, half of them
+  under random rules, the faults are just those that a separate validator finds in sampled renderings,
+  and each trace follows a path that a rendering took. Adding wrappers changes no fault, and no
+  slot's demands.
+- That `h1` to `h6` have their levels, since the claims use the code's table of them.
+- Summaries. On random sites, each definition's `emits`, `can contain` and outer headings cover its
+  sampled renderings. A slot's demands on descendants and headings agree with what the check refuses
+  there. Content that its `must match` rules out is refused, and in small cases the rest is accepted.
+- That the search ends, and at large sizes, such as 10,000 slots deep.

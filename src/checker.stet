@@ -46,7 +46,7 @@ pub fn find_problems(project: Project) -> List<Problem> {
   // through.
   claim if result.is_empty() { renders_only_legally(project) } by { faultless_is_legal(project) }
 
-  // And there are no false alarms: a problem is a fault that a watcher finds in some rendering.
+  // There are problems just when a watcher finds a fault in some rendering.
   claim result.is_empty() == is_faultless(project)
 
   found = problems.find(project, _ => Children.unconstrained)
