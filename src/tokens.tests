@@ -45,3 +45,8 @@ test "what never ends is refused" {
   expect outline("<a <b>") == "f:1:4: expected an attribute or >"
   expect outline("a < b") == "f:1:4: expected a tag's name"
 }
+
+test "a script ends at its closing tag, however that's spaced or capitalized" {
+  closing = each("</script\n>", "</script >", "</SCRIPT>")
+  expect outline("<script>a{closing}<a><a/></a><script>b</script>") == "script/ a a/ /a script/ end"
+}
