@@ -32,7 +32,8 @@ fn noise(edit rng: Rng, pieces: [Text]) -> Text {
 // Each of these ends where HTML says that it does.
 
 fn comment(edit rng: Rng) -> Text {
-  "<!-- {noise(edit rng, lookalikes + ["\n", "-- >"])}{one_of(edit rng, ["-->", "--!>"])}"
+  words = noise(edit rng, lookalikes + ["\n", "--"]).replace("-->", "-- >")
+  "<!-- {words}{one_of(edit rng, ["-->", "--!>"])}"
 }
 
 fn code_element(edit rng: Rng) -> Text {

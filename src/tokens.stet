@@ -15,6 +15,7 @@ pub type Token =
 const name_chars = ascii_set_where(c => c is 'a'..='z' | 'A'..='Z' | '0'..='9' | '-' | '_' | '.')
 const keyword_chars = ascii_set_where(c => c is 'a'..='z' | '#' | ':' | '/' | '@' | '+')
 const spaces = ascii_set(" \t\r\n")
+const tag_name_ends = ascii_set(" \t\r\n/>")
 const text_ends = ascii_set("<\{")
 const attribute_name_ends = ascii_set(" \t\r\n=/<>\{\"'")
 
@@ -43,7 +44,12 @@ pub fn tokenize(file: Str, text: Str) -> List<(Location, Token)> {
 fn next_token(edit input: scan.Scanner) -> Token? {
   if not input.eat_while(spaces).is_empty() { return none }
   if input.rest.starts_with("<!") {
-    skip_past(edit input, if input.rest.starts_with("<!--") { "-->" } else { ">" })
+    if input.rest.starts_with("<!--") {
+      skip_comment(edit input)
+    } else {
+      skip_past(edit input, ">")
+    }
+
     return none
   }
 
@@ -63,6 +69,26 @@ fn skip_past(edit input: scan.Scanner, end: Str) {
   start = input.offset()
   _ = input.eat_until_text(end)
   if not input.eat(end) { fail input.error_at(start, "expected {end} after this") }
+}
+
+fn skip_comment(edit input: scan.Scanner) {
+  start = input.offset()
+  while not (input.eat("-->") or input.eat("--!>")) {
+    if input.next() is none { fail input.error_at(start, "expected --> after this") }
+  }
+}
+
+// Skips the content of a <script> or a <style>, and its closing tag.
+fn skip_code(edit input: scan.Scanner, name: Str) {
+  start = input.offset()
+  loop {
+    _ = input.eat_until_text("</")
+    if not input.eat("</") { fail input.error_at(start, "expected </{name}> after this") }
+    is_closing = input.rest.first_bytes(name.size).equals_no_case_ascii(name)
+      and input.rest.get(name.size) is some(byte)
+      and tag_name_ends.has(byte)
+    if is_closing { return skip_past(edit input, ">") }
+  }
 }
 
 fn tag_name(edit input: scan.Scanner) -> Text {
@@ -88,7 +114,7 @@ fn open_tag(edit input: scan.Scanner) -> OpenTag {
 
   // These hold code and not markup, so they count as having no children.
   holds_code = name is "script" | "style"
-  if holds_code { skip_past(edit input, "</{name}>") }
+  if holds_code { skip_code(edit input, name) }
   OpenTag { name, attributes, is_self_closing: holds_code }
 }
 
