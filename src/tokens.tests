@@ -50,3 +50,18 @@ test "a script ends at its closing tag, however that's spaced or capitalized" {
   closing = each("</script\n>", "</script >", "</SCRIPT>")
   expect outline("<script>a{closing}<a><a/></a><script>b</script>") == "script/ a a/ /a script/ end"
 }
+
+test "a quote in a regular expression, a comment or an inner template opens no string" {
+  code = each(`{title.replace(/"/g, "")}`, "\{() => \{ // don't wait\n}}", "\{`$\{`it's`}`}")
+  expect outline("{code}<a><a/></a>{code}") == "text a a/ /a text end"
+}
+
+test "an apostrophe in a condition doesn't hide the markup after it" {
+  expect outline(`{#if it's new}<a><a/></a>{/if}{#if it's old}{/if}`)
+    == "f:1:8: a string can't begin in the middle of a word"
+}
+
+test "markup between braces is refused" {
+  expect outline(`{url && <a href={url}>more</a>}`) == `f:1:9: markup inside {…} can't be checked`
+  expect outline(`if (x) { go</code><div/><code>}`) == `f:1:12: markup inside {…} can't be checked`
+}
