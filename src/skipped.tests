@@ -43,6 +43,78 @@ fn code_element(edit rng: Rng) -> Text {
   "<{name}>{code}</{closing}{noise(edit rng, [" ", "\t", "\r\n"])}>"
 }
 
+// Each of these is valid JavaScript.
+
+fn literal(edit rng: Rng, delimiter: Str) -> Text {
+  pieces = lookalikes.map(piece => piece.replace(delimiter, "\\{delimiter}")) + ["\\\\"]
+  "{delimiter}x{noise(edit rng, pieces)}{delimiter}"
+}
+
+fn gap(edit rng: Rng) -> Text {
+  match rng.below(8) {
+    0 => " // {noise(edit rng, lookalikes)}\n"
+    1 => " /* {noise(edit rng, lookalikes + ["\n"])} */"
+    2..=4 => " "
+    else => ""
+  }
+}
+
+const plain_values: List<Text> = [
+  "x",
+  "1.5",
+  "i++",
+  "a.case",
+  "größe",
+  "$x",
+  `/[/'"]/g`,
+  `/a{2}}/`,
+  "xs[0]",
+  "f()",
+]
+
+// The spaces keep a division apart from a regular expression after it.
+const operators: List<Text> = ["+", "/ ", "< ", "<= ", "<< ", ">", "&&", "!=", ",", "&&!"]
+
+// `hole` is one of the expression's values, and the others are drawn.
+fn expression_around(edit rng: Rng, hole: Str) -> Text {
+  var code: Text = hole
+  for _ in 0..rng.below(4) {
+    other = if rng.chance(0.5) {
+      one_of(edit rng, plain_values)
+    } else {
+      literal(edit rng, one_of(edit rng, ["'", "\"", "`", "/"]))
+    }
+
+    operator = "{gap(edit rng)}{one_of(edit rng, operators)}{gap(edit rng)}"
+    code = match rng.below(6) {
+      0 => "f({code})"
+      1 => "`{noise(edit rng, ["'", "\"", "}", "\n"])}$\{{code}}`"
+      2 => "(() => \{{gap(edit rng)}return ({other}) ? {code} : \{}; })"
+      3 => "(() => \{ return {code} })"
+      4 => "{other}{operator}{code}"
+      else => "{code}{operator}{other}"
+    }
+  }
+
+  "({code}){gap(edit rng)}"
+}
+
+// Puts the code in braces, in one of the places that can have them.
+fn placed(edit rng: Rng, code: Str) -> Text {
+  one_of(edit rng, [
+    "\{{code}}",
+    "\{#if {code}}\{/if}",
+    "<style media=\{{code}}/>",
+    "<style media=\"\{#if x}\{{code}}\{/if}\"/>",
+    "<style \{...{code}}/>",
+  ])
+}
+
+fn expression(edit rng: Rng) -> Text {
+  code = expression_around(edit rng, "x")
+  placed(edit rng, code)
+}
+
 fn tags_in(text: Str) -> List<Text> {
   found = tokenize("f", text) catch error { return ["{error}"] }
   found.filter_map(((_, token)) => match token {
@@ -64,4 +136,18 @@ test "a script or a style hides its own content, and nothing else" {
 
 test "a comment hides its own content, and nothing else" {
   for seed in 0..2000 { expect_no_tag_is_lost(seed, comment) }
+}
+
+test "an expression hides its own content, and nothing else" {
+  for seed in 0..5000 { expect_no_tag_is_lost(seed, expression) }
+}
+
+test "markup is refused wherever it is in an expression" {
+  for seed in 0..5000 {
+    var rng = random.new(seed)
+    markup = one_of(edit rng, ["<a>it's</a>", "<br>", "<Card/>", "<>x</>"])
+    code = expression_around(edit rng, markup)
+    text = placed(edit rng, code)
+    expect (text, tags_in(text).join(" ").ends_with("can't be checked")) == (text, true)
+  }
 }
