@@ -45,4 +45,8 @@
   a directive such as `{@html …}`, and a `slot` attribute on anything but `<fill>`.
 - So is nesting 2,000 deep inside one definition, or a rule's pattern of about that size, which keeps
   the stack from overflowing. There's no limit on depth across components.
-- The contents of `<script>` and `<style>` are skipped, so they count as empty.
+- So is an expression, even in an attribute, that has a tag outside its strings, as `{x && <a/>}`
+  does, a quote straight after a word, or a `'`, `"` or regular expression that's open at the end of
+  its line. A `/` after `)`, `}` or a word is a division, except after `if`, `else`, `case` or `return`.
+- The contents of `<script>` and `<style>` are skipped, so they count as empty. They and comments end
+  as in HTML, so `</SCRIPT >` and `--!>` count.

@@ -31,8 +31,8 @@ output was lost.
 ```
 
 A loop may be empty, unless it's written `{#each+ …}`. A tag that begins with a capital letter uses a
-component. `{…}` is text, and attributes are ignored. Every tag has to be closed, apart from HTML's
-void elements, such as `<img>`.
+component. `{…}` is a JavaScript expression, which counts as text and can't hold markup. Attributes
+are ignored. Every tag has to be closed, apart from HTML's void elements, such as `<img>`.
 
 ## Rules
 

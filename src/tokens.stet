@@ -1,6 +1,7 @@
 // Splits markup into tags, text and directives such as {#if …}. Comments and blank text are
 // dropped.
 import scan
+import ./expressions { braced }
 import ./source { InputError, Location }
 
 pub data OpenTag { name: Text, attributes: Map<Text, Text>, is_self_closing: Bool }
@@ -137,27 +138,6 @@ fn attribute_value(edit input: scan.Scanner) -> Text {
 fn is_at_value_end(rest: Str, quote: Str) -> Bool {
   if not quote.is_empty() { return rest.starts_with(quote) }
   rest.starts_with("/>") or (rest.get(0) is some(byte) and (byte == '>' or spaces.has(byte)))
-}
-
-// Consumes {…}, which may hold other braces and quoted strings, and returns what's inside.
-fn braced(edit input: scan.Scanner) -> Text {
-  start = input.offset()
-  var depth = 0, quote: Char? = none
-  while input.next() is some(character) {
-    match character {
-      '\\' => _ = input.next()
-      _ if quote == character => quote = none
-      _ if quote is not none => {}
-      '"' | '\'' | '`' => quote = character
-      '{' => depth += 1
-      '}' => depth -= 1
-      else => {}
-    }
-
-    if depth == 0 { return input.text[start + 1..input.offset() - 1].trim() }
-  }
-
-  fail input.error_at(start, "this \{ is never closed")
 }
 
 fn braced_token(inside: Str) -> Token {

@@ -41,6 +41,11 @@ test "columns count characters" {
 test "what never ends is refused" {
   expect outline("<!-- x") == "f:1:1: expected --> after this"
   expect outline(`a {b`) == `f:1:3: this { is never closed`
+  expect outline("\{'a}\n\{'}") == "f:1:2: this string doesn't end on its line"
+  expect outline("\{x = /a}\n/}") == "f:1:6: this regular expression doesn't end on its line"
+  expect outline("\{`a}") == "f:1:2: this string never ends"
+  expect outline(`{a /* b}`) == `f:1:1: this { is never closed`
+  expect outline("\{".repeat(50_000)) == "f:1:1: this is nested too deeply"
   expect outline(`<a b="c>`) == "f:1:7: this attribute's value never ends"
   expect outline("<a <b>") == "f:1:4: expected an attribute or >"
   expect outline("a < b") == "f:1:4: expected a tag's name"
@@ -63,5 +68,6 @@ test "an apostrophe in a condition doesn't hide the markup after it" {
 
 test "markup between braces is refused" {
   expect outline(`{url && <a href={url}>more</a>}`) == `f:1:9: markup inside {…} can't be checked`
+  expect outline(`{await <Card/>}`) == `f:1:13: markup inside {…} can't be checked`
   expect outline(`if (x) { go</code><div/><code>}`) == `f:1:12: markup inside {…} can't be checked`
 }
