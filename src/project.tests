@@ -30,3 +30,12 @@ test "a recursion needs a way out, which may be in another component" {
   expect errors_in(recursive, "<component name=B><slot/></component>")
     == ["a:1:1: A can't finish rendering, since it reaches a recursion with no way out"]
 }
+
+test "a use is of the component with its whole name" {
+  name = each("Menü", "Men:u")
+  expect errors_in("<page name=A><{name}/></page>", "<component name=Men/>")
+    == ["a:1:14: there's no component {name}"]
+
+  defined = "<component name={name}><slot/></component>"
+  expect errors_in("<page name=A><{name}>x</{name}></page>", defined).is_empty()
+}
