@@ -71,3 +71,8 @@ test "markup between braces is refused" {
   expect outline(`{await <Card/>}`) == `f:1:13: markup inside {…} can't be checked`
   expect outline(`if (x) { go</code><div/><code>}`) == `f:1:12: markup inside {…} can't be checked`
 }
+
+test "a tag keeps its whole name, whatever is in it" (rest: Text) {
+  name = "A" + rest.split_in(ascii_set(" \t\r\n/>")).list().join("")
+  expect outline("<{name} x></{name}><{name}/>") == "{name} /{name} {name}/ end"
+}
