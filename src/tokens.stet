@@ -13,7 +13,6 @@ pub type Token =
   | directive(keyword: Text, argument: Text)  // The keyword includes its sign, as "#if" does.
   | end
 
-const name_chars = ascii_set_where(c => c is 'a'..='z' | 'A'..='Z' | '0'..='9' | '-' | '_' | '.')
 const keyword_chars = ascii_set_where(c => c is 'a'..='z' | '#' | ':' | '/' | '@' | '+')
 const spaces = ascii_set(" \t\r\n")
 const tag_name_ends = ascii_set(" \t\r\n/>")
@@ -93,7 +92,7 @@ fn skip_code(edit input: scan.Scanner, name: Str) {
 }
 
 fn tag_name(edit input: scan.Scanner) -> Text {
-  name: Text = input.eat_while(name_chars)
+  name: Text = input.eat_until_one_of(tag_name_ends)
   if name.is_empty() { fail input.error("expected a tag's name") }
   name
 }
