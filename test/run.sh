@@ -44,3 +44,24 @@ awk 'BEGIN {
 }' > wide.html
 check wide.html 1 '1 problem'
 expect_text "wide.html:20002:7: <li> isn't permitted in <li>"
+
+# A recursive renderer of 40 kinds of block, which passes three slots down. It needs about a second.
+awk 'BEGIN {
+  split("section article aside header footer form a div nav blockquote", tags)
+  for (n = 0; n < 3; n++) passed = passed "<fill slot=x" n "><slot name=x" n "/></fill>"
+  blocks = "{#each blocks}<Block>" passed "</Block>{/each}"
+  print "<component name=Block>{#if text}<p>text</p>"
+  for (n = 0; n < 3; n++) print "{:else if x}<slot name=x" n "/>"
+  for (n = 0; n < 40; n++)
+    print "{:else if kind}<K" n "><h2/>" blocks "<fill slot=side>" blocks "</fill></K" n ">"
+  print "{/if}</component>"
+  for (n = 0; n < 40; n++) {
+    tag = tags[n % 10 + 1]
+    print "<component name=K" n "><" tag "><slot/><div><slot name=side/></div></" tag "></component>"
+  }
+}' > blocks.html
+code=0
+timeout 20 "$PROGRAM" "$examples/html.rules" blocks.html > out || code=$?
+[ "$code" = 1 ] || { echo "blocks.html: expected exit code 1 within 20 s, but got $code"; exit 1; }
+expect_text "<form> can't be anywhere inside <form>"
+[ "$(grep -c 'inside <form>, must never contain' out)" = 11 ]
