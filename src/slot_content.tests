@@ -1,4 +1,6 @@
 import ./fixtures { complaints, component, page }
+import ./random_rules { all_tags }
+import ./random_sites { Site }
 import ./shape
 import ./shape_matcher { is_described }
 
@@ -54,5 +56,16 @@ test "the check accepts just the content that's demanded" {
       passes = complaints(definition + page("<A>{fill}</A>"), table_rules).is_empty()
       expect passes == (accepted is some(each) and is_described(each, content))
     }
+  }
+}
+
+test "where order doesn't matter, finding demands is no more work than the check" {
+  tags = all_tags.filter(tag => tag != "#text").join(" ")
+  for seed in 0..500 {
+    loaded = fixtures.load(Site(seed).text, "@all = #text {tags}; {tags}: @all*;")
+    (rules, markup) = (loaded.rules, loaded.markup)
+    checked = explore.explore(rules, markup, :unknown, _ => Children.unconstrained)
+    probed = explore.explore(rules, markup, :unknown, _ => Probe { children: :unconstrained })
+    expect probed.chart.points.size <= checked.chart.points.size
   }
 }
