@@ -18,7 +18,11 @@ data Probe { children: Children, guess: Guess? = none }
 
 Probe is Watcher {
   fn inside(self, rules: Rules, tag: Tag) -> List<Probe> {
-    @children.inside(rules, tag).map(inner => Probe { children: inner })
+    // Guesses multiply the states of every component that a slot is passed through, so none is made
+    // in a parent that takes its children in any order, as most do.
+    @children.inside(rules, tag).map(inner => Probe {
+      children: if takes_any_order(rules, inner) { inner.without_order() } else { inner },
+    })
   }
 
   fn after(self, rules: Rules, tag: Tag, inner: Probe) -> Probe {
@@ -35,6 +39,12 @@ Probe is Watcher {
 
   // A fallback may never render, so it can't rule out a guess.
   fn before_unknown_fallback(take self, _slot: Text) -> Probe { Probe { children: @certain() } }
+}
+
+fn takes_any_order(rules: Rules, place: Children) -> Bool {
+  :ordered(parent, _) = place else return true
+  order = order_of(rules, parent)
+  order.automaton.states is [only] and only.next.size == order.children.size
 }
 
 fn Probe.certain(self) -> Children {
