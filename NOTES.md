@@ -9,6 +9,16 @@
   written as one condition. Content that a slot renders twice also chooses afresh each time.
 - **Does a page have to start at `<h1>`?** It's taken that it does. A component may start at any
   level, which is then checked wherever it's used.
+- **Should another template language's directives be refused?** They're taken to be text, like any
+  other `{…}`. So `<h1/>{#if x}<h2/>{else}<h3/>{/if}` passes, though the `{:else}` that was meant skips
+  a level. The same goes for `{{#if x}}…{{/if}}` and `{% if x %}`.
+- **Is a wrapper around nothing a fill?** It's taken to be. So `<List><Wrap></Wrap></List>` loses
+  List's fallback, and can fail where `<List></List>` passes.
+- **Is a slot that nothing can fit a problem?** It's taken to be one only where it's used. So an unused
+  `<dl><slot/><dd/><dt/></dl>` passes, and only its summary says "nothing can fit".
+- **Do a transparent element's children count towards its parent's order?** They're taken not to. So
+  `<figure><figcaption/><a><figcaption/></a></figure>` passes, with two captions.
+- **Should files that define nothing pass?** They're taken to, so an empty file gets "no problems".
 
 ## Rules that must always hold
 1. If my components pass, no page that they can render has illegal nesting, lacks a required child or

@@ -82,9 +82,10 @@ examples/news.html:25:3: <ul> can end without a required <li>
 
 Each check is a small state machine that reads rendered elements (src/children.stet, descendants.stet
 and headings.stet). src/explore.stet finds every state that such a machine can reach, without
-unrolling any loop or recursion. Generated sites of 5,000 components have taken 7 to 18 seconds to
-check. With summaries, the densest took a minute and 5 GB. Contrived rules or recursions can take
-exponential time.
+unrolling any loop or recursion. Generated sites of 5,000 components have taken 2 to 18 seconds to
+check, and from 6 seconds to a minute with summaries. Recursion that passes slots down costs the most.
+A renderer of 40 kinds of block with six such slots took 10 seconds and 1.6 GB, or 2 seconds with
+`--quiet`. Contrived rules or recursions can take exponential time.
 
 ## What's proved, and what's tested
 
@@ -101,8 +102,9 @@ Proved, for every site and all rules:
   refused just when the watched ancestor forbids it, and a heading just when a level lies between it
   and the one remembered. That the checks accept every legal page is only tested.
 - **Wrapping content never changes the verdict,** if the wrapper's body is just a slot with no
-  fallback. There can be any number of them, anywhere. Wrappers that pass their content on to
-  others, or to themselves, are only tested.
+  fallback. There can be any number of them, around any content. An empty one isn't covered, since it
+  can displace a fallback. Wrappers that pass their content on to others, or to themselves, are only
+  tested.
 - **A loop may be empty.** `{#each}` is read as a choice between running and not running, and without
   an `{:else}` in it, the second renders nothing. Only `{#each+}` is read as a loop that has to run.
 - The command doesn't exit with 0 once a problem has been found.
@@ -111,7 +113,9 @@ Checked on every run, by a panic: that some component is blamed if a fault was s
 verdict rest on that check. Indexes and arithmetic are checked too, where they aren't proved.
 
 Only tested:
-- The rest of reading the files, and refusing input that can't be checked.
+- The rest of reading the files and handing them to the check, and refusing input that can't be
+  checked. Markup that was skipped in reading would escape every proof, so random expressions,
+  scripts and comments are tested to hide no tag around them.
 - Which problems are listed, whom they blame, and their traces. On 6,000 random sites, half of them
   under random rules, the faults are just those that a separate validator finds in sampled renderings,
   and each trace follows a path that a rendering took. Adding wrappers changes no fault, and no
