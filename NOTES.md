@@ -1,38 +1,31 @@
 # Notes
 
 ## Open questions
-- **Is `{#if x}<slot/>{/if}` "a component that adds no elements"?** It's taken not to be. It can drop
-  a required child, so it can change the verdict. The promise is kept for wrappers that render their
-  content exactly once.
-- **Should two conditions with the same text agree?** They're taken to be independent, since
-  expressions aren't evaluated. So `{#if x}<dt/>{/if}{#if x}<dd/>{/if}` is reported, and has to be
-  written as one condition. Content that a slot renders twice also chooses afresh each time.
-- **Does a page have to start at `<h1>`?** It's taken that it does. A component may start at any
-  level, which is then checked wherever it's used.
-- **Should another template language's directives be refused?** They're taken to be text, like any
-  other `{…}`. So `<h1/>{#if x}<h2/>{else}<h3/>{/if}` passes, though the `{:else}` that was meant skips
-  a level. The same goes for `{{#if x}}…{{/if}}` and `{% if x %}`.
-- **Is a wrapper around nothing a fill?** It's taken to be. So `<List><Wrap></Wrap></List>` loses
-  List's fallback, and can fail where `<List></List>` passes.
-- **Is a slot that nothing can fit a problem?** It's taken to be one only where it's used. So an unused
-  `<dl><slot/><dd/><dt/></dl>` passes, and only its summary says "nothing can fit".
-- **Do a transparent element's children count towards its parent's order?** They're taken not to. So
-  `<figure><figcaption/><a><figcaption/></a></figure>` passes, with two captions.
-- **Should files that define nothing pass?** They're taken to, so an empty file gets "no problems".
+None.
 
 ## Rules that must always hold
 1. If my components pass, no page that they can render has illegal nesting, lacks a required child or
    skips a heading level.
 2. Every problem that I'm shown happens for some choice of conditions and loop counts, and its trace
    leads through the components involved.
-3. Wrapping content in a component that adds no elements never changes the verdict.
+3. Wrapping content in a component that adds no elements never changes the verdict. That's for a
+   wrapper that renders its content exactly once, around content that's there. `{#if x}<slot/>{/if}`
+   isn't one, and a wrapper around nothing is still a fill.
 4. A loop may be empty, unless I declare that it isn't.
 5. A forbidden descendant is caught however many slots lie between it and its ancestor.
 6. A summary agrees with the check: it leaves out nothing that a component can emit, and what it
    demands of a slot is really demanded.
 7. What can't be checked is refused, and never passed in silence.
+8. If my site passes, no transparent element in any page that it renders has a child that's off its
+   list, and wrapping that child makes no difference.
+9. Markup that a browser would render is checked or refused, and never skipped in silence.
 
 ## Other rules
+- Conditions are independent, whatever their text. So `{#if x}<dt/>{/if}{#if x}<dd/>{/if}` is reported,
+  and has to be written as one condition. Content that a slot renders twice chooses afresh each time.
+- A slot that nothing can fit is a problem only where it's used. So an unused
+  `<dl><slot/><dd/><dt/></dl>` passes, and only its summary says "nothing can fit".
+- A page starts at `<h1>`. A component may start at any level, which is checked wherever it's used.
 - Adjacent pieces of text count as one `#text`, even across components. Blank text and comments count
   as nothing, and `{…}` always counts as text.
 - A fallback renders only if the use gives the slot no fill. A fill that renders nothing, such as an

@@ -49,6 +49,9 @@ b: @inline*, only #text a;           // no other descendant, at any depth
 Every element that's used needs a rule. A `transparent` element takes any children that its parent
 permits, in any order. examples/html.rules covers everyday HTML.
 
+A page's top level has no parent's rule, so any element may stand there, even an `<li>`. Its headings
+start at `<h1>`.
+
 ## Output
 
 ```
