@@ -60,3 +60,30 @@ test "input that can't be checked exits with 2" with scenarios {
     expect run_command("rules").exit_code == 2
   })
 }
+
+const text_rules = "h1 h2 h3 title textarea: #text?;\na: transparent, never a;\n"
+
+// The body is on line 2.
+fn page_with(body: Str) -> Text { "<page name=\"P\">\n{body}\n</page>\n" }
+
+fn expect_result(rules: Str, site: Str, expected: CommandResult) {
+  scenarios.run(main, autostart: false, () => {
+    write_file("rules", rules)
+    write_file("site.html", site)
+    write_file("empty.html", "")
+    expect run_command("--quiet rules site.html empty.html") == expected
+  })
+}
+
+fn expect_refusal(site: Str, reason: Str) {
+  expect_result(text_rules, site, CommandResult { exit_code: 2, stderr: "{reason}\n" })
+}
+
+test "a mistyped or foreign directive can't hide a skipped heading" with scenarios {
+  (body, reason) = each(
+    (`<h1/>{#if x}<h2/>{else}<h3/>{/if}`, `site.html:2:18: {else} can't be checked`),
+    (`<h1/>{{#if x}}<h2/>{{/if}}<h3/>`, `site.html:2:6: {{#if}} can't be checked`),
+    (`<h1/>{% if x %}<h2/>{% endif %}<h3/>`, `site.html:2:6: {%} can't be checked`),
+  )
+  expect_refusal(page_with(body), reason)
+}
