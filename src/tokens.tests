@@ -76,3 +76,31 @@ test "a tag keeps its whole name, whatever is in it" (rest: Text) {
   name = "A" + rest.split_in(ascii_set(" \t\r\n/>")).list().join("")
   expect outline("<{name} x></{name}><{name}/>") == "{name} /{name} {name}/ end"
 }
+
+const opening_braces: List<Text> = [`{`, `{ `, `{{`, `{{{`, "\{\n\t\{ ", "\{\u{a0}"]
+
+fn in_braces(opening: Str, inside: Str) -> Text {
+  "{opening}{inside}{"}".repeat(opening.count("\{"))}"
+}
+
+test "any other directive is refused at its first brace, whether or not the rest is JavaScript" {
+  start = each("%", "#", "/", ":", "@", ">", "^", "if", "else", "elif", "elseif", "for")
+  rest = each("", " x", "(x)", "\nx %", ".x", " it's", " <b>", " a/'", ` {`)
+  found = outline("<p>{in_braces(each(opening_braces), "{start}{rest}")}</p>")
+  expect found.starts_with("f:1:4: ") and found.ends_with("can't be checked")
+}
+
+test "what's nearly one of our directives is refused too" {
+  directive = each(`{{#if x}}`, `{{/if}}`, `{#ifEquals a b}`, `{:elseif x}`, `{/if x}`, `{/ if}`)
+  expect outline("<p>{directive}</p>").starts_with("f:1:4: ")
+}
+
+test "an expression that only resembles a directive is text" {
+  code =
+    each("title", "end", "elsewhere", "format(day)", "if_x", "if2", "for$", "forêt", "If", "a % b")
+  expect outline(in_braces(each(opening_braces), code)) == "text end"
+}
+
+test "an attribute may hold any directive" {
+  expect outline(`<p class="{{#if x}}a{else}b{% endif %}" {@attach x} b={{for: x}}>`) == "p end"
+}
