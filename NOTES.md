@@ -45,7 +45,7 @@ None.
   What comes before the fault may be cut short with `…`.
 - These are refused with exit code 2: an element with no rule, an unknown component or slot, a page
   that has a slot or is used as a component, a recursion with no way out when its slots are unfilled,
-  a directive such as `{@html …}`, and a `slot` attribute on anything but `<fill>`.
+  and a `slot` attribute on anything but `<fill>`.
 - So is nesting 2,000 deep inside one definition, or a rule's pattern of about that size, which keeps
   the stack from overflowing. There's no limit on depth across components.
 - So is an expression, even in an attribute, that has a tag outside its strings, as `{x && <a/>}`

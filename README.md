@@ -34,6 +34,11 @@ A loop may be empty, unless it's written `{#each+ …}`. A tag that begins with 
 component. `{…}` is a JavaScript expression, which counts as text and can't hold markup. Attributes
 are ignored. Every tag has to be closed, apart from HTML's void elements, such as `<img>`.
 
+A mistyped or foreign directive, such as `{else}`, `{{#if x}}` or `{% if x %}`, is refused. That's any
+`{…}` outside attributes that isn't one of ours, and that begins, after any more `{` and white space,
+with one of `% # / : @ > ^`, or with the word `if`, `else`, `elif`, `elseif` or `for`. Other foreign
+syntax, such as `v-if`, goes unnoticed.
+
 ## Rules
 
 ```

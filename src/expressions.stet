@@ -81,6 +81,10 @@ fn is_in_word(character: Char) -> Bool {
   character is 'a'..='z' | 'A'..='Z' | '0'..='9' | '_' | '$' | '.' or Int(character) > 127
 }
 
+pub fn is_in_name(character: Char) -> Bool {
+  is_in_word(character) and character != '.' and not character.is_space()
+}
+
 // Returns whether it's a keyword.
 fn skip_word(edit input: scan.Scanner) -> Bool {
   if keywords.has(input.eat_chars_while(is_in_word)) { return true }

@@ -144,8 +144,7 @@ fn Parser.node(edit self) -> Node? {
     :directive("#if", condition) => @condition(condition)
     :directive("#each", items) => @possibly_empty_loop(items)
     :directive("#each+", items) => @nonempty_loop(items)
-    :directive(":else" | "/if" | "/each", _) => return none
-    :directive(keyword, _) => fail @error("\{{keyword}} can't be checked")
+    :directive(_, _) => return none
   }
 
   Node { at, kind }

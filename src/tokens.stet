@@ -1,7 +1,7 @@
 // Splits markup into tags, text and directives such as {#if …}. Comments and blank text are
 // dropped.
 import scan
-import ./expressions { braced }
+import ./expressions { braced, is_in_name }
 import ./source { InputError, Location }
 
 pub data OpenTag { name: Text, attributes: Map<Text, Text>, is_self_closing: Bool }
@@ -13,6 +13,11 @@ pub type Token =
   | directive(keyword: Text, argument: Text)  // The keyword includes its sign, as "#if" does.
   | end
 
+// A directive begins with one of these, in our template language or in another.
+const directive_signs = ascii_set("%#/:@>^")
+const directive_words: List<Text> = ["if", "else", "elif", "elseif", "for"]
+
+const our_keywords: List<Text> = ["#if", "#each", "#each+", ":else", "/if", "/each"]
 const keyword_chars = ascii_set_where(c => c is 'a'..='z' | '#' | ':' | '/' | '@' | '+')
 const spaces = ascii_set(" \t\r\n")
 const tag_name_ends = ascii_set(" \t\r\n/>")
@@ -60,7 +65,7 @@ fn next_token(edit input: scan.Scanner) -> Token? {
   }
 
   if input.eat("<") { return :open(open_tag(edit input)) }
-  if input.peek_byte() == '{' { return braced_token(braced(edit input)) }
+  if input.peek_byte() == '{' { return braced_token(edit input) }
   _ = input.eat_until_one_of(text_ends)
   :text
 }
@@ -139,8 +144,28 @@ fn is_at_value_end(rest: Str, quote: Str) -> Bool {
   rest.starts_with("/>") or (rest.get(0) is some(byte) and (byte == '>' or spaces.has(byte)))
 }
 
-fn braced_token(inside: Str) -> Token {
-  if inside.get(0) is not some('#' | ':' | '/' | '@') { return :text }
-  keyword_size = inside.skip(0, keyword_chars)
-  :directive(inside[..keyword_size], inside[keyword_size..].words().list().join(" "))
+fn braced_token(edit input: scan.Scanner) -> Token {
+  // This comes first, since the rest of a foreign directive needn't be JavaScript.
+  found = directive_keyword(input)
+  inside = braced(edit input)
+  keyword = found else return :text
+  :directive(keyword, inside[keyword.size..].words().list().join(" "))
+}
+
+// Returns none if the {…} that comes next is an expression. It fails for any directive but ours.
+fn directive_keyword(input: scan.Scanner) -> Text? {
+  var ahead = scan.new(input.rest)
+  braces = ahead.eat_chars_while(c => c == '{' or c.is_space())
+  sign = ahead.eat_while(directive_signs)
+  word = ahead.eat_chars_while(is_in_name)
+  if sign.is_empty() and not directive_words.has(word) { return none }
+
+  keyword = "{sign}{word}{ahead.eat_while(keyword_chars)}"
+  if braces.trim() != "\{" or not our_keywords.has(keyword) {
+    depth = braces.count("\{")
+    fail input.error("{"\{".repeat(depth)}{keyword}{"}".repeat(depth)} can't be checked")
+  }
+
+  if sign == "/" and not ahead.eat_token("}") { fail input.error("expected } after \{{keyword}") }
+  keyword
 }
