@@ -87,3 +87,28 @@ test "a mistyped or foreign directive can't hide a skipped heading" with scenari
   )
   expect_refusal(page_with(body), reason)
 }
+
+const figure_rules = """
+  a: transparent #text img figure, never a;
+  figure: (a | img)* figcaption?;
+  figcaption title textarea: #text?;
+  img: empty;
+  """
+
+test "a caption inside a link is reported, with the link's rule" with scenarios {
+  photo = "<component name=\"Photo\">\n<figure><a><slot/></a></figure>\n</component>\n"
+  stdout = """
+    site.html:5:8: <figcaption> isn't permitted in <a>
+      site.html:5:1   P      <Photo>
+      site.html:2:1   Photo    <figure>
+      site.html:2:9   Photo      <a>  <-- its rule is broken
+      site.html:2:12  Photo        <slot>
+      site.html:5:8   P              <figcaption>  <-- here
+      the rule at rules:1:1 is `a: transparent #text img figure, never a`
+
+    1 problem
+
+    """
+  site = photo + page_with("<Photo><figcaption/></Photo>")
+  expect_result(figure_rules, site, CommandResult { exit_code: 1, stdout })
+}

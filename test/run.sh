@@ -26,6 +26,18 @@ sed -e 's/#each/#each+/' -e 's/h3/h2/g' -e 's|<a href={author.url}>{author.name}
   "$examples/news.html" > mended.html
 check mended.html 0 'no problems'
 
+# HTML wants each of these directly in its parent. A link may still go around the whole.
+cat > linked.html <<'END'
+<page name=Linked>
+  <figure><a><img><figcaption/></a></figure>
+  <details><summary/><a><summary/></a></details>
+  <fieldset><a><legend/></a></fieldset>
+  <a><figure><figcaption/></figure></a>
+</page>
+END
+check linked.html 1 '3 problems'
+for tag in figcaption summary legend; do expect_text "<$tag> isn't permitted in <a>"; done
+
 # A link inside a link, with 10,000 slots between them.
 awk 'BEGIN {
   print "<component name=L0><a><slot/></a></component>"
