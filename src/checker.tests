@@ -19,7 +19,7 @@ fn order_in(rules: ModelRules, tag: Str) -> read Order? {
 }
 
 fn Validator.validate(edit self, parent: Element, ancestors: [Text]) {
-  ruler = ancestors.last_where(tag => @rules[tag].content is not :transparent) else ""
+  ruler = ancestors.last_where(tag => @rules[tag].content is not :transparent(_)) else ""
   var so_far = List<Text>(), is_in_order = true
   for child in parent.children {
     if child.tag == unknown_tag {
@@ -29,7 +29,10 @@ fn Validator.validate(edit self, parent: Element, ancestors: [Text]) {
     }
 
     if child.tag != "#text" or so_far.last() != "#text" { so_far.push(child.tag) }
-    if order_in(@rules, ruler)?.mentions(child.tag) == false {
+    if @rules.get(parent.tag)?.content is some(:transparent(some(list)))
+        and not list.has(child.tag) {
+      @note(child, "not permitted in {parent.tag}")
+    } else if order_in(@rules, ruler)?.mentions(child.tag) == false {
       @note(child, "not permitted in {ruler}")
       is_in_order = false
     } else if is_in_order and order_in(@rules, parent.tag)?.can_begin_with(so_far) == false {
@@ -130,8 +133,19 @@ test "it reports just the faults that renderings have, under random rules" {
   for seed in 3000..6000 { compare_with_renderings(seed, random_rules.drawn(seed)) }
 }
 
+test "it reports just the faults that renderings have, where transparent elements have lists" {
+  set_time_limit(120s)
+  for seed in 6000..8000 {
+    compare_with_renderings(seed, random_rules.drawn_with_lists(seed))
+  }
+}
+
 test "wrapping content changes no fault" (seed: u32) {
-  for rules in [random_rules.fixed(), random_rules.drawn(seed)] {
+  for rules in [
+    random_rules.fixed(),
+    random_rules.drawn(seed),
+    random_rules.drawn_with_lists(seed),
+  ] {
     expect faults(sightings_of(problems_in(Site(seed, is_wrapped: true), rules)))
       == faults(sightings_of(problems_in(Site(seed), rules)))
   }

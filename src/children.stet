@@ -31,9 +31,14 @@ pub spec fn has_its_children(rules: Rules, ruler: Tag?, piece: Piece) -> Bool {
   match rule.content {
     :ordered(order) =>
       matches(order.pattern, joined(tags_of(children), false)) and fit(rules, name.text, children)
-    :transparent => fit(rules, ruler, children)
+    :transparent(list) => fit(rules, ruler, children)
+      and if list is some(tags) { are_listed(tags, children) }
     :anything => fit(rules, none, children)
   }
+}
+
+pub spec fn are_listed(list: Set<Tag>, output: [Piece]) -> Bool {
+  every piece in output { piece is :element(name, _) and list.has(name.text) }
 }
 
 pub spec fn tags_of(output: [Piece]) -> [Tag] {
@@ -68,7 +73,7 @@ pub Children is Watcher {
     if tag == text_tag { return [:unconstrained] }
     match rules.elements[tag].content {
       :ordered(_) => [:ordered(tag, 0)]
-      :transparent => [@without_order()]
+      :transparent(_) => [@without_order()]
       :anything => [:unconstrained]
     }
   }

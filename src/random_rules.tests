@@ -17,7 +17,7 @@ pub table Count | sign: Str | may_skip: Bool | may_repeat: Bool {
   at_least_one  | "+"       | false          | true
 }
 
-pub type Content = ordered(Order) | transparent | anything
+pub type Content = ordered(Order) | transparent(list: List<Text>?) | anything
 pub data ModelRule { content: Content, banned: List<Text> = [], only: List<Text>? = none }
 pub type ModelRules = Map<Text, ModelRule>
 
@@ -30,7 +30,7 @@ pub fn fixed() -> ModelRules {
     ("p", ModelRule { content: :ordered(inline) }),
     ("ul", ModelRule { content: :ordered(:counted(item, :at_least_one)) }),
     ("q", ModelRule { content: :ordered(quote) }),
-    ("a", ModelRule { content: :transparent, banned: ["a"] }),
+    ("a", ModelRule { content: :transparent(none), banned: ["a"] }),
     ("li", ModelRule { content: :anything }),
     ("h1", ModelRule { content: :anything }),
     ("h2", ModelRule { content: :anything }),
@@ -50,9 +50,20 @@ pub fn drawn(seed: Int) -> ModelRules {
   rules
 }
 
+// Random rules in which many elements are transparent, so that they nest, and most have a list.
+pub fn drawn_with_lists(seed: Int) -> ModelRules {
+  var rng = random.stream(seed, 3), rules = drawn(seed)
+  for tag in rng.sample(elements, rng.between(1, 5)) {
+    list = rng.sample(all_tags, rng.between(1, 8))
+    rules[tag].content = :transparent(if rng.chance(0.8) { list } else { none })
+  }
+
+  rules
+}
+
 fn draw_content(edit rng: Rng) -> Content {
   if rng.chance(0.4) {
-    return if rng.chance(0.5) { :transparent } else { :anything }
+    return if rng.chance(0.5) { :transparent(none) } else { :anything }
   }
 
   loop {
@@ -81,7 +92,8 @@ pub fn written(rules: ModelRules) -> Text {
 fn ModelRule.written(self) -> Text {
   var text: Text = match @content {
     :ordered(order) => order.written()
-    :transparent => "transparent"
+    :transparent(none) => "transparent"
+    :transparent(some(list)) => "transparent {list.join(" ")}"
     :anything => "anything"
   }
 

@@ -22,7 +22,8 @@ pub fn Order.of(content: Pattern) -> Order {
 
 pub type Content =
   | ordered(Order)
-  | transparent  // whatever its parent permits, in any order
+  // Whatever its parent permits, in any order. If there's a list, each child has to be on that too.
+  | transparent(list: Set<Tag>?)
   | anything
 
 pub data Rule {

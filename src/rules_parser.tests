@@ -27,9 +27,17 @@ test "parentheses, groups and empty" {
 
 test "descendants can be forbidden, or limited to a list" {
   parsed = parse("r", "a b: transparent, never a; // links\ni: anything, only #text a b, never b;")
-  expect parsed.elements["b"].content is :transparent
+  expect parsed.elements["b"].content is :transparent(none)
   expect parsed.elements["b"].forbids("a") and not parsed.elements["b"].forbids("b")
   expect ["#text", "a", "b", "i"].filter(tag => parsed.elements["i"].forbids(tag)) == ["b", "i"]
+}
+
+test "transparent can be followed by a list" {
+  rule = copy parse("r", "@g = b; a b i: transparent @g #text i, never a;").elements["a"]
+  expect rule.content is :transparent(some(list)) and list.keys() == ["b", "#text", "i"]
+  expect rule.forbids("a")
+  expect refusal("a: transparent il;") == "r:1:16: <il> has no rule"
+  expect refusal("a: transparent a*;").starts_with("r:1:17: expected")
 }
 
 test "a rule remembers its place and its words" {
