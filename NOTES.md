@@ -37,7 +37,10 @@ None.
   slot follows and that isn't in a fallback.
 - A slot's `must match` may be looser than the check if the slot follows or precedes another slot in
   the same parent, is in a loop, or is in a fallback. If it's very long, it isn't written out.
+  If the slot is a transparent element's child, it names that element too, if it has a list.
 - A heading may be any number of levels above the one before it. Only `h1` to `h6` are headings.
+- A child that's off a transparent element's list is reported under that element's rule, and not also
+  as a child of the parent. The list doesn't reach into a transparent child.
 - After an illegal or misplaced child, the order of that element's later children isn't checked.
 - A fault that a component has on its own isn't reported again for the components that use it.
 - A missing child is named by the first one that's needed, so an empty `<html>` lacks a `<head>`.

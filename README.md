@@ -47,12 +47,15 @@ h1 h2 li: @inline*;                  // one rule for several elements
 ul: li+;                             // patterns have sequence, |, ?, *, + and ( )
 img: empty;
 svg: anything;
-a: transparent, never a;             // no such descendant, at any depth
+ins: transparent;
+a: transparent @inline, never a;     // no such descendant, at any depth
 b: @inline*, only #text a;           // no other descendant, at any depth
 ```
 
 Every element that's used needs a rule. A `transparent` element takes any children that its parent
-permits, in any order. examples/html.rules covers everyday HTML.
+permits, in any order, and they don't count towards the parent's order. If a list follows
+`transparent`, each of the element's own children has to be on that too, even where the parent is
+unknown or takes anything. examples/html.rules covers everyday HTML.
 
 A page's top level has no parent's rule, so any element may stand there, even an `<li>`. Its headings
 start at `<h1>`.
@@ -65,7 +68,7 @@ component StoryCard (examples/news.html:3:1)
   can contain: #text a h3 li
   first heading: h3
   slot default:
-    in <li>, must match: @flow*
+    in <a> and <li>, must match: @flow*
     inside <a>, must never contain: @interactive
     after <h3>, its first heading can't be deeper than <h4>
 ```
@@ -103,8 +106,9 @@ condition chosen afresh, and src/proofs/ has the lemmas.
 
 Proved, for every site and all rules:
 - **If there are no problems, every page that the site can render is legal.** Each element's children
-  match its pattern, or if it's transparent, are ones that its parent permits. No heading level is
-  skipped. No element has a forbidden descendant, however many slots lie between them.
+  match its pattern, or if it's transparent, are ones that its parent permits and that are on any list
+  that it has. No heading level is skipped. No element has a forbidden descendant, however many slots
+  lie between them.
 - **If there's a problem, some rendering leads one of the three checks to a fault,** so the search
   invents none. That rendering may be of a component on its own, and may end at the fault. A tag is
   refused just when the watched ancestor forbids it, and a heading just when a level lies between it
@@ -124,7 +128,7 @@ Only tested:
 - The rest of reading the files and handing them to the check, and refusing input that can't be
   checked. Markup that was skipped in reading would escape every proof, so random expressions,
   scripts and comments are tested to hide no tag around them.
-- Which problems are listed, whom they blame, and their traces. On 6,000 random sites, half of them
+- Which problems are listed, whom they blame, and their traces. On 8,000 random sites, most of them
   under random rules, the faults are just those that a separate validator finds in sampled renderings,
   and each trace follows a path that a rendering took. Adding wrappers changes no fault, and no
   slot's demands.

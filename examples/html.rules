@@ -18,7 +18,7 @@ article aside nav: @flow*, never main;
 header footer: @flow*, never header footer main;
 h1 h2 h3 h4 h5 h6 p pre: @phrasing*;
 abbr b cite code em i mark q small span strong sub sup time: @phrasing*;
-a: transparent, never @interactive;
+a: transparent @flow, never @interactive;
 
 ul ol: li+;
 dl: (dt+ dd+)+;

@@ -52,14 +52,18 @@ pub spec fn tags_of(output: [Piece]) -> [Tag] {
 pub type Children =
   | unconstrained  // The parent is unknown, or permits anything.
   | ordered(parent: Tag, state: Int)
-  // Any child that the parent permits may come next. This holds inside a transparent element, and
-  // wherever the order is lost: after an unknown slot, or after a child that's already a fault.
+  // Any child that the parent permits may come next. This holds inside a transparent element with
+  // no list, and wherever the order is lost: after an unknown slot, or a child that's already a
+  // fault.
   | unordered(parent: Tag)
+  // The parent is transparent, and has a list. A child has to suit both that and the ruler.
+  | listed(parent: Tag, ruler: Tag?)
 
-pub spec fn Children.ruler(self) -> Tag? {
+pub fn Children.ruler(self) -> Tag? {
   match self {
     :unconstrained => none
     :ordered(parent, _) | :unordered(parent) => parent
+    :listed(_, ruler) => ruler
   }
 }
 
@@ -68,12 +72,22 @@ pub fn order_of(rules: Rules, parent: Tag) -> read Order {
   order
 }
 
+pub fn list_of(rules: Rules, parent: Tag) -> read Set<Tag> {
+  :transparent(some(list)) = rules.elements[parent].content else panic("the parent has a list")
+  list
+}
+
 pub Children is Watcher {
   fn inside(self, rules: Rules, tag: Tag) -> List<Children> {
     if tag == text_tag { return [:unconstrained] }
     match rules.elements[tag].content {
       :ordered(_) => [:ordered(tag, 0)]
-      :transparent(_) => [@without_order()]
+      :transparent(some(_)) => [:listed(tag, @ruler())]
+      :transparent(none) => if @ruler() is some(ruler) {
+        [:unordered(ruler)]
+      } else {
+        [:unconstrained]
+      }
       :anything => [:unconstrained]
     }
   }
@@ -108,6 +122,9 @@ pub Children is Inspector {
       :ordered(parent, state)
         if not order_of(rules, parent).automaton.states[state].next.has(tag) =>
           :out_of_order(tag, parent)
+      :listed(parent, _) if not list_of(rules, parent).has(tag) => :not_permitted(tag, parent)
+      :listed(_, some(ruler)) if not order_of(rules, ruler).children.has(tag) =>
+        :not_permitted(tag, ruler)
       else => none
     }
   }

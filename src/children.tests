@@ -29,6 +29,33 @@ test "a transparent element permits what its parent does" {
   expect complaints(link + page("<p><Link/></p>")) == ["Page: <div> isn't permitted in <p>"]
 }
 
+const list_rules = """
+  a: transparent #text b ins figure;
+  ins: transparent;
+  figure: b (a | b | figcaption)*;
+  b i figcaption: empty;
+  svg: anything;
+  """
+
+test "a child that's off a transparent element's list is reported once, whatever is above" {
+  parts = component("Link", "<a><slot/></a>") + component("Wrap", "<slot/>")
+  link = each("<a><i/></a>", "<Link><b/><Wrap><i/></Wrap></Link>")
+  body = each("LINK", "<svg>LINK</svg>", "<figure><b/>LINK</figure>").replace("LINK", link)
+  expect complaints(parts + page(body), list_rules) == ["Page: <i> isn't permitted in <a>"]
+}
+
+test "a child that's on the list has to suit the parent too, but is no part of its order" {
+  expect complaints(page("<figure><b/><a>x</a></figure>"), list_rules)
+    == ["Page: text isn't permitted in <figure>"]
+  expect complaints(page("<p><a><b/></a></p>"), list_rules + "p: a? b;")
+    == ["Page: <p> can end without a required <b>"]
+}
+
+test "a list limits only the element's own children" {
+  body = each("<a><figure><b/><figcaption/></figure></a>", "<a><ins><figcaption/></ins></a>")
+  expect complaints(page(body), list_rules).is_empty()
+}
+
 test "a slot's content is the caller's problem" {
   list = component("List", "<ul><slot/></ul>")
   expect complaints(list + page("<List><li/></List>")).is_empty()

@@ -3,7 +3,7 @@ import ./checker
 import ./emits_reader { as_markup, possible }
 import ./fixtures { component }
 import ./problems { Problem }
-import ./random_rules { all_tags }
+import ./random_rules { ModelRules, all_tags }
 import ./random_sites { Site }
 import ./summary
 
@@ -18,9 +18,11 @@ data Slot {
 data Subject { markup: Text, rules: Text, slots: List<Slot>, component_problems: List<Problem> }
 
 fn Subject.new(seed: Int) -> Subject {
-  rules = random_rules.written(
-    if seed % 2 == 0 { random_rules.fixed() } else { random_rules.drawn(seed) }
-  )
+  Subject.under(if seed % 2 == 0 { random_rules.fixed() } else { random_rules.drawn(seed) }, seed)
+}
+
+fn Subject.under(model: ModelRules, seed: Int) -> Subject {
+  rules = random_rules.written(model)
   site = Site(seed)
   markup = site.text.cut_text("<page").0
   loaded = fixtures.load(markup, rules)
@@ -140,8 +142,13 @@ test "content that a slot's pattern rules out is refused" {
   set_time_limit(120s)
   var sequences: List<List<Text>> = [[]]
   for first in all_tags { sequences += [[first], [first, "a"], ["li", first]] }
-  for seed in 0..3000 {
-    subject = Subject(seed)
+  for seed in 0..4000 {
+    subject = if seed < 3000 {
+      Subject(seed)
+    } else {
+      Subject.under(random_rules.drawn_with_lists(seed), seed)
+    }
+
     if subject.component_problems.any(breaks_a_content_rule) { continue }
     for slot in subject.slots {
       var fitting = Set<List<Text>>()

@@ -2,7 +2,7 @@
 // children.
 import ./automaton { Automaton }
 import ./chart { PointId }
-import ./children { Children, order_of }
+import ./children { Children, list_of, order_of }
 import ./explore { Exploration, Watcher }
 import ./pattern { Tag }
 import ./project { Project }
@@ -77,17 +77,25 @@ fn demands(rules: Rules, facts: Set<Fact>) -> Map<Text, Demand> {
   var by_slot = Map<Text, Demand>()
   for fact in facts {
     :placed(slot, place) = fact else continue
-    (:ordered(parent, _) | :unordered(parent)) = place else continue
+    if place is :listed(element, _) {
+      add_demand(edit by_slot, slot, element, Automaton.any_order(list_of(rules, element)))
+    }
+
+    parent = place.ruler() else continue
     var accepted = Automaton.any_order(order_of(rules, parent).children)
     if place is :ordered(_, entry) {
       accepted = order_of(rules, parent).automaton
         .between(entry, exit => not facts.has(:ruled_out(Guess { slot, parent, entry, exit })))
     }
 
-    edit demand = by_slot.get_or_insert(slot, Demand { parents: Set(), accepted })
-    demand.parents.add(parent)
-    demand.accepted = demand.accepted.intersection(accepted)
+    add_demand(edit by_slot, slot, parent, accepted)
   }
 
   by_slot
+}
+
+fn add_demand(edit by_slot: Map<Text, Demand>, slot: Str, parent: Tag, accepted: Automaton) {
+  edit demand = by_slot.get_or_insert(slot, Demand { parents: Set(), accepted })
+  demand.parents.add(parent)
+  demand.accepted = demand.accepted.intersection(accepted)
 }

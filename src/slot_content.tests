@@ -10,6 +10,7 @@ const table_rules = """
   q: (#text | tr tfoot?) tr* #text?;
   div: (tr | tbody)*;
   a: transparent;
+  ins: transparent a tr tfoot;
   """
 
 fn accepted_by(markup: Str) -> shape.Shape? {
@@ -31,6 +32,13 @@ test "a demand passes through components and transparent elements" {
   rows = component("Rows", "<table><thead/><slot/></table>")
   expect demanded("<Rows><tr/><slot/></Rows>", rows) == "tr* tfoot?"
   expect demanded("<div><a><slot/></a></div>") == "(tbody | tr)*"
+}
+
+test "a transparent element's list limits just the slots among its own children" {
+  expect demanded("<ins><slot/></ins>") == "(a | tfoot | tr)*"
+  expect demanded("<div><ins><slot name=other/><slot/></ins></div>") == "tr*"
+  expect demanded("<tr><ins><slot/></ins></tr>") == "empty"
+  expect demanded("<div><ins><a><slot/></a></ins></div>") == "(tbody | tr)*"
 }
 
 test "a slot that's rendered in two parents has to suit both" {

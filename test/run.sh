@@ -55,7 +55,7 @@ awk 'BEGIN {
   print "<Card><li/></Card></ul></page>"
 }' > wide.html
 check wide.html 1 '1 problem'
-expect_text "wide.html:20002:7: <li> isn't permitted in <li>"
+expect_text "wide.html:20002:7: <li> isn't permitted in <a>"
 
 # A recursive renderer of 40 kinds of block, which passes three slots down. It needs about a second.
 awk 'BEGIN {

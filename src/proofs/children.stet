@@ -5,6 +5,11 @@ pub proof fn passing_is_enough(state: Children, rules: Rules, output: [Piece]) {
   require is_complete(output), passes(state, rules, output)
   claim sees(state, rules, output, :end(state.after_all(rules, output)))
   claim fit(rules, state.ruler(), output)
+  claim if state is :listed(parent, _)
+      and rules.elements.get(parent)?.content is some(:transparent(some(list))) {
+    are_listed(list, output)
+  }
+
   claim if state is :ordered(parent, from)
       and rules.elements.get(parent)?.content is some(:ordered(order))
       and is_fine(:closing(state.after_all(rules, output)), rules) {
