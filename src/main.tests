@@ -112,3 +112,8 @@ test "a caption inside a link is reported, with the link's rule" with scenarios 
   site = photo + page_with("<Photo><figcaption/></Photo>")
   expect_result(figure_rules, site, CommandResult { exit_code: 1, stdout })
 }
+
+test "two textareas can't hide a link in a link" with scenarios {
+  site = page_with("<textarea><!--</textarea><a><a>x</a></a><textarea>--></textarea>")
+  expect_refusal(site, "site.html:2:11: <! inside <textarea> can't be checked")
+}
