@@ -151,3 +151,49 @@ test "markup is refused wherever it is in an expression" {
     expect (text, tags_in(text).join(" ").ends_with("can't be checked")) == (text, true)
   }
 }
+
+// A browser ends these at their first closing tag, whatever seems to be open there.
+const raw_text_elements: List<Text> = [
+  "textarea", "title", "textArea", "iframe", "noembed", "noframes", "noscript", "xmp",
+]
+
+test "nothing that begins in a raw text element hides the markup after it" {
+  name = each(raw_text_elements)
+  before = each(
+    "",
+    "<Title></Title>",
+    `x{#if x}<slot>`,
+    "<{name}></{name}>",
+    "<title></title>",
+    "<{name}/>",
+  )
+  (opening, closing) = each(
+    ("<!--", "-->"),
+    ("<!x ", ">"),
+    ("<![CDATA[", "]]>"),
+    ("<script>", "</script>"),
+    ("<style>", "</style>"),
+    ("<b title='", "'/>"),
+  )
+  end = each("</{name}>", "</{name.upper_ascii()}\n>")
+  start = "<{name}>{before}"
+  found = tags_in("{start}{opening}{end}<a/><{name}>{closing}</{name}>").join(" ")
+  expect found.starts_with("f:1:{start.size + 1}: ") and found.ends_with("can't be checked")
+}
+
+test "a textarea or a title can't hold even a whole comment" {
+  name = each("textarea", "title")
+  expect tags_in("<{name}>\n{each("<!-- x -->", "<!doctype html>")}</{name}>")
+    == ["f:2:1: <! inside <{name}> can't be checked"]
+}
+
+test "what can hide nothing is accepted, in and around a raw text element" {
+  text = each(
+    "<textarea/><!-- </textarea> -->",
+    "<title></title><!-- </title> -->",
+    "<Title><!-- x --></Title>",
+    `<textarea title="<!-- </textarea>">{"<!-- </textarea>"}</textarea>`,
+    "<noscript><!-- </noscripts> --><style>b</style></noscript>",
+  )
+  expect tags_in("{text}<a/>").last() == "a"
+}
