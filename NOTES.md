@@ -1,7 +1,9 @@
 # Notes
 
 ## Open questions
-None.
+- **Does a comment in a fill reach the browser?** It's taken not to, so `<!` is only refused where it's
+  written between a textarea's or a title's own tags. If it does, and Box is
+  `<textarea><slot/></textarea>`, then `<Box><!--</textarea>…--></Box>` hides markup.
 
 ## Rules that must always hold
 1. If my components pass, no page that they can render has illegal nesting, lacks a required child or
@@ -57,3 +59,5 @@ None.
 - A tag's name runs up to a space, `/` or `>`, so `<Menü/>` and `<Card:Link/>` can be components.
 - The contents of `<script>` and `<style>` are skipped, so they count as empty. They and comments end
   as in HTML, so `</SCRIPT >` and `--!>` count.
+- Inside a `<textarea>`, `<title>`, `<iframe>`, `<noembed>`, `<noframes>`, `<noscript>` or `<xmp>`, a
+  comment, script, style or attribute that holds that element's closing tag is refused.

@@ -39,6 +39,9 @@ A mistyped or foreign directive, such as `{else}`, `{{#if x}}` or `{% if x %}`, 
 with one of `% # / : @ > ^`, or with the word `if`, `else`, `elif`, `elseif` or `for`. Other foreign
 syntax, such as `v-if`, goes unnoticed.
 
+Between the tags of a `<textarea>` or a `<title>`, a comment or a declaration is refused, since a
+browser reads `<!` there as text. Slots, conditions and expressions work as usual.
+
 ## Rules
 
 ```

@@ -2,6 +2,7 @@
 // dropped.
 import scan
 import ./expressions { braced, is_in_name }
+import ./raw_text { RawText }
 import ./source { InputError, Location }
 
 pub data OpenTag { name: Text, attributes: Map<Text, Text>, is_self_closing: Bool }
@@ -27,12 +28,18 @@ const attribute_name_ends = ascii_set(" \t\r\n=/<>\{\"'")
 // Returns a file's tokens, of which the last is :end.
 pub fn tokenize(file: Str, text: Str) -> List<(Location, Token)> {
   var input = scan.new(text), at = Location { file, line: 1, column: 1 }
-  var tokens = List<(Location, Token)>()
+  var tokens = List<(Location, Token)>(), raw = RawText()
   while not input.is_at_end() {
     start = input.offset()
     found = next_token(edit input) catch error { fail InputError.of(file, error) }
-    if found is some(token) { tokens.push((at, token)) }
-    for character in input.text_since(start).chars {
+    written = input.text_since(start)
+    if raw.refusal(written) is some(message) { fail InputError { at, message } }
+    if found is some(token) {
+      raw.follow(token)
+      tokens.push((at, token))
+    }
+
+    for character in written.chars {
       if character == '\n' {
         at.line += 1
         at.column = 1
@@ -89,11 +96,14 @@ fn skip_code(edit input: scan.Scanner, name: Str) {
   loop {
     _ = input.eat_until_text("</")
     if not input.eat("</") { fail input.error_at(start, "expected </{name}> after this") }
-    is_closing = input.rest.first_bytes(name.size).equals_no_case_ascii(name)
-      and input.rest.get(name.size) is some(byte)
-      and tag_name_ends.has(byte)
-    if is_closing { return skip_past(edit input, ">") }
+    if starts_with_tag_name(input.rest, name) { return skip_past(edit input, ">") }
   }
+}
+
+pub fn starts_with_tag_name(text: Str, name: Str) -> Bool {
+  text.first_bytes(name.size).equals_no_case_ascii(name)
+    and text.get(name.size) is some(byte)
+    and tag_name_ends.has(byte)
 }
 
 fn tag_name(edit input: scan.Scanner) -> Text {
