@@ -117,3 +117,11 @@ test "two textareas can't hide a link in a link" with scenarios {
   site = page_with("<textarea><!--</textarea><a><a>x</a></a><textarea>--></textarea>")
   expect_refusal(site, "site.html:2:11: <! inside <textarea> can't be checked")
 }
+
+test "two regular expressions can't hide a link in a link" with scenarios {
+  code = `{(() => { if (x) /"/.test(s) })()}`
+  expect_refusal(
+    page_with("{code}<a><a>x</a></a>{code}"),
+    "site.html:2:19: after a division, a string that holds } can't be checked",
+  )
+}
