@@ -152,6 +152,39 @@ test "markup is refused wherever it is in an expression" {
   }
 }
 
+// In each of these, a regular expression in place of RE is taken for a division.
+const misleading: List<Text> = [
+  `{(() => { if (x) RE.test(s) })()}`,
+  `{() => { while (f(x)) !RE.test(s) }}`,
+  `{async () => { for await (x of xs) /* so */ RE.test(s) }}`,
+  `{() => { if (x) {} RE.test(s) }}`,
+  "\{() => \{\n f()\n !RE.test(s) && g()\n}}",
+  "\{`$\{typeof RE}`}",
+  `{void RE.test(s)}`,
+  `{[...RE.exec(s)]}`,
+  `{#each RE.exec(s) as x}`,
+  `<style media={() => { for (x of RE.exec(s)) f() }}/>`,
+]
+
+fn misread_expression(edit rng: Rng) -> Text {
+  body = noise(edit rng, ["x", "x*", " ", "'", "\"", "`", `{`, `}`, `${`, `\/`, "[/*]", "[*/]"])
+  one_of(edit rng, misleading).replace("RE", "/^{body}/")
+}
+
+test "markup between misread regular expressions is seen or refused" {
+  for seed in 0..50_000 {
+    var rng = random.new(seed)
+    markup = one_of(edit rng, ["<img>", "<img/>", `{:else}`])
+    words = noise(edit rng, ["x", " ", "/", "'", "\n"])
+    text = "{misread_expression(edit rng)}{words}{markup}{words}{misread_expression(edit rng)}"
+    found = tokenize("f", text) catch _ { continue }
+    is_seen = found.any(
+      ((_, token)) => token is :directive(":else", _) or (token is :open(tag) and tag.name == "img")
+    )
+    expect (text, is_seen) == (text, true)
+  }
+}
+
 // A browser ends these at their first closing tag, whatever seems to be open there.
 const raw_text_elements: List<Text> = [
   "textarea", "title", "textArea", "iframe", "noembed", "noframes", "noscript", "xmp",
