@@ -39,6 +39,10 @@ A mistyped or foreign directive, such as `{else}`, `{{#if x}}` or `{% if x %}`, 
 with one of `% # / : @ > ^`, or with the word `if`, `else`, `elif`, `elseif` or `for`. Other foreign
 syntax, such as `v-if`, goes unnoticed.
 
+In an expression, a `/` after `)`, `}` or most words is taken for a division, though it may begin a
+regular expression. So after a division, no string in that expression may hold a `}`, other than one
+that closes a template's `${`. `{n / 2 + "}"}` is refused, and can be written `{n / 2}{"}"}`.
+
 Between the tags of a `<textarea>` or a `<title>`, a comment or a declaration is refused, since a
 browser reads `<!` there as text. Slots, conditions and expressions work as usual.
 

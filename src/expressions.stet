@@ -10,17 +10,21 @@ const spaces = ascii_set(" \t\r\n")
 // A value follows these words, where an operator follows any other.
 const keywords: List<Text> = ["if", "else", "case", "return"]
 
+// What has been read so far of one whole expression.
+type Seen { has_division: Bool = false }
+
 // Consumes {…}, and returns what's inside.
 pub fn braced(edit input: scan.Scanner) -> Text {
   start = input.offset()
-  skip_braces(edit input) catch TooDeep(_) {
+  var seen = Seen {}
+  skip_braces(edit input, edit seen) catch TooDeep(_) {
     fail input.error_at(start, "this is nested too deeply")
   }
 
   input.text[start + 1..input.offset() - 1].trim()
 }
 
-fn skip_braces(edit input: scan.Scanner) {
+fn skip_braces(edit input: scan.Scanner, edit seen: Seen) {
   max_depth max_nesting
 
   start = input.offset()
@@ -30,7 +34,7 @@ fn skip_braces(edit input: scan.Scanner) {
   var wants_value = true
   while not input.eat_token("}") {
     if input.is_at_end() { fail input.error_at(start, "this \{ is never closed") }
-    wants_value = skip_token(edit input, wants_value)
+    wants_value = skip_token(edit input, edit seen, wants_value)
   }
 }
 
@@ -42,7 +46,7 @@ fn is_closing_directive(inside: Str) -> Bool {
 
 // Returns whether a value comes next. That tells a regular expression from a division, and a tag
 // from a comparison.
-fn skip_token(edit input: scan.Scanner, wants_value: Bool) -> Bool {
+fn skip_token(edit input: scan.Scanner, edit seen: Seen, wants_value: Bool) -> Bool {
   if skip_comment(edit input) { return wants_value }
 
   // These may come before a value or after one.
@@ -51,9 +55,13 @@ fn skip_token(edit input: scan.Scanner, wants_value: Bool) -> Bool {
   if is_markup(input.rest, wants_value) { fail input.error("markup inside \{…} can't be checked") }
   match input.peek() else panic("the caller has found a token") {
     '/' if wants_value => skip_literal(edit input, "regular expression")
-    '"' | '\'' => skip_literal(edit input, "string")
-    '`' => skip_template(edit input)
-    '{' => skip_braces(edit input)
+    '/' => {
+      seen.has_division = true
+      return input.eat("/")
+    }
+    '"' | '\'' => skip_string(edit input, seen)
+    '`' => skip_template(edit input, edit seen)
+    '{' => skip_braces(edit input, edit seen)
     first if is_in_word(first) => return skip_word(edit input)
     else => return input.next() is not some(')' | ']')
   }
@@ -111,14 +119,27 @@ fn skip_literal(edit input: scan.Scanner, kind: Str) {
   fail input.error_at(start, "this {kind} doesn't end on its line")
 }
 
-fn skip_template(edit input: scan.Scanner) {
+fn skip_string(edit input: scan.Scanner, seen: Seen) {
+  start = input.offset()
+  skip_literal(edit input, "string")
+  if seen.has_division and input.text_since(start).has('}') { fail brace_in_string(input, start) }
+}
+
+// If a division really began a regular expression, a quote in that may have begun this string. Then
+// its } may be the expression's real end.
+fn brace_in_string(input: scan.Scanner, start: Size) -> scan.ParseError {
+  input.error_at(start, "after a division, a string that holds } can't be checked")
+}
+
+fn skip_template(edit input: scan.Scanner, edit seen: Seen) {
   start = input.offset()
   input.expect_token("`")
   while input.next() is some(character) {
     match character {
       '`' => return
-      '\\' => _ = input.next()
-      '$' if input.peek() == '{' => skip_braces(edit input)
+      '\\' if input.peek() != '}' => _ = input.next()
+      '}' if seen.has_division => fail brace_in_string(input, start)
+      '$' if input.peek() == '{' => skip_braces(edit input, edit seen)
       else => {}
     }
   }

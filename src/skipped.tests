@@ -43,11 +43,18 @@ fn code_element(edit rng: Rng) -> Text {
   "<{name}>{code}</{closing}{noise(edit rng, [" ", "\t", "\r\n"])}>"
 }
 
-// Each of these is valid JavaScript.
+// Each of these is valid JavaScript, once `unmarked` has put back its divisions and the closing
+// braces in its strings.
+
+const division = "÷"
+const quoted_brace = "»"
+
+fn unmarked(code: Str) -> Text { code.replace(division, "/").replace(quoted_brace, "}") }
 
 fn literal(edit rng: Rng, delimiter: Str) -> Text {
   pieces = lookalikes.map(piece => piece.replace(delimiter, "\\{delimiter}")) + ["\\\\"]
-  "{delimiter}x{noise(edit rng, pieces)}{delimiter}"
+  text = "{delimiter}x{noise(edit rng, pieces)}{delimiter}"
+  if delimiter == "/" { text } else { text.replace("}", quoted_brace) }
 }
 
 fn gap(edit rng: Rng) -> Text {
@@ -73,7 +80,7 @@ const plain_values: List<Text> = [
 ]
 
 // The spaces keep a division apart from a regular expression after it.
-const operators: List<Text> = ["+", "/ ", "< ", "<= ", "<< ", ">", "&&", "!=", ",", "&&!"]
+const operators: List<Text> = ["+", "{division} ", "< ", "<= ", "<< ", ">", "&&", "!=", ",", "&&!"]
 
 // `hole` is one of the expression's values, and the others are drawn.
 fn expression_around(edit rng: Rng, hole: Str) -> Text {
@@ -88,7 +95,7 @@ fn expression_around(edit rng: Rng, hole: Str) -> Text {
     operator = "{gap(edit rng)}{one_of(edit rng, operators)}{gap(edit rng)}"
     code = match rng.below(6) {
       0 => "f({code})"
-      1 => "`{noise(edit rng, ["'", "\"", "}", "\n"])}$\{{code}}`"
+      1 => "`{noise(edit rng, ["'", "\"", quoted_brace, "\n"])}$\{{code}}`"
       2 => "(() => \{{gap(edit rng)}return ({other}) ? {code} : \{}; })"
       3 => "(() => \{ return {code} })"
       4 => "{other}{operator}{code}"
@@ -126,8 +133,13 @@ fn tags_in(text: Str) -> List<Text> {
 
 fn expect_no_tag_is_lost(seed: Int, skipped: fn(edit Rng) -> Text) {
   var rng = random.new(seed)
-  text = "{skipped(edit rng)}<a>{skipped(edit rng)}<b/>{skipped(edit rng)}</a>"
-  expect (text, tags_in(text)) == (text, ["a", "b", "/a"])
+  parts = List.filled_by(3, _ => skipped(edit rng))
+  text = unmarked("{parts[0]}<a>{parts[1]}<b/>{parts[2]}</a>")
+  if parts.any(part => part.cut_text(division).1?.contains(quoted_brace) == true) {
+    expect (text, tags_in(text).join(" ").ends_with("holds } can't be checked")) == (text, true)
+  } else {
+    expect (text, tags_in(text)) == (text, ["a", "b", "/a"])
+  }
 }
 
 test "a script or a style hides its own content, and nothing else" {
@@ -147,7 +159,7 @@ test "markup is refused wherever it is in an expression" {
     var rng = random.new(seed)
     markup = one_of(edit rng, ["<a>it's</a>", "<br>", "<Card/>", "<>x</>"])
     code = expression_around(edit rng, markup)
-    text = placed(edit rng, code)
+    text = unmarked(placed(edit rng, code))
     expect (text, tags_in(text).join(" ").ends_with("can't be checked")) == (text, true)
   }
 }

@@ -104,3 +104,17 @@ test "an expression that only resembles a directive is text" {
 test "an attribute may hold any directive" {
   expect outline(`<p class="{{#if x}}a{else}b{% endif %}" {@attach x} b={{for: x}}>`) == "p end"
 }
+
+test "after a division at any depth, no string may hold a closing brace" {
+  division = each("a / b", `f({ w: a / b })`, "`$\{a / b}`")
+  string = each(`"}"`, `'\}'`, "`}`", "`\\}`", "`$\{x}}`", "`$\{'}'}`", `{ k: "}" }`)
+  expect outline("\{{division} + {string}}").ends_with("a string that holds } can't be checked")
+  expect outline("\{{string} + {division}}\{{string}}") == "text text end"
+}
+
+test "a division leaves other braces alone" {
+  rest = "`<b>$\{x}</b>$\{y}` + /(?<y>a\{4})(?<m>b\{2})/.test(s) /* } <b> */ + f(\{}, \{}) < 1"
+  start =
+    each("a", "f(a)", "#if (a + b)", ":else if (a)", "#each f(a)", "i++", `(() => { if (a) b })()`)
+  expect outline("\{{start} / 2 + {rest}}<a/>").ends_with(" a/ end")
+}
