@@ -41,7 +41,9 @@ syntax, such as `v-if`, goes unnoticed.
 
 In an expression, a `/` after `)`, `}` or most words is taken for a division, though it may begin a
 regular expression. So after a division, no string in that expression may hold a `}`, other than one
-that closes a template's `${`. `{n / 2 + "}"}` is refused, and can be written `{n / 2}{"}"}`.
+that closes a template's `${`. `{n / 2 + "}"}` is refused, and can be written `{n / 2}{"}"}`. Where the
+guess is probably wrong, as after `typeof`, a block or a statement's `if (…)`, the expression is also
+refused if the other guess would end it somewhere else. Put such a regular expression in parentheses.
 
 Between the tags of a `<textarea>` or a `<title>`, a comment or a declaration is refused, since a
 browser reads `<!` there as text. Slots, conditions and expressions work as usual.

@@ -10,32 +10,73 @@ const spaces = ascii_set(" \t\r\n")
 // A value follows these words, where an operator follows any other.
 const keywords: List<Text> = ["if", "else", "case", "return"]
 
-// What has been read so far of one whole expression.
-type Seen { has_division: Bool = false }
+// In JavaScript, a value may follow these too.
+const doubtful_words: List<Text> = [
+  "await", "break", "continue", "debugger", "delete", "do", "extends", "in", "instanceof", "new",
+  "throw", "typeof", "void", "yield",
+]
+
+// A statement follows the parentheses after these.
+const statement_words: List<Text> = ["for", "if", "while", "with"]
+
+// What comes next. That tells a regular expression from a division, and a tag from a comparison.
+type Next = value | operator | either
+
+// One pass over a whole expression.
+type Reading {
+  // What a / is taken for, where it may be either.
+  guess: Slash,
+  has_guessed: Bool = false,
+  has_division: Bool = false,
+  // What will follow each pair of parentheses that's open, and the next pair to open.
+  after_open_pairs: List<Next> = [],
+  after_next_pair: Next = :operator,
+}
+
+type Slash = division | regular_expression
 
 // Consumes {…}, and returns what's inside.
 pub fn braced(edit input: scan.Scanner) -> Text {
   start = input.offset()
-  var seen = Seen {}
-  skip_braces(edit input, edit seen) catch TooDeep(_) {
+  var reading = Reading { guess: :division }
+  skip_braces(edit input, edit reading) catch TooDeep(_) {
     fail input.error_at(start, "this is nested too deeply")
+  }
+
+  if reading.has_guessed
+      and size_by_other_guess(input.text[start..]) is some(size)
+      and start + size != input.offset() {
+    fail input.error_at(start, "a / leaves this expression's end in doubt, so it can't be checked")
   }
 
   input.text[start + 1..input.offset() - 1].trim()
 }
 
-fn skip_braces(edit input: scan.Scanner, edit seen: Seen) {
+// Returns none if the text doesn't begin with an expression when it's read that way.
+fn size_by_other_guess(text: Str) -> Size? {
+  var input = scan.new(text), reading = Reading { guess: :regular_expression }
+  skip_braces(edit input, edit reading) catch _ { return none }
+  input.offset()
+}
+
+fn skip_braces(edit input: scan.Scanner, edit reading: Reading) {
   max_depth max_nesting
 
   start = input.offset()
   input.expect_token("\{")
-  input.skip_while(spaces)
-  if is_closing_directive(input.rest) { _ = input.eat("/") }
-  var wants_value = true
+  skip_directive(edit input)
+  var next = Next.value
   while not input.eat_token("}") {
     if input.is_at_end() { fail input.error_at(start, "this \{ is never closed") }
-    wants_value = skip_token(edit input, edit seen, wants_value)
+    next = skip_token(edit input, edit reading, next)
   }
+}
+
+// Skips what would be mistaken for a regular expression or an `if` statement.
+fn skip_directive(edit input: scan.Scanner) {
+  input.skip_while(spaces)
+  if is_closing_directive(input.rest) { _ = input.eat("/") }
+  if input.eat("#") or input.eat(":else") { _ = input.eat_token("if") }
 }
 
 fn is_closing_directive(inside: Str) -> Bool {
@@ -44,33 +85,57 @@ fn is_closing_directive(inside: Str) -> Bool {
   size > 0 and name[size..].trim_start().starts_with("}")
 }
 
-// Returns whether a value comes next. That tells a regular expression from a division, and a tag
-// from a comparison.
-fn skip_token(edit input: scan.Scanner, edit seen: Seen, wants_value: Bool) -> Bool {
-  if skip_comment(edit input) { return wants_value }
+fn skip_token(edit input: scan.Scanner, edit reading: Reading, next: Next) -> Next {
+  if skip_comment(edit input) { return next }
 
-  // These may come before a value or after one.
-  if input.eat("++") or input.eat("--") or input.eat("!") { return wants_value }
-  if input.eat("<<") { return true }
-  if is_markup(input.rest, wants_value) { fail input.error("markup inside \{…} can't be checked") }
-  match input.peek() else panic("the caller has found a token") {
-    '/' if wants_value => skip_literal(edit input, "regular expression")
-    '/' => {
-      seen.has_division = true
-      return input.eat("/")
-    }
-    '"' | '\'' => skip_string(edit input, seen)
-    '`' => skip_template(edit input, edit seen)
-    '{' => skip_braces(edit input, edit seen)
-    first if is_in_word(first) => return skip_word(edit input)
-    else => return input.next() is not some(')' | ']')
+  // These may come before a value or after one. A ! may also begin a statement on a new line.
+  if input.eat("++") or input.eat("--") { return next }
+  if input.eat("!") {
+    return if next is :value { :value } else { :either }
   }
 
-  false
+  if input.eat("<<") { return :value }
+  if is_markup(input.rest, next) { fail input.error("markup inside \{…} can't be checked") }
+  match input.peek() else panic("the caller has found a token") {
+    '/' if reading.slash(next) is :regular_expression =>
+      skip_literal(edit input, "regular expression")
+    '"' | '\'' => skip_string(edit input, reading)
+    '`' => skip_template(edit input, edit reading)
+    '{' => {
+      skip_braces(edit input, edit reading)
+      return :either
+    }
+    first if is_in_word(first) => return skip_word(edit input, edit reading)
+    else => return skip_punctuation(edit input, edit reading)
+  }
+
+  :operator
 }
 
-fn is_markup(rest: Str, wants_value: Bool) -> Bool {
-  if wants_value { rest.starts_with("<") } else { rest.starts_with("</") or rest.starts_with("/>") }
+fn Reading.slash(edit self, next: Next) -> Slash {
+  if next is :either { @has_guessed = true }
+  match next {
+    :value => :regular_expression
+    :operator => :division
+    :either => @guess
+  }
+}
+
+fn skip_punctuation(edit input: scan.Scanner, edit reading: Reading) -> Next {
+  match input.next() else panic("the caller has found a token") {
+    '/' => reading.has_division = true
+    '(' => reading.after_open_pairs.push(replace(edit reading.after_next_pair, :operator))
+    ')' => return reading.after_open_pairs.pop() else :operator
+    ']' => return :operator
+    else => {}
+  }
+
+  :value
+}
+
+fn is_markup(rest: Str, next: Next) -> Bool {
+  if next is :value { return rest.starts_with("<") }
+  rest.starts_with("</") or rest.starts_with("/>")
 }
 
 fn skip_comment(edit input: scan.Scanner) -> Bool {
@@ -93,14 +158,23 @@ pub fn is_in_name(character: Char) -> Bool {
   is_in_word(character) and character != '.' and not character.is_space()
 }
 
-// Returns whether it's a keyword.
-fn skip_word(edit input: scan.Scanner) -> Bool {
-  if keywords.has(input.eat_chars_while(is_in_word)) { return true }
+fn skip_word(edit input: scan.Scanner, edit reading: Reading) -> Next {
+  follows_sign = input.text[..input.offset()].ends_with("#")
+  word: Text = input.eat_chars_while(is_in_word)
+  if statement_words.has(word) { reading.after_next_pair = :either }
+  if keywords.has(word) { return :value }
   if input.peek() is some('"' | '\'') {
     fail input.error("a string can't begin in the middle of a word")
   }
 
-  false
+  is_doubtful = match word {
+    "..." => true
+    "each" => follows_sign
+    "of" => reading.after_open_pairs.last() is some(:either)
+    else => doubtful_words.has(word.trim_prefix("..."))
+  }
+
+  if is_doubtful { :either } else { :operator }
 }
 
 // Skips a string or a regular expression, which has to end on its own line.
@@ -119,10 +193,12 @@ fn skip_literal(edit input: scan.Scanner, kind: Str) {
   fail input.error_at(start, "this {kind} doesn't end on its line")
 }
 
-fn skip_string(edit input: scan.Scanner, seen: Seen) {
+fn skip_string(edit input: scan.Scanner, reading: Reading) {
   start = input.offset()
   skip_literal(edit input, "string")
-  if seen.has_division and input.text_since(start).has('}') { fail brace_in_string(input, start) }
+  if reading.has_division and input.text_since(start).has('}') {
+    fail brace_in_string(input, start)
+  }
 }
 
 // If a division really began a regular expression, a quote in that may have begun this string. Then
@@ -131,15 +207,15 @@ fn brace_in_string(input: scan.Scanner, start: Size) -> scan.ParseError {
   input.error_at(start, "after a division, a string that holds } can't be checked")
 }
 
-fn skip_template(edit input: scan.Scanner, edit seen: Seen) {
+fn skip_template(edit input: scan.Scanner, edit reading: Reading) {
   start = input.offset()
   input.expect_token("`")
   while input.next() is some(character) {
     match character {
       '`' => return
       '\\' if input.peek() != '}' => _ = input.next()
-      '}' if seen.has_division => fail brace_in_string(input, start)
-      '$' if input.peek() == '{' => skip_braces(edit input, edit seen)
+      '}' if reading.has_division => fail brace_in_string(input, start)
+      '$' if input.peek() == '{' => skip_braces(edit input, edit reading)
       else => {}
     }
   }

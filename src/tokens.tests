@@ -118,3 +118,17 @@ test "a division leaves other braces alone" {
     each("a", "f(a)", "#if (a + b)", ":else if (a)", "#each f(a)", "i++", `(() => { if (a) b })()`)
   expect outline("\{{start} / 2 + {rest}}<a/>").ends_with(" a/ end")
 }
+
+test "a misread regular expression with no quote hides no tag, and parentheses mend it" {
+  around = `{() => { if (x) RE.test(s) }}<img>{() => { if (x) /a/.test(s) }}`
+  expect outline(around.replace("RE", "/a*/"))
+    == "f:1:1: a / leaves this expression's end in doubt, so it can't be checked"
+  expect outline(around.replace("RE", each("(/a*/)", "/a/", `/a{1}b{2}/`))) == "text img text end"
+}
+
+test "a real division is in no doubt, though a later / could end a regular expression" {
+  start =
+    each("a", "f(a)", "#if (a + b)", ":else if (a)", "#each f(a)", "i++", "each", "of", "a.in")
+  expect outline("\{{start} / 2}\{/if}").ends_with(" /if() end")
+  expect outline(`<p>{{} / 2}</p>`) == "p text /p end"
+}
