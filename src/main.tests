@@ -125,3 +125,20 @@ test "two regular expressions can't hide a link in a link" with scenarios {
     "site.html:2:19: after a division, a string that holds } can't be checked",
   )
 }
+
+test "a run with nothing to check is refused" with scenarios {
+  reason = "nestcheck: nothing to check, since the files define no component and no page"
+  expect_refusal(each("<!-- to do -->\n", "", "\u{feff}<!doctype html> "), reason)
+}
+
+test "an empty file, and what only resembles a refused input, still pass" with scenarios {
+  site = `<component name="Title"><title><slot/></title></component>` + page_with(
+    [
+      `<Title>{{ title }} {elsewhere} {end} {format(day)}</Title>`,
+      `<textarea>{#if draft}{draft}{/if}</textarea><!-- fine here -->`,
+      `<a><figure><img width={(a + b) / 2 + "px"}>`,
+      "<figcaption>\{n / 2 + ` of $\{total}`} \{\"}\"}</figcaption></figure></a>",
+    ].join("\n")
+  )
+  expect_result(figure_rules, site, CommandResult { stdout: "no problems\n" })
+}
