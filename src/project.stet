@@ -16,6 +16,9 @@ pub type Project { pub readonly rules: Rules, pub readonly markup: Markup }
 pub data Unusable { errors: List<InputError> }
 
 pub fn load(rules_file: File, markup_files: [File]) -> Project {
+  // Otherwise every check would pass, for want of anything to check.
+  claim if succeeds { not result.markup.components.is_empty() }
+
   project = parse(rules_file, markup_files) catch error { fail Unusable { errors: [error] } }
   refuse(project.unresolved_names())
   refuse(project.endless_recursions())
