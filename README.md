@@ -9,7 +9,8 @@ Then it reports illegal nesting, missing required children and skipped heading l
 
 Give it a rules file, and then any number of component files. `--quiet` leaves out the summaries. It
 exits with 0 if there are no problems, 1 if there are, 2 if the input can't be checked, and 3 if
-output was lost.
+output was lost. If the files together define no component and no page, there's nothing to check, and
+it exits with 2.
 
 ## Components
 
@@ -129,6 +130,7 @@ Proved, for every site and all rules:
 - **A loop may be empty.** `{#each}` is read as a choice between running and not running, and without
   an `{:else}` in it, the second renders nothing. Only `{#each+}` is read as a loop that has to run.
 - The command doesn't exit with 0 once a problem has been found.
+- Loading the files never succeeds unless they define a component or a page.
 
 Checked on every run, by a panic: that some component is blamed if a fault was seen. The proofs of the
 verdict rest on that check. Indexes and arithmetic are checked too, where they aren't proved.

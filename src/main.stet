@@ -53,7 +53,7 @@ fn main() -> u8 {
   loaded = load(options) catch failure {
     messages: List<Text> = match failure {
       io.Error(error) => ["nestcheck: {error}"]
-      Unusable(unusable) => unusable.errors.map(error => "{error}")
+      Unusable(unusable) => unusable.errors
     }
 
     io.print_error(printable(messages))

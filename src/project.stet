@@ -12,14 +12,18 @@ pub data File { name: Text, text: Text }
 
 pub type Project { pub readonly rules: Rules, pub readonly markup: Markup }
 
-// Why the input can't be checked.
-pub data Unusable { errors: List<InputError> }
+// Why the input can't be checked, with a line for each reason.
+pub data Unusable { errors: List<Text> }
+
+const nothing_to_check =
+  "nestcheck: nothing to check, since the files define no component and no page"
 
 pub fn load(rules_file: File, markup_files: [File]) -> Project {
   // Otherwise every check would pass, for want of anything to check.
   claim if succeeds { not result.markup.components.is_empty() }
 
-  project = parse(rules_file, markup_files) catch error { fail Unusable { errors: [error] } }
+  project = parse(rules_file, markup_files) catch error { fail Unusable { errors: ["{error}"] } }
+  if project.markup.components.is_empty() { fail Unusable { errors: [nothing_to_check] } }
   refuse(project.unresolved_names())
   refuse(project.endless_recursions())
   project
@@ -27,7 +31,7 @@ pub fn load(rules_file: File, markup_files: [File]) -> Project {
 
 fn refuse(errors: [InputError]) {
   if not errors.is_empty() {
-    fail Unusable { errors: errors.sorted_by(error => copy error.at) }
+    fail Unusable { errors: errors.sorted_by(error => copy error.at).map(error => "{error}") }
   }
 }
 
