@@ -88,12 +88,11 @@ fn is_closing_directive(inside: Str) -> Bool {
 fn skip_token(edit input: scan.Scanner, edit reading: Reading, next: Next) -> Next {
   if skip_comment(edit input) { return next }
 
-  // These may come before a value or after one. A ! may also begin a statement on a new line.
-  if input.eat("++") or input.eat("--") { return next }
-  if input.eat("!") {
-    return if next is :value { :value } else { :either }
-  }
+  // Where semicolons are left out, a ! after white space may begin a statement.
+  if next is :operator and follows(input, spaces) and input.eat("!") { return :either }
 
+  // These may come before a value or after one.
+  if input.eat("++") or input.eat("--") or input.eat("!") { return next }
   if input.eat("<<") { return :value }
   if is_markup(input.rest, next) { fail input.error("markup inside \{…} can't be checked") }
   match input.peek() else panic("the caller has found a token") {
@@ -133,6 +132,10 @@ fn skip_punctuation(edit input: scan.Scanner, edit reading: Reading) -> Next {
   :value
 }
 
+fn follows(input: scan.Scanner, bytes: AsciiSet) -> Bool {
+  input.text.get(input.offset() - 1) is some(byte) and bytes.has(byte)
+}
+
 fn is_markup(rest: Str, next: Next) -> Bool {
   if next is :value { return rest.starts_with("<") }
   rest.starts_with("</") or rest.starts_with("/>")
@@ -159,7 +162,7 @@ pub fn is_in_name(character: Char) -> Bool {
 }
 
 fn skip_word(edit input: scan.Scanner, edit reading: Reading) -> Next {
-  follows_sign = input.text[..input.offset()].ends_with("#")
+  follows_sign = follows(input, "#")
   word: Text = input.eat_chars_while(is_in_word)
   if statement_words.has(word) { reading.after_next_pair = :either }
   if keywords.has(word) { return :value }

@@ -127,8 +127,18 @@ test "a misread regular expression with no quote hides no tag, and parentheses m
 }
 
 test "a real division is in no doubt, though a later / could end a regular expression" {
-  start =
-    each("a", "f(a)", "#if (a + b)", ":else if (a)", "#each f(a)", "i++", "each", "of", "a.in")
+  start = each(
+    "a",
+    "f(a)",
+    "#if (a + b)",
+    ":else if (a)",
+    "#each f(a)",
+    "i++",
+    "a!",
+    "each",
+    "of",
+    "a.in",
+  )
   expect outline("\{{start} / 2}\{/if}").ends_with(" /if() end")
   expect outline(`<p>{{} / 2}</p>`) == "p text /p end"
 }
