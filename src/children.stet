@@ -52,9 +52,9 @@ pub spec fn tags_of(output: [Piece]) -> [Tag] {
 pub type Children =
   | unconstrained  // The parent is unknown, or permits anything.
   | ordered(parent: Tag, state: Int)
-  // Any child that the parent permits may come next. This holds inside a transparent element with
-  // no list, and wherever the order is lost: after an unknown slot, or a child that's already a
-  // fault.
+  // Any child that the parent permits may come next. This holds if its order is free, inside a
+  // transparent element with no list, and wherever the order is lost: after an unknown slot, or
+  // after a child that's already a fault.
   | unordered(parent: Tag)
   // The parent is transparent, and has a list. A child has to suit both that and the ruler.
   | listed(parent: Tag, ruler: Tag?)
@@ -81,6 +81,9 @@ pub Children is Watcher {
   fn inside(self, rules: Rules, tag: Tag) -> List<Children> {
     if tag == text_tag { return [:unconstrained] }
     match rules.elements[tag].content {
+      // Lists add states, which multiply the work in recursive components. This makes up for them.
+      // It's left off otherwise, since it can change which of a problem's traces is shown.
+      :ordered(order) if order.is_free and rules.has_lists => [:unordered(tag)]
       :ordered(_) => [:ordered(tag, 0)]
       :transparent(some(_)) => [:listed(tag, @ruler())]
       :transparent(none) => if @ruler() is some(ruler) {

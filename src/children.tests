@@ -80,3 +80,23 @@ test "text that a wrapper splits is still one text" {
   wrap = component("Wrap", "<slot/>")
   expect complaints(wrap + page("<figcaption>by <Wrap>Ann</Wrap></figcaption>")).is_empty()
 }
+
+test "a list doesn't multiply the work in a recursion that passes a slot down" {
+  tags: List<Text> = ["b", "i", "p", "q", "s", "u", "em", "div"]
+  block = `{#each xs}<Block><slot/></Block>{/each}`
+  var branches = "", markup = ""
+  for tag in tags + ["a"] {
+    branches += "\{:else if x}<K{tag}>{block}<fill slot=side>{block}</fill></K{tag}>"
+    markup += component("K{tag}", "<{tag}><slot/><div><slot name=side/></div></{tag}>")
+  }
+
+  markup += component("Block", "\{#if x}<slot/>{branches}\{/if}")
+  [plain, listed] = ["", "@all"].map(list => {
+    rules = "@all = a {tags.join(" ")}; {tags.join(" ")}: @all*; a: transparent {list};"
+    loaded = fixtures.load(markup, rules)
+    found = explore.explore(loaded.rules, loaded.markup, :unknown, _ => Children.unconstrained)
+    found.chart.points.size
+  }) else panic("there are two")
+
+  expect listed <= 2 * plain
+}

@@ -8,16 +8,26 @@ pub type Order {
   pub readonly pattern: ProofOnly<Pattern>,
   pub readonly automaton: Automaton,
   pub readonly children: Set<Tag>,
+  // Whether those may come in any number and order, as they may in most elements.
+  pub readonly is_free: Bool,
 }
   claim every tags: [Tag] {
     accepts(@automaton.states, 0, tags) == matches(@pattern, joined(tags, false))
   }
   claim every tag: Tag { @children.has(tag) == mentions(@pattern, tag) }
+  claim if @is_free {
+    @automaton.states is [only]
+      and only.is_final
+      and every tag in @children { only.next.get(tag) == 0 }
+  }
 
 pub fn Order.of(content: Pattern) -> Order {
   claim result.pattern == content
 
-  Order { pattern: proof_only(content), automaton: Automaton.of(content), children: content.tags() }
+  (reader, children) = (Automaton.of(content), content.tags())
+  is_free =
+    reader.states is [only] and only.is_final and children.all(tag => only.next.get(tag) == 0)
+  Order { pattern: proof_only(content), automaton: reader, children, is_free }
 }
 
 pub type Content =
@@ -36,7 +46,11 @@ pub data Rule {
   text: Text,
 }
 
-pub data Rules { elements: Map<Tag, Rule> = Map(), groups: Map<Text, Set<Tag>> = Map() }
+pub data Rules {
+  elements: Map<Tag, Rule> = Map(),
+  groups: Map<Text, Set<Tag>> = Map(),
+  has_lists: Bool = false,  // whether any transparent element has one
+}
 
 pub fn Rule.limits_descendants(self) -> Bool {
   not @forbidden_descendants.is_empty() or @only_descendants is not none

@@ -91,7 +91,9 @@ fn Parser.content(edit self, edit rule: Rule) {
   if @input.eat_keyword("anything", name_chars) {
     rule.content = :anything
   } else if @input.eat_keyword("transparent", name_chars) {
-    rule.content = :transparent(if @is_at_name() { @tag_set() } else { none })
+    list: Set<Tag>? = if @is_at_name() { @tag_set() } else { none }
+    if list is not none { @rules.has_lists = true }
+    rule.content = :transparent(list)
   } else {
     children = @choice() catch TooDeep(_) {
       fail @input.error_at(start, "this pattern is too large")

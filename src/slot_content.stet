@@ -43,8 +43,7 @@ Probe is Watcher {
 
 fn takes_any_order(rules: Rules, place: Children) -> Bool {
   :ordered(parent, _) = place else return true
-  order = order_of(rules, parent)
-  order.automaton.states is [only] and only.next.size == order.children.size
+  order_of(rules, parent).is_free
 }
 
 fn Probe.certain(self) -> Children {

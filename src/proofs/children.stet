@@ -10,6 +10,12 @@ pub proof fn passing_is_enough(state: Children, rules: Rules, output: [Piece]) {
     are_listed(list, output)
   }
 
+  claim if state is :unordered(parent)
+      and rules.elements.get(parent)?.content is some(:ordered(order))
+      and order.is_free {
+    accepts(order.automaton.states, 0, tags_of(output))
+  }
+
   claim if state is :ordered(parent, from)
       and rules.elements.get(parent)?.content is some(:ordered(order))
       and is_fine(:closing(state.after_all(rules, output)), rules) {
