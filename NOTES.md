@@ -4,6 +4,9 @@
 - **Does a comment in a fill reach the browser?** It's taken not to, so `<!` is only refused where it's
   written between a textarea's or a title's own tags. If it does, and Box is
   `<textarea><slot/></textarea>`, then `<Box><!--</textarea>…--></Box>` hides markup.
+- **Should a `/` that begins a line be refused?** After a word it's taken for a division, with no second
+  guess. That's wrong after `let x` or `break label` with no semicolon, and there only the rule about
+  strings keeps a regular expression from hiding markup.
 
 ## Rules that must always hold
 1. If my components pass, no page that they can render has illegal nesting, lacks a required child or
@@ -39,7 +42,7 @@
   slot follows and that isn't in a fallback.
 - A slot's `must match` may be looser than the check if the slot follows or precedes another slot in
   the same parent, is in a loop, or is in a fallback. If it's very long, it isn't written out.
-  If the slot is a transparent element's child, it names that element too, if it has a list.
+  Directly inside a transparent element that has a list, it names both that element and its parent.
 - A heading may be any number of levels above the one before it. Only `h1` to `h6` are headings.
 - A child that's off a transparent element's list is reported under that element's rule, and not also
   as a child of the parent. The list doesn't reach into a transparent child.

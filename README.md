@@ -138,7 +138,8 @@ verdict rest on that check. Indexes and arithmetic are checked too, where they a
 Only tested:
 - The rest of reading the files and handing them to the check, and refusing input that can't be
   checked. Markup that was skipped in reading would escape every proof, so random expressions,
-  scripts and comments are tested to hide no tag around them.
+  scripts and comments are tested to hide no tag around them, as are misread regular expressions and
+  whatever begins inside a textarea.
 - Which problems are listed, whom they blame, and their traces. On 8,000 random sites, most of them
   under random rules, the faults are just those that a separate validator finds in sampled renderings,
   and each trace follows a path that a rendering took. Adding wrappers changes no fault, and no
