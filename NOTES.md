@@ -1,21 +1,19 @@
 # Notes
 
 ## Open questions
-- **Does a comment in a fill reach the browser?** It's taken not to, so `<!` is only refused where it's
-  written between a textarea's or a title's own tags. If it does, and Box is
-  `<textarea><slot/></textarea>`, then `<Box><!--</textarea>…--></Box>` hides markup.
-- **Should a `/` that begins a line be refused?** After a word it's taken for a division, with no second
-  guess. That's wrong after `let x` or `break label` with no semicolon, and there only the rule about
-  strings keeps a regular expression from hiding markup.
+- **May a flag be passed on to a listed prop?** It's refused, since a flag's values are `true` and
+  `false`, and neither is on any list. If it should count as unknown, the list would be taken on trust.
+- **Is an unquoted value a string?** It's taken to be, as in HTML. So `as=li` is a literal, `level=3` is
+  off a list of numbers, and `linked=false` is truthy.
 
 ## Rules that must always hold
 1. If my components pass, no page that they can render has illegal nesting, lacks a required child or
    skips a heading level.
-2. Every problem that I'm shown happens for some choice of conditions and loop counts, and its trace
-   leads through the components involved.
-3. Wrapping content in a component that adds no elements never changes the verdict. That's for a
-   wrapper that renders its content exactly once, around content that's there. `{#if x}<slot/>{/if}`
-   isn't one, and a wrapper around nothing is still a fill.
+2. Every problem that I'm shown happens for some choice of props, conditions and loop counts, and its
+   trace leads through the components involved. None needs a prop to have two values in one use.
+3. Wrapping content in a component that adds no elements never changes the verdict, even if the wrapper
+   has a prop of the same name. That's for a wrapper that renders its content exactly once, around
+   content that's there. `{#if x}<slot/>{/if}` isn't one, and a wrapper around nothing is still a fill.
 4. A loop may be empty, unless I declare that it isn't.
 5. A forbidden descendant is caught however many slots lie between it and its ancestor.
 6. A summary agrees with the check: it leaves out nothing that a component can emit, and what it
@@ -24,10 +22,27 @@
 8. If my site passes, no transparent element in any page that it renders has a child that's off its
    list, and wrapping that child makes no difference.
 9. Markup that a browser would render is checked or refused, and never skipped in silence.
+10. A branch is left out only when the props' values rule it out.
 
 ## Other rules
-- Conditions are independent, whatever their text. So `{#if x}<dt/>{/if}{#if x}<dd/>{/if}` is reported,
-  and has to be written as one condition. Content that a slot renders twice chooses afresh each time.
+- Conditions on a prop agree throughout a use. All else is independent, whatever its text, so
+  `{#if x}<dt/>{/if}{#if x}<dd/>{/if}` is reported unless `x` is a prop. Content that a slot renders
+  twice chooses its unknown parts afresh each time.
+- A literal alone in a condition, as in `{#if false}`, is unknown. So is a flag that's compared.
+- A whole number in a list may be negative or have leading zeros. One that JavaScript can't hold
+  exactly, from 2^53 on, is refused. A value that's listed twice counts once.
+- `null` and fractions such as `2.5` are literals that are on no list. `undefined`, a string with an
+  escape in it, and numbers such as `0x10` or `1e3` are unknown. `linked=""` is false.
+- Adding to a prop whose value isn't a whole number, or subtracting from it, gives a value that's off
+  every list, and that's unknown to a flag.
+- If an attribute is given twice, the last one counts. A `{…}` among the attributes that's more than a
+  name or a comment, such as `{#if x}`, counts as a spread.
+- A value that's off its list is refused only if some rendering reaches that use, so the conditions
+  that keep it on may be in a component that it's a fill of. A missing prop is refused anywhere.
+- After a loop's `as`, a prop's name is refused in a pattern or a key too, but not after a dot.
+- A problem is reported once, with the trace of one of the combinations that lead to it.
+- A slot's demands are those of all the combinations together. Where `emits` has a use by its name, it
+  leaves out the values that the use gives.
 - A slot that nothing can fit is a problem only where it's used. So an unused
   `<dl><slot/><dd/><dt/></dl>` passes, and only its summary says "nothing can fit".
 - A page starts at `<h1>`. A component may start at any level, which is checked wherever it's used.
@@ -47,13 +62,14 @@
 - A child that's off a transparent element's list is reported under that element's rule, and not also
   as a child of the parent. The list doesn't reach into a transparent child.
 - After an illegal or misplaced child, the order of that element's later children isn't checked.
-- A fault that a component has on its own isn't reported again for the components that use it.
+- A fault that a component has on its own, with any combination, isn't reported again for the
+  components that use it.
 - A missing child is named by the first one that's needed, so an empty `<html>` lacks a `<head>`.
 - A trace shows the way to the fault in full, apart from a way into a slot that it has already shown.
   What comes before the fault may be cut short with `…`.
 - These are refused with exit code 2: an element with no rule, an unknown component or slot, a page
-  that has a slot or is used as a component, a recursion with no way out when its slots are unfilled,
-  and a `slot` attribute on anything but `<fill>`.
+  that has a slot or is used as a component, a recursion with no way out for some combination when
+  its slots are unfilled, and a `slot` attribute on anything but `<fill>`.
 - So is nesting 2,000 deep inside one definition, or a rule's pattern of about that size, which keeps
   the stack from overflowing. There's no limit on depth across components.
 - So is an expression, even in an attribute, that has a tag outside its strings, as `{x && <a/>}`
@@ -64,3 +80,4 @@
   as in HTML, so `</SCRIPT >` and `--!>` count.
 - Inside a `<textarea>`, `<title>`, `<iframe>`, `<noembed>`, `<noframes>`, `<noscript>` or `<xmp>`, a
   comment, script, style or attribute that holds that element's closing tag is refused.
+- A comment in a fill doesn't reach the browser, so it isn't refused on its way into a `<textarea>`.

@@ -45,6 +45,8 @@ regular expression. So after a division, no string in that expression may hold a
 that closes a template's `${`. `{n / 2 + "}"}` is refused, and can be written `{n / 2}{"}"}`. Where the
 guess is probably wrong, as after `typeof`, a block or a statement's `if (…)`, the expression is also
 refused if the other guess would end it somewhere else. Put such a regular expression in parentheses.
+A `/` that begins a line after a word is always taken for a division. That's wrong after `let x` or
+`break label` with no semicolon, where only the rule about strings keeps it from hiding markup.
 
 Between the tags of a `<textarea>` or a `<title>`, a comment or a declaration is refused, since a
 browser reads `<!` there as text. Slots, conditions and expressions work as usual.
