@@ -1,5 +1,6 @@
 // Components, as the parser leaves them.
 import ./pattern { Tag }
+import ./props { Prop }
 import ./source { Location }
 
 pub type BlockId = index of Markup.blocks
@@ -8,7 +9,14 @@ pub const default_slot = "default"
 
 pub data Markup { components: Map<Text, Component> = Map(), blocks: List<List<Node>> = [] }
 
-pub data Component { name: Text, is_page: Bool, at: Location, body: BlockId, slots: Set<Text> }
+pub data Component {
+  name: Text,
+  is_page: Bool,
+  at: Location,
+  props: List<Prop>,
+  body: BlockId,
+  slots: Set<Text>,
+}
 
 pub data Node { at: Location, kind: Kind }
 

@@ -1,6 +1,8 @@
 // Reads files of components. README.md describes the format.
 import ./markup { BlockId, Branch, Component, Kind, Markup, Node, default_slot, show_unfilled_slot }
 import ./pattern { text_tag }
+import ./prop_parser
+import ./props { Prop, max_combinations }
 import ./source { InputError, Location, max_nesting }
 import ./tokens { OpenTag, Token, tokenize }
 
@@ -14,7 +16,8 @@ type Parser {
   tokens: List<(Location, Token)>,
   position: Int = 0,
   parsed: Markup,
-  slots: Set<Text> = Set(),         // of the component that's being read
+  props: List<Prop> = [],           // of the component that's being read
+  slots: Set<Text> = Set(),         // likewise
   open_fallbacks: List<Text> = [],  // the slots whose fallbacks are being read
 }
 
@@ -73,14 +76,37 @@ fn Parser.definition(edit self) {
     fail @error("{name} is already defined at {first.at}")
   }
 
-  body = @children(tag)
-  slots = replace(edit @slots, Set())
   is_page = tag.name == "page"
+  @position += 1
+  if not is_page and not tag.is_self_closing { @declarations(name, at) }
+  body = @content(tag, at)
+  slots = replace(edit @slots, Set())
+  declared = replace(edit @props, [])
   if is_page and not slots.is_empty() { fail InputError { at, message: "a page can't have slots" } }
-  @parsed.components[name] = Component { name, is_page, at, body, slots }
+  @parsed.components[name] = Component { name, is_page, at, props: declared, body, slots }
 }
 
-// Reads an attribute that names a component or a slot.
+// Reads the <prop> tags that begin the component at `defined_at`.
+fn Parser.declarations(edit self, component: Str, defined_at: Location) {
+  var combinations = 1
+  while copy @peek() is :open(tag) and tag.name == "prop" {
+    at = @here()
+    name = @name_in(tag, "name") else fail @error("<prop> needs a name")
+    if @props.any(each => each.name == name) { fail @error("the prop {name} is declared twice") }
+    prop = prop_parser.parse(tag, name, at)
+    combinations *= prop.values.size
+    if combinations > max_combinations {
+      message = "{component} has more than {max_combinations} combinations of props"
+      fail InputError { at: defined_at, message }
+    }
+
+    @props.push(prop)
+    @position += 1
+    if not tag.is_self_closing { @expect_close(tag, at) }
+  }
+}
+
+// Reads an attribute that names a component, a prop or a slot.
 fn Parser.name_in(self, tag: OpenTag, attribute: Str) -> Text? {
   name = try tag.attributes.get(attribute)
   if name.is_empty() or name.has('{') { fail @error("`{attribute}` has to be a fixed name") }
@@ -93,6 +119,13 @@ fn Parser.children(edit self, tag: OpenTag) -> BlockId {
 
   opened_at = @here()
   @position += 1
+  @content(tag, opened_at)
+}
+
+// Reads the rest of what `tag` holds, and its closing tag.
+fn Parser.content(edit self, tag: OpenTag, opened_at: Location) -> BlockId {
+  claim @continues(old self)
+
   if tag.is_self_closing or void_elements.has(tag.name) { return @parsed.add_block([]) }
   body = @block()
   @expect_close(tag, opened_at)
@@ -157,6 +190,7 @@ fn Parser.tagged(edit self, tag: OpenTag) -> Kind {
   match tag.name {
     "component" | "page" => fail @error("<{tag.name}> can't be inside another definition")
     "fill" => fail @error("<fill> has to be directly inside the use of a component")
+    "prop" => fail @error("<prop> has to come first in a component")
     // Elsewhere this attribute picks a slot, so ignoring it would check the wrong page.
     _ if tag.attributes.has("slot") => fail @error("to fill a slot, write <fill slot=\"…\">")
     "slot" => @slot(tag)

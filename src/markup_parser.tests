@@ -66,6 +66,39 @@ test "mistakes in a definition are refused" {
   expect refusal("<page name=A><slot/></page>") == "f:1:1: a page can't have slots"
 }
 
+test "a prop has to come first in a component" {
+  misplaced = "<prop> has to come first in a component"
+  expect outline("<prop name=a/><prop name=b/><p/>") == "p()"
+  expect outline(each("<p/>", "text", "<p> ", "<B> ") + "<prop name=a/>") == "f:2:5: {misplaced}"
+  expect outline(`{#if x}<prop name=a/>{/if}`) == "f:2:8: {misplaced}"
+  expect refusal("<page name=A><prop name=a/></page>") == "f:1:14: {misplaced}"
+  expect refusal("<component name=A/><prop name=a/>") == "f:1:20: expected <component> or <page>"
+}
+
+test "mistakes in a prop are refused" {
+  expect outline("<prop/>") == "f:2:1: <prop> needs a name"
+  expect outline("<prop name=a><p/></prop>") == "f:2:14: expected </prop>, for the one on line 2"
+  expect outline("<prop name=a/><prop name=a values=1/>") == "f:2:15: the prop a is declared twice"
+  expect outline("<prop name=a {each("values", `values=""`, `values=" "`)}/>")
+    == "f:2:1: the prop a has an empty list"
+  expect outline(`<prop name=a values={xs}/>`) == "f:2:1: `values` has to be a fixed list"
+  expect outline("<prop name=a values=-9007199254740991/>") == ""
+  expect outline("<prop name=a values={each("9007199254740992", "-99999999999999999999")}/>")
+    .ends_with("exactly, so it can't be checked")
+}
+
+test "a default has to be one of the values" {
+  rest = each("default=yes", "default", `default={true}`, "values=2 default=3", "values=b default")
+  expect outline("<prop name=a {rest}/>") == "f:2:1: the default of a isn't one of its values"
+}
+
+test "a component can have 256 combinations, and no more" {
+  flags = List.filled_by(7, n => "<prop name=f{n}/>").join("")
+  expect outline(flags + `<prop name=a values="1 2"/><prop name=b values="1 1"/>`) == ""
+  expect outline(flags + each(`<prop name=a values="1 2 3"/>`, "<prop name=a/><prop name=b/>"))
+    == "f:1:1: A has more than 256 combinations of props"
+}
+
 test "nesting that would overflow the stack is refused" {
   expect refusal("<page name=A>{"<p>".repeat(1999)}{"</p>".repeat(1999)}</page>") == "accepted"
   expect refusal("<page name=A>{"<p>".repeat(50_000)}") == "f:1:6014: this is nested too deeply"

@@ -5,6 +5,7 @@ import ./headings { Level }
 import ./outline { Outline }
 import ./pattern { Tag, show_tag }
 import ./project { Project }
+import ./props { Prop }
 import ./rules { Rules }
 import ./shape
 import ./slot_content { Demand }
@@ -18,9 +19,8 @@ pub fn lines(project: Project) -> List<Text> {
 
   var output = List<Text>()
   for name, component in project.markup.components {
-    var facts: List<Text> = [
-      "emits: {emitted.sequences(project.markup, component).show(rules.groups)}",
-    ]
+    var facts = component.props.map(prop => declaration(prop))
+    facts.push("emits: {emitted.sequences(project.markup, component).show(rules.groups)}")
     facts += contents(rules, nestings[name], outlines[name])
     for slot in component.slots {
       slot_facts = (demands[name].get(slot).map(demand => sequence_demands(rules, demand)) else [])
@@ -35,6 +35,11 @@ pub fn lines(project: Project) -> List<Text> {
   }
 
   output
+}
+
+fn declaration(prop: Prop) -> Text {
+  default = prop.default.map(value => ", default {value.show()}") else ""
+  "prop {prop.name}: {prop.show_values()}{default}"
 }
 
 fn contents(rules: Rules, nesting: Nesting, order: Outline) -> List<Text> {

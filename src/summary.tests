@@ -26,6 +26,19 @@ test "a slot inherits the demands of the components that it's passed to" {
     """
 }
 
+test "each prop gets a line, in the order declared" {
+  declared = `<prop name="level" values=" 4  2 -3 04" default="2"/><prop name=as values="li div"/>`
+    + `<prop name="href"/><!-- a comment --><prop name="linked" default="true"></prop>`
+  expect summarized(component("A", declared)) == """
+    component A (f:1:1)
+      prop level: 4 | 2 | -3, default 2
+      prop as: li | div
+      prop href: true | false, default false
+      prop linked: true | false, default true
+      emits: empty
+    """
+}
+
 test "a wrapper demands nothing" {
   expect summarized(component("Wrap", "<slot/>")) == """
     component Wrap (f:1:1)

@@ -1,0 +1,40 @@
+// Reads the tag that declares a prop.
+import ./props { Prop, Value, Values, max_whole }
+import ./source { InputError, Location }
+import ./tokens { OpenTag }
+
+pub fn parse(tag: OpenTag, name: Text, at: Location) -> Prop {
+  default = tag.attributes.get("default")
+  list = tag.attributes.get("values") else return flag(name, default else "false", at)
+  if list.has('{') {
+    fail InputError { at, message: "`values` has to be a fixed list" }
+  }
+
+  var distinct = Set<Value>()
+  for word in list.words() { distinct.add(listed_value(word, at)) }
+  if distinct.is_empty() {
+    fail InputError { at, message: "the prop {name} has an empty list" }
+  }
+
+  values: Values = distinct.keys()
+  word = default else return Prop { name, values, default: none }
+  value = listed_value(word, at)
+  if not values.has(value) { fail stray_default(name, at) }
+  Prop { name, values, default: value }
+}
+
+fn flag(name: Text, default: Str, at: Location) -> Prop {
+  if default is not ("true" | "false") { fail stray_default(name, at) }
+  Prop { name, values: [:flag(true), :flag(false)], default: :flag(default == "true") }
+}
+
+fn stray_default(name: Str, at: Location) -> InputError {
+  InputError { at, message: "the default of {name} isn't one of its values" }
+}
+
+fn listed_value(word: Str, at: Location) -> Value {
+  digits = word.trim_prefix("-")
+  if digits.is_empty() or not digits.bytes.all(byte => byte.is_digit()) { return :string(word) }
+  if word.to_int() is some(number) and -max_whole <= number <= max_whole { return :whole(number) }
+  fail InputError { at, message: "JavaScript can't hold {word} exactly, so it can't be checked" }
+}
