@@ -1,6 +1,8 @@
 // Finds the } that ends an expression. That takes some of JavaScript's syntax, since a brace or a
 // quote means nothing in a string, a regular expression or a comment. An end that was found too
 // late would hide the markup before it, so whatever doesn't fit that syntax is refused.
+part terms
+
 import scan
 import ./source { max_nesting }
 

@@ -1,4 +1,5 @@
 // Reads files of components. README.md describes the format.
+import ./expressions
 import ./markup { BlockId, Branch, Component, Kind, Markup, Node, default_slot, show_unfilled_slot }
 import ./pattern { text_tag }
 import ./prop_parser
@@ -252,11 +253,11 @@ fn Parser.condition(edit self, condition: Str) -> Kind {
 
   opened_at = @here()
   @position += 1
-  var last_test = "\{#if {condition}}"
+  var last_test = "\{#if {one_line(condition)}}"
   var branches: List<Branch> = [Branch { label: "{last_test} is true", body: @block() }]
-  while copy @peek() is :directive(":else", rest) and rest.starts_with("if ") {
+  while copy @peek() is :directive(":else", rest) and one_line(rest).starts_with("if ") {
     @position += 1
-    last_test = "\{:else {rest}}"
+    last_test = "\{:else {one_line(rest)}}"
     branches.push(Branch { label: "{last_test} is true", body: @block() })
   }
 
@@ -274,18 +275,37 @@ fn Parser.possibly_empty_loop(edit self, items: Str) -> Kind {
   claim if succeeds { @may_be_empty(result, old @position) }
 
   at = @here()
+  @refuse_hidden_props(items)
   @position += 1
-  repeat = Node { at, kind: :repeat("\{#each {items}}", @block()) }
+  repeat = Node { at, kind: :repeat("\{#each {one_line(items)}}", @block()) }
   runs = Branch { label: none, body: @parsed.add_block([repeat]) }
-  is_empty = Branch { label: "\{#each {items}} is empty", body: @else_block() }
+  is_empty = Branch { label: "\{#each {one_line(items)}} is empty", body: @else_block() }
   @expect_end_of("each", at)
   :choice([runs, is_empty])
 }
 
 fn Parser.nonempty_loop(edit self, items: Str) -> Kind {
   opened_at = @here()
+  @refuse_hidden_props(items)
   @position += 1
   body = @block()
   @expect_end_of("each", opened_at)
-  :repeat("\{#each+ {items}}", body)
+  :repeat("\{#each+ {one_line(items)}}", body)
 }
+
+// Inside such a loop, the name would no longer mean the prop.
+fn Parser.refuse_hidden_props(self, items: Str) {
+  prop = @props.first_where(each => may_bind(items, each.name)) else return
+  fail @error("{prop.name} is a prop, so it can't be named after this loop's `as`")
+}
+
+fn may_bind(items: Str, name: Str) -> Bool {
+  terms = expressions.terms(items) else return items.contains(name)
+
+  // A loop may be over a prop that's named `as`.
+  rest = terms.last_items(max(terms.size - 1, 0))
+  keyword = rest.find(:token("as")) else return false
+  rest[keyword + 1..].any(term => term.has_name(name))
+}
+
+fn one_line(code: Str) -> Text { code.words().list().join(" ") }

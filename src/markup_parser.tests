@@ -99,6 +99,45 @@ test "a component can have 256 combinations, and no more" {
     == "f:1:1: A has more than 256 combinations of props"
 }
 
+fn loop_outline(items: Str) -> Text {
+  outline("<prop name=level/><prop name=as/>\n\{{each("#each", "#each+")} {items}}\{/each}")
+}
+
+test "a loop can't hide a prop" {
+  rest =
+    each("level", "x, level", `{ a: [...level] }`, "x (level.id)", "// it\nlevel", "\u{a0}level")
+  expect loop_outline("xs as {rest}")
+    == "f:3:1: level is a prop, so it can't be named after this loop's `as`"
+  expect loop_outline(each("xs as as", "as as as")).starts_with("f:3:1: as is a prop")
+}
+
+test "a loop can use a prop before its `as`, and other names after it" {
+  items = each(
+    "",
+    "level as x",
+    "as[level] as x",
+    "(xs as T).at(as, level) as x",
+    "xs as levels, _level (x.level + x?.as + 'level')",
+  )
+  expect loop_outline(items).contains("()+")
+}
+
+test "a label has its directive on one line" {
+  body = "\{#if a\n  && b}\{:else if\nc}\{/if}\{#each xs\n as  x}\{/each}"
+  parsed = parse("f", "<page name=A>{body}</page>")
+  labels = parsed.blocks[parsed.components["A"].body].flat_map(node => {
+    :choice(branches) = node.kind else panic("both are choices")
+    branches.filter_map(branch => copy branch.label)
+  })
+
+  expect labels == [
+    `{#if a && b} is true`,
+    `{:else if c} is true`,
+    `{:else if c} is false`,
+    `{#each xs as x} is empty`,
+  ]
+}
+
 test "nesting that would overflow the stack is refused" {
   expect refusal("<page name=A>{"<p>".repeat(1999)}{"</p>".repeat(1999)}</page>") == "accepted"
   expect refusal("<page name=A>{"<p>".repeat(50_000)}") == "f:1:6014: this is nested too deeply"

@@ -11,7 +11,9 @@ pub type Token =
   | open(OpenTag)
   | close(name: Text)
   | text
-  | directive(keyword: Text, argument: Text)  // The keyword includes its sign, as "#if" does.
+  // The keyword includes its sign, as "#if" does. The argument keeps its lines, since one may end a
+  // comment.
+  | directive(keyword: Text, argument: Text)
   | end
 
 // A directive begins with one of these, in our template language or in another.
@@ -159,7 +161,7 @@ fn braced_token(edit input: scan.Scanner) -> Token {
   found = directive_keyword(input)
   inside = braced(edit input)
   keyword = found else return :text
-  :directive(keyword, inside[keyword.size..].words().list().join(" "))
+  :directive(keyword, inside[keyword.size..].trim())
 }
 
 // Returns none if the {…} that comes next is an expression. It fails for any directive but ours.

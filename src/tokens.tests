@@ -18,7 +18,7 @@ test "blank text and comments are dropped" {
 
 test "a directive has a keyword and an argument" {
   expect outline(`{#each+  a  as b}{ :else if x }{/each}`)
-    == "#each+(a as b) :else(if x) /each() end"
+    == "#each+(a  as b) :else(if x) /each() end"
 }
 
 test "markup inside an attribute, an expression or a script isn't markup" {
