@@ -109,7 +109,7 @@ fn Parser.declarations(edit self, component: Str, defined_at: Location) {
 
 // Reads an attribute that names a component, a prop or a slot.
 fn Parser.name_in(self, tag: OpenTag, attribute: Str) -> Text? {
-  name = try tag.attributes.get(attribute)
+  name = try tag.attribute(attribute)
   if name.is_empty() or name.has('{') { fail @error("`{attribute}` has to be a fixed name") }
   name
 }
@@ -193,7 +193,7 @@ fn Parser.tagged(edit self, tag: OpenTag) -> Kind {
     "fill" => fail @error("<fill> has to be directly inside the use of a component")
     "prop" => fail @error("<prop> has to come first in a component")
     // Elsewhere this attribute picks a slot, so ignoring it would check the wrong page.
-    _ if tag.attributes.has("slot") => fail @error("to fill a slot, write <fill slot=\"…\">")
+    _ if tag.attribute("slot") is not none => fail @error("to fill a slot, write <fill slot=\"…\">")
     "slot" => @slot(tag)
     _ if is_component_name(tag.name) => :call(tag.name, @fills(tag))
     else => :element(tag.name, @children(tag))

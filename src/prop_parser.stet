@@ -4,8 +4,8 @@ import ./source { InputError, Location }
 import ./tokens { OpenTag }
 
 pub fn parse(tag: OpenTag, name: Text, at: Location) -> Prop {
-  default = tag.attributes.get("default")
-  list = tag.attributes.get("values") else return flag(name, default else "false", at)
+  default = tag.attribute("default")
+  list = tag.attribute("values") else return flag(name, default else "false", at)
   if list.has('{') {
     fail InputError { at, message: "`values` has to be a fixed list" }
   }

@@ -19,6 +19,28 @@ pub data Prop { name: Text, values: Values, default: Value? }
 // A value for each of a definition's props, in the order declared.
 pub data Combination { values: List<Value> = [] }
 
+pub spec fn is_combination(declared: [Prop], combination: Combination) -> Bool {
+  combination.values.size == declared.size
+    and every at, prop in declared { prop.values.has(combination.values[at]) }
+}
+
+// Returns each way to choose one value from every list. The last list changes fastest.
+pub fn product(lists: [List<Value>]) -> List<Combination> {
+  claim every choice: Combination { result.has(choice) == is_chosen(lists, choice.values) }
+
+  var chosen: List<Combination> = [Combination {}]
+  for list in lists {
+    chosen =
+      chosen.flat_map(start => list.map(value => Combination { values: start.values + [value] }))
+  }
+
+  chosen
+}
+
+pub spec fn is_chosen(lists: [List<Value>], values: [Value]) -> Bool {
+  values.size == lists.size and every at, list in lists { list.has(values[at]) }
+}
+
 pub fn Prop.is_flag(self) -> Bool { @values[0] is :flag(_) }
 
 // Whether JavaScript may take the value for this one.

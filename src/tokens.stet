@@ -5,7 +5,26 @@ import ./expressions { braced, is_in_name }
 import ./raw_text { RawText }
 import ./source { InputError, Location }
 
-pub data OpenTag { name: Text, attributes: Map<Text, Text>, is_self_closing: Bool }
+pub data OpenTag { name: Text, attributes: List<Attribute>, is_self_closing: Bool }
+
+pub type Attribute =
+  | bare(name: Text)
+  | quoted(name: Text, value: Text)
+  | unquoted(name: Text, value: Text)
+  | braced(code: Text)  // such as {...rest}
+
+// Returns the value that's last written for this name, which is empty if the attribute is bare.
+pub fn OpenTag.attribute(self, wanted: Str) -> Text? {
+  for attribute in reverse @attributes {
+    match attribute {
+      :bare(name) if name == wanted => return ""
+      :quoted(name, value) | :unquoted(name, value) if name == wanted => return value
+      else => {}
+    }
+  }
+
+  none
+}
 
 pub type Token =
   | open(OpenTag)
@@ -116,17 +135,19 @@ fn tag_name(edit input: scan.Scanner) -> Text {
 
 fn open_tag(edit input: scan.Scanner) -> OpenTag {
   name = tag_name(edit input)
-  var attributes = Map<Text, Text>()
+  var attributes = List<Attribute>()
   while not input.eat_token(">") {
     if input.eat("/>") { return OpenTag { name, attributes, is_self_closing: true } }
     if input.peek_byte() == '{' {
-      _ = braced(edit input)
+      attributes.push(:braced(braced(edit input)))
       continue
     }
 
     attribute: Text = input.eat_until_one_of(attribute_name_ends)
     if attribute.is_empty() { fail input.error("expected an attribute or >") }
-    attributes[attribute] = if input.eat_token("=") { attribute_value(edit input) } else { "" }
+    attributes.push(
+      if input.eat_token("=") { with_value(edit input, attribute) } else { :bare(attribute) }
+    )
   }
 
   // These hold code and not markup, so they count as having no children.
@@ -135,7 +156,7 @@ fn open_tag(edit input: scan.Scanner) -> OpenTag {
   OpenTag { name, attributes, is_self_closing: holds_code }
 }
 
-fn attribute_value(edit input: scan.Scanner) -> Text {
+fn with_value(edit input: scan.Scanner, name: Text) -> Attribute {
   quote = if input.eat_token("\"") { "\"" } else if input.eat("'") { "'" } else { "" }
   start = input.offset()
   while not is_at_value_end(input.rest, quote) {
@@ -148,7 +169,7 @@ fn attribute_value(edit input: scan.Scanner) -> Text {
 
   value: Text = input.text_since(start)
   _ = input.eat(quote)
-  value
+  if quote.is_empty() { :unquoted(name, value) } else { :quoted(name, value) }
 }
 
 fn is_at_value_end(rest: Str, quote: Str) -> Bool {

@@ -30,7 +30,8 @@ test "markup inside an attribute, an expression or a script isn't markup" {
 
 test "attributes keep their values" {
   [(_, :open(tag)), ..] = tokenize("f", `<slot a="x y" b = 'z' c=w d>`) else panic("it's a tag")
-  expect tag.attributes.values() == ["x y", "z", "w", ""]
+  expect ["a", "b", "c", "d"].filter_map(name => tag.attribute(name)) == ["x y", "z", "w", ""]
+  expect tag.attributes.size == 4
 }
 
 test "columns count characters" {

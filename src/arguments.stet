@@ -1,0 +1,94 @@
+// The values that a use gives to a component's props.
+import ./conditions { Condition, may_be }
+import ./props { Combination, Prop, Value }
+
+// `own` is the position of a prop of the definition where the use is written.
+pub type Argument =
+  | literal(Value)
+  | prop(own: Int)
+  | sum(own: Int, Int)
+  | condition(Condition)  // or anything else, as an unknown one
+
+// `given` leaves out the attributes that come before a spread.
+pub data Arguments { given: Map<Text, Argument> = Map(), has_spread: Bool = false }
+
+// Whether a use can give these values, when its own definition's props have the values `own`.
+pub spec fn may_give(
+  arguments: Arguments,
+  own: Combination,
+  declared: [Prop],
+  given: Combination,
+) -> Bool {
+  props.is_combination(declared, given)
+    and every at, prop in declared { may_have(arguments, own, prop, given.values[at]) }
+}
+
+// If no value fits, the site is refused. Until then any will do, so the rest of it is still
+// reached.
+spec fn may_have(arguments: Arguments, own: Combination, prop: Prop, value: Value) -> Bool {
+  fits(arguments, own, prop, value)
+    or not any other in prop.values { fits(arguments, own, prop, other) }
+}
+
+spec fn fits(arguments: Arguments, own: Combination, prop: Prop, value: Value) -> Bool {
+  argument =
+    arguments.given.get(prop.name) else return arguments.has_spread or prop.default == value
+
+  if not prop.is_flag() { return may_equal(argument, own, value) }
+  value is :flag(outcome)
+    and if argument is :condition(condition) {
+      may_be(condition, own, outcome)
+    } else {
+      any real: Value {
+        may_equal(argument, own, real) and props.may_seem(real, outcome)
+      }
+    }
+}
+
+spec fn may_equal(argument: Argument, own: Combination, value: Value) -> Bool {
+  match argument {
+    :literal(literal) => value == literal
+    :prop(at) => own.values.get(at) == value
+    :sum(at, step) if own.values.get(at) is some(:whole(start)) =>
+      value is :whole(sum) and sum == start + step
+    :sum(_, _) => value is :other(none)
+    :condition(_) => true
+  }
+}
+
+// Returns the combinations that the use can give, in the order of the props' lists.
+pub fn Arguments.combinations(self, own: Combination, declared: [Prop]) -> List<Combination> {
+  claim every given: Combination { result.has(given) == may_give(self, own, declared, given) }
+
+  props.product(declared.map(prop => @values_for(own, prop)))
+}
+
+fn Arguments.values_for(self, own: Combination, prop: Prop) -> List<Value> {
+  claim every value: Value {
+    result.has(value) == (prop.values.has(value) and may_have(self, own, prop, value))
+  }
+
+  if @value_for(own, prop) is some(value) and prop.values.has(value) {
+    [value]
+  } else {
+    prop.values
+  }
+}
+
+// Returns none if the value is unknown. It may be off the prop's list.
+pub fn Arguments.value_for(self, own: Combination, prop: Prop) -> Value? {
+  argument = @given.get(prop.name) else return if @has_spread { none } else { prop.default }
+  value: Value = match argument {
+    :literal(literal) => literal
+    :prop(at) => own.values[at]
+    :sum(at, step) => if own.values[at] is :whole(start) {
+      :whole(start + step)
+    } else {
+      :other(none)
+    }
+    :condition(condition) if prop.is_flag() => :flag(try condition.decide(own))
+    :condition(_) => return none
+  }
+
+  if prop.is_flag() { :flag(try value.truth()) } else { value }
+}
