@@ -2,8 +2,10 @@
 // explore.stet fills it in. A state is a watcher's state, by its number.
 part proofs/chart
 
+import ./arguments { may_give }
 import ./markup { BlockId, Kind, Markup, Node }
 import ./pattern { Tag }
+import ./props { Combination }
 
 // Each id is a position in one of the Chart's maps.
 pub type ContextId = distinct Int
@@ -21,6 +23,7 @@ Passage is Ordered
 pub data Context {
   component: Text,
   body: BlockId,
+  props: Combination,
   entry: StateId,
   filled_slots: List<Text>?,  // none if the component is on its own, so that they're unknown
   passages: List<Passage> = [],
@@ -60,8 +63,8 @@ pub data Chart {
   visits: Map<Visit, VisitLinks> = Map(),
   points: Map<Point, Step?> = Map(),
   calls: Map<PointId, Call> = Map(),
-  // The visit to each component's body with which the exploration began, by the component's name.
-  roots: Map<Text, VisitId> = Map(),
+  // The visits with which the exploration began: one to each component's body for each combination.
+  roots: List<VisitId> = [],
 }
 
 pub fn Chart.point(self, id: PointId) -> Point { @points.key_at(Int(id)) }
@@ -71,6 +74,18 @@ pub fn Chart.visit_links(self, id: VisitId) -> edit VisitLinks { @visits.value_a
 pub fn Chart.context(self, id: ContextId) -> read Context { @contexts.key_at(Int(id)) }
 pub fn Chart.context_links(self, id: ContextId) -> edit ContextLinks { @contexts.value_at(Int(id)) }
 pub fn Chart.context_at(self, id: PointId) -> ContextId { @visit(@point(id).visit).context }
+pub fn Chart.props_at(self, id: PointId) -> read Combination { @context(@context_at(id)).props }
+pub fn Chart.context_of(self, id: VisitId) -> read Context { @context(@visit(id).context) }
+
+// Returns the points where each component ends on its own, with any combination.
+pub fn Chart.root_ends(self) -> Map<Text, List<PointId>> {
+  var ends = Map<Text, List<PointId>>()
+  for root in @roots {
+    ends.get_or_insert(@context_of(root).component, []).extend(@visit_links(root).ends)
+  }
+
+  ends
+}
 
 // Returns none at the end of a block.
 pub fn Chart.next_node(self, id: PointId) -> read Node? {
@@ -121,5 +136,11 @@ pub fn Chart.gather<F: Key + Copy + Owned>(self, fact_at: fn(PointId) -> F?) -> 
     }
   }
 
-  Map.of_pairs(@roots.map((name, root) => (copy name, copy facts[Int(@visit(root).context)])))
+  var gathered = Map<Text, Set<F>>()
+  for root in @roots {
+    gathered.get_or_insert(@context_of(root).component, Set())
+      .add_all(facts[Int(@visit(root).context)])
+  }
+
+  gathered
 }

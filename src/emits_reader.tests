@@ -96,7 +96,7 @@ pub fn possible(definitions: Str, body: Str, sequences: Set<List<Tag>>) -> Set<L
     }
   })
 
-  Set.of(found.chart.visit_links(found.chart.roots["Probe"]).ends.flat_map(end => {
+  Set.of(found.chart.root_ends()["Probe"].flat_map(end => {
     left = found.state_at(end)
     left.sequences.filter(each => each.size == left.size)
   }))

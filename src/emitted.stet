@@ -40,7 +40,7 @@ fn Expander.node(edit self, node: Node, frame: Int?) -> Shape {
     }
     :repeat(_, body) => shape.repeated(@block(body, frame))
     :slot(name, fallback) => @slot(name, fallback, frame)
-    :call(component, fills) => @call(Frame { component, fills, caller: frame })
+    :call(component, fills, _) => @call(Frame { component, fills, caller: frame })
   }
 }
 

@@ -1,5 +1,5 @@
 // Follows a watcher through every way to render each component. The result is exact: a state is
-// recorded at a point if, and only if, some choice of branches and loop counts leads to it.
+// recorded at a point if, and only if, some choice of props, branches and loop counts leads to it.
 //
 // A call first enters its component with nothing known about its fills. When the body reaches a
 // slot, the caller renders that fill from that state, and then enters the component again with the
@@ -11,8 +11,9 @@ import ./chart {
   Visit, VisitId, VisitLinks,
 }
 import ./interning { intern }
-import ./markup { BlockId, Component, Markup, Node }
+import ./markup { BlockId, Component, Markup, Node, may_take, open_branches }
 import ./pattern { Tag }
+import ./props { Combination, is_combination }
 import ./rendering { Piece, Use, can_render, goes_on, renders, renders_one }
 import ./rules { Rules }
 import ./sights {
@@ -57,12 +58,12 @@ pub fn explore<W: Watcher>(
   claim identical(result.chart.markup, markup) and identical(result.rules, rules)
   claim result.is_finished() and result.has_reasons()
   claim if root_slots is :unknown {
-    every _, component in markup.components { result.has_started(component.body, start(component)) }
+    every _, component in markup.components { result.has_started_all(component, start(component)) }
   }
 
   claim if root_slots is :unknown { result.starts_on_their_own() }
   claim every visit in result.starts {
-    any _, each in markup.components { result.starts_with(visit, each.body, start(each)) }
+    any _, each in markup.components { result.starts_with(visit, each, start(each)) }
   }
 
   var exploration = Exploration<W> { chart: Chart { markup }, rules }
@@ -71,27 +72,57 @@ pub fn explore<W: Watcher>(
     invariant exploration.owes_nothing() and exploration.has_reasons()
     invariant if root_slots is :unknown {
       every key, each in markup.components {
-        _rest.has(key) or exploration.has_started(each.body, start(each))
+        _rest.has(key) or exploration.has_started_all(each, start(each))
       }
     }
 
-    exploration.add_root(name, component.body, root_slots, start(component))
+    exploration.add_roots(name, component, root_slots, start(component))
   }
 
   exploration.run()
   exploration
 }
 
-fn Exploration.add_root(edit self, name: Str, body: BlockId, slots: RootSlots, state: W) {
+fn Exploration.add_roots(edit self, name: Str, component: Component, slots: RootSlots, state: W) {
   proved require @has_reasons()
   claim @builds_on(old self)
-  claim if slots is :unknown { @has_started(body, state) }
+  claim if slots is :unknown { @has_started_all(component, state) }
   claim if slots is :unknown and (old self).starts_on_their_own() { @starts_on_their_own() }
-  claim every visit in @starts { (old @starts).has(visit) or @starts_with(visit, body, state) }
+  claim every visit in @starts {
+    (old @starts).has(visit) or @starts_with(visit, component, state)
+  }
 
+  combinations = props.combinations(component.props)
+  for done, own in combinations {
+    invariant @builds_on(old self)
+    invariant if slots is :unknown {
+      every earlier in 0..done { @has_started(component.body, combinations[earlier], state) }
+    }
+
+    @add_root(name, component, own, slots, state)
+  }
+}
+
+fn Exploration.add_root(
+  edit self,
+  name: Str,
+  component: Component,
+  own: Combination,
+  slots: RootSlots,
+  state: W,
+) {
+  proved require @has_reasons(), is_combination(component.props, own)
+  claim @builds_on(old self)
+  claim if slots is :unknown { @has_started(component.body, own, state) }
+  claim if slots is :unknown and (old self).starts_on_their_own() { @starts_on_their_own() }
+  claim every visit in @starts {
+    (old @starts).has(visit) or @starts_with(visit, component, state)
+  }
+
+  body = component.body
   entry = @number(state)
   filled_slots: List<Text>? = if slots is :unknown { none } else { [] }
-  context = @add_context(Context { component: name, body, entry, filled_slots })
+  context = @add_context(Context { component: name, body, props: own, entry, filled_slots })
   visit = Visit { context, block: body, entry }
   spec before = self
   @starts = proof_only(@starts + [visit])
@@ -99,7 +130,7 @@ fn Exploration.add_root(edit self, name: Str, body: BlockId, slots: RootSlots, s
   prove @builds_on(before)
   root = @add_visit(visit)
   spec rooted = self
-  @chart.roots[name] = root
+  @chart.roots.push(root)
   prove @includes(rooted)
 }
 
@@ -179,7 +210,7 @@ fn Exploration.enter_waiting_calls(edit self) {
     invariant @builds_on(emptied)
     invariant every each in waiting { _rest.has(each) or @keeps_up_with(each) }
 
-    @enter_component(call)
+    @enter_call(call)
   }
 }
 
@@ -192,17 +223,20 @@ fn Exploration.continue_from(edit self, id: PointId) {
   state = @chart.point(id).state
   match node.kind {
     :element(tag, children) => @enter_element(id, tag, children)
-    :choice(branches) => for done, branch in branches {
-      invariant @builds_on(old self)
-      invariant every earlier in 0..done {
-        @chart.has_entered_block(id, branches[earlier].body, state)
-      }
+    :choice(branches) => {
+      open = open_branches(branches, @chart.props_at(id))
+      for done, at in open {
+        invariant @builds_on(old self)
+        invariant every earlier in 0..done {
+          @chart.has_entered_block(id, branches[open[earlier]].body, state)
+        }
 
-      @enter_block(id, branch.body, state)
+        @enter_block(id, branches[at].body, state)
+      }
     }
     :repeat(_, body) => @enter_block(id, body, state)
     :slot(name, fallback) => @enter_slot(id, name, fallback)
-    :call(_, _) => @enter_component(id)
+    :call(_, _, _) => @enter_call(id)
   }
 }
 
@@ -272,17 +306,34 @@ fn Exploration.end_visit(edit self, end: PointId) {
   }
 }
 
-fn Exploration.enter_component(edit self, call: PointId) {
+// Each combination has a context of its own, so a prop has one value throughout a use.
+fn Exploration.enter_call(edit self, call: PointId) {
   proved require @has_reasons()
   claim @builds_on(old self)
   claim @keeps_up_with(call)
 
-  :call(name, fills) = copy @chart.node_at(call).kind else panic("the point is at a call")
+  :call(name, _, given) = @chart.node_at(call).kind else panic("the point is at a call")
+  combinations = given.combinations(@chart.props_at(call), @chart.markup.components[name].props)
+  for done, combination in combinations {
+    invariant @builds_on(old self)
+    invariant every earlier in 0..done { @keeps_up_for(call, combinations[earlier]) }
+
+    @enter_component(call, combination)
+  }
+}
+
+fn Exploration.enter_component(edit self, call: PointId, given: Combination) {
+  proved require @has_reasons(), @chart.may_call_with(call, given)
+  claim @builds_on(old self)
+  claim @keeps_up_for(call, given)
+
+  :call(name, fills, _) = copy @chart.node_at(call).kind else panic("the point is at a call")
   body = @chart.markup.components[name].body
   entry = @chart.point(call).state
   passages = @chart.calls.get(call).map(known => known.passages.keys().sorted()) else []
   filled_slots = fills.keys().sorted()
-  context = @add_context(Context { component: name, body, entry, filled_slots, passages })
+  context =
+    @add_context(Context { component: name, body, props: given, entry, filled_slots, passages })
 
   prove every passage in @chart.context(context).passages {
     (old self).explains(:passage(call, passage))
@@ -394,7 +445,7 @@ fn Exploration.enter_fill(edit self, call: PointId, slot: Text, slot_point: Poin
 
   entry = @chart.point(slot_point).state
   if not @chart.calls.get_or_insert(call, Call {}).rendered_slots.put((slot, entry)) { return }
-  :call(_, fills) = @chart.node_at(call).kind else panic("the point is at a call")
+  :call(_, fills, _) = @chart.node_at(call).kind else panic("the point is at a call")
   visit = Visit { context: @chart.context_at(call), block: fills[slot], entry }
   prove @includes(old self)
   prove @has_reasons()
@@ -439,7 +490,7 @@ fn Exploration.leave_node(edit self, id: PointId, end: PointId) {
     }
     // An unknown slot's fallback is checked, but what follows can't count on it.
     :slot(_, _) if @chart.unknown_slot(id) is not none => {}
-    :slot(_, _) | :choice(_) | :call(_, _) => @advance(step, exit)
+    :slot(_, _) | :choice(_) | :call(_, _, _) => @advance(step, exit)
   }
 }
 

@@ -19,7 +19,7 @@ fn spellings(a: Str, b: Str = "") -> List<Text> {
   parsed = markup_parser.parse("f", text)
   no_rules = Rules {}
   found = explore(no_rules, parsed, :unknown, _ => Spelling { letters: "" })
-  ends = found.chart.visit_links(found.chart.roots["A"]).ends
+  ends = copy found.chart.root_ends()["A"]
   ends.map(end => copy found.state_at(end).letters).sorted()
 }
 
@@ -45,4 +45,30 @@ test "a recursion stays balanced" {
 test "a recursion can double its fill" {
   expect spellings("<B><a/></B>", `{#if x}<slot/>{:else}<B><slot/><slot/></B>{/if}`)
     == ["a", "aa", "aaaa"]
+}
+
+test "conditions on a prop agree, and other parts are chosen afresh" {
+  expect spellings(`<prop name=x/>{#if x}<a/>{:else}<b/>{/if}{#if x}<c/>{/if}`) == ["ac", "b"]
+  expect spellings(`<prop name=x/>{#if x && y}<a/>{:else if !x}<b/>{/if}{#if x && y}<c/>{/if}`)
+    == ["", "a", "ac", "b", "c"]
+}
+
+const either_letter = `<prop name=x/>{#if x}<a/>{:else}<b/>{/if}<slot/>{#if x}<a/>{:else}<b/>{/if}`
+
+test "an unknown prop is chosen once each time that the use renders" {
+  expect spellings(`<B x={y}><c/></B>`, either_letter) == ["aca", "bcb"]
+  expect spellings(`{#each+ ys}<B {x}/>{/each}`, either_letter)
+    == ["aa", "aaaa", "aabb", "bb", "bbaa", "bbbb"]
+}
+
+test "a name means the prop of the definition where it's written" {
+  expect spellings(`<prop name=x/><B x={!x}>{#if x}<c/>{/if}</B>`, either_letter) == ["aa", "bcb"]
+  expect spellings(`<B x>{#if x}<c/>{/if}</B>`, either_letter) == ["aa", "aca"]
+  expect spellings(`<prop name=x/><B x/>`, `<prop name=x/><slot>{#if x}<a/>{/if}</slot>`)
+    == ["a", "a"]
+}
+
+test "a recursion can count with a prop" {
+  counter = `<prop name=n values="0 1 2 3"/>{#if n > 0}<b/><B n={n - 1}/>{/if}`
+  expect spellings(`<B n={3}/>`, counter) == ["bbb"]
 }

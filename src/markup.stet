@@ -1,6 +1,8 @@
 // Components, as the parser leaves them.
+import ./arguments { Arguments }
+import ./conditions { Condition, may_be }
 import ./pattern { Tag }
-import ./props { Prop }
+import ./props { Combination, Prop }
 import ./source { Location }
 
 pub type BlockId = index of Markup.blocks
@@ -25,11 +27,33 @@ pub type Kind =
   | choice(List<Branch>)                  // a condition, or whether a loop runs
   | repeat(label: Text, body: BlockId)    // once or more
   | slot(name: Text, fallback: BlockId)
-  | call(component: Text, fills: Map<Text, BlockId>)
+  | call(component: Text, fills: Map<Text, BlockId>, arguments: Frozen<Arguments>)
 
 // `label` says when the branch is taken, as in "{#if wide} is false". A loop that runs has
 // its label on the :repeat inside.
-pub data Branch { label: Text?, body: BlockId }
+pub data Branch { label: Text?, condition: Condition = :unknown, body: BlockId }
+
+// The branch that's taken is the first whose condition is true.
+pub spec fn may_take(branches: [Branch], at: Int, own: Combination) -> Bool {
+  0 <= at < branches.size
+    and may_be(branches[at].condition, own, true)
+    and every earlier in 0..at { may_be(branches[earlier].condition, own, false) }
+}
+
+// Returns the positions of the branches that may be taken.
+pub fn open_branches(branches: [Branch], own: Combination) -> List<Int> {
+  // A branch is left out only when the props' values rule it out.
+  claim every at: Int { result.has(at) == may_take(branches, at, own) }
+
+  var open = List<Int>()
+  for at, branch in branches {
+    outcome = branch.condition.decide(own)
+    if outcome != false { open.push(at) }
+    if outcome == true { break }
+  }
+
+  open
+}
 
 pub fn Markup.add_block(edit self, take nodes: List<Node>) -> BlockId {
   @blocks.push(nodes)

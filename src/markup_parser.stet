@@ -1,4 +1,6 @@
 // Reads files of components. README.md describes the format.
+import ./argument_parser
+import ./condition_parser
 import ./expressions
 import ./markup { BlockId, Branch, Component, Kind, Markup, Node, default_slot, show_unfilled_slot }
 import ./pattern { text_tag }
@@ -61,6 +63,8 @@ spec fn Parser.may_be_empty(self, kind: Kind, start: Int) -> Bool {
   has_else = any at in start..@position { @tokens.get(at) is some((_, :directive(":else", _))) }
   @parsed.nodes(runs.body) is [only]
     and only.kind is :repeat(_, _)
+    and runs.condition is :unknown
+    and is_empty.condition is :unknown
     and (@parsed.nodes(is_empty.body).size == 0 or has_else)
 }
 
@@ -195,7 +199,8 @@ fn Parser.tagged(edit self, tag: OpenTag) -> Kind {
     // Elsewhere this attribute picks a slot, so ignoring it would check the wrong page.
     _ if tag.attribute("slot") is not none => fail @error("to fill a slot, write <fill slot=\"…\">")
     "slot" => @slot(tag)
-    _ if is_component_name(tag.name) => :call(tag.name, @fills(tag))
+    _ if is_component_name(tag.name) =>
+      :call(tag.name, @fills(tag), Frozen.of(argument_parser.parse(tag.attributes, @props)))
     else => :element(tag.name, @children(tag))
   }
 }
@@ -254,16 +259,26 @@ fn Parser.condition(edit self, condition: Str) -> Kind {
   opened_at = @here()
   @position += 1
   var last_test = "\{#if {one_line(condition)}}"
-  var branches: List<Branch> = [Branch { label: "{last_test} is true", body: @block() }]
+  var branches: List<Branch> = [@branch(last_test, condition)]
   while copy @peek() is :directive(":else", rest) and one_line(rest).starts_with("if ") {
     @position += 1
     last_test = "\{:else {one_line(rest)}}"
-    branches.push(Branch { label: "{last_test} is true", body: @block() })
+    branches.push(@branch(last_test, rest.trim_prefix("if")))
   }
 
   branches.push(Branch { label: "{last_test} is false", body: @else_block() })
   @expect_end_of("if", opened_at)
   :choice(branches)
+}
+
+fn Parser.branch(edit self, directive: Str, code: Str) -> Branch {
+  claim @continues(old self)
+
+  Branch {
+    label: "{directive} is true",
+    condition: condition_parser.parse(code, @props),
+    body: @block(),
+  }
 }
 
 fn Parser.else_block(edit self) -> BlockId {

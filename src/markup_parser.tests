@@ -6,7 +6,7 @@ fn outline_of(parsed: Markup, block: BlockId) -> Text {
       :choice(branches) => "[{branches.map(each => outline_of(parsed, each.body)).join("|")}]"
       :repeat(_, body) => "({outline_of(parsed, body)})+"
       :slot(name, fallback) => "slot:{name}({outline_of(parsed, fallback)})"
-      :call(name, fills) =>
+      :call(name, fills, _) =>
         "{name}({fills.map((slot, fill) => "{slot}={outline_of(parsed, fill)}").join(",")})"
     }
 

@@ -29,12 +29,11 @@ pub type Outline { neighbors: Set<(Landmark, Landmark)> }
 
 pub fn infer(project: Project) -> Map<Text, Outline> {
   found = explore.explore(project.rules, project.markup, :unknown, _ => Landmark.start)
+  ends = found.chart.root_ends()
   var outlines = Map<Text, Outline>()
   for name, inner in found.chart.gather(point => neighbors_at(found, point)) {
     var neighbors = inner
-    for end in found.chart.visit_links(found.chart.roots[name]).ends {
-      neighbors.put((found.state_at(end), :end))
-    }
+    for end in ends[name] { neighbors.put((found.state_at(end), :end)) }
 
     outlines[name] = Outline { neighbors }
   }

@@ -6,6 +6,7 @@ import ./explore { Exploration, Watcher }
 import ./markup { BlockId, Component }
 import ./pattern { Tag }
 import ./project { Project }
+import ./props { Combination, is_combination }
 import ./rendering { Piece, Rendering, can_render }
 import ./rules { Rules }
 import ./sights { Sight, sees, states_inside }

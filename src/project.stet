@@ -3,6 +3,7 @@
 import ./markup { Markup, Node }
 import ./markup_parser
 import ./pattern { text_tag }
+import ./props
 import ./recursion
 import ./rules { Rules }
 import ./rules_parser
@@ -57,7 +58,7 @@ fn Project.unresolved_names(self) -> List<InputError> {
 fn Project.unresolved_name(self, node: Node) -> Text? {
   match node.kind {
     :element(tag, _) if tag != text_tag and not @rules.elements.has(tag) => "<{tag}> has no rule"
-    :call(name, fills) => {
+    :call(name, fills, _) => {
       component = @markup.components.get(name) else return "there's no component {name}"
       if component.is_page { return "{name} is a page, and not a component" }
       unknown = try fills.keys().first_where(slot => not component.slots.has(slot))
@@ -68,8 +69,10 @@ fn Project.unresolved_name(self, node: Node) -> Text? {
 }
 
 fn Project.endless_recursions(self) -> List<InputError> {
-  recursion.endless_components(@rules, @markup).map(name => InputError {
-    at: @markup.components[name].at,
-    message: "{name} can't finish rendering, since it reaches a recursion with no way out",
+  recursion.endless_components(@rules, @markup).map((name, combination) => {
+    component = @markup.components[name]
+    reason = "since it reaches a recursion with no way out"
+    when = props.show_when(component.props, combination)
+    InputError { at: component.at, message: "{name} can't finish rendering{when}, {reason}" }
   })
 }

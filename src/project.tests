@@ -39,3 +39,12 @@ test "a use is of the component with its whole name" {
   defined = "<component name={name}><slot/></component>"
   expect errors_in("<page name=A><{name}>x</{name}></page>", defined).is_empty()
 }
+
+test "a recursion needs a way out for every combination" {
+  menu = `<component name=A><prop name=n values="1 2"/><prop name=open/>BODY</component>`
+  expect errors_in(menu.replace("BODY", `{#if open}<A {n}/>{/if}`), "").is_empty()
+  expect errors_in(menu.replace("BODY", `{#if !open}<A {n}/>{/if}`), "") == [
+    "a:1:1: A can't finish rendering when n is 1 and open is false, since it reaches a recursion "
+      + "with no way out",
+  ]
+}

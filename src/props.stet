@@ -24,6 +24,12 @@ pub spec fn is_combination(declared: [Prop], combination: Combination) -> Bool {
     and every at, prop in declared { prop.values.has(combination.values[at]) }
 }
 
+pub fn combinations(declared: [Prop]) -> List<Combination> {
+  claim every each: Combination { result.has(each) == is_combination(declared, each) }
+
+  product(declared.map(prop => copy prop.values[..]))
+}
+
 // Returns each way to choose one value from every list. The last list changes fastest.
 pub fn product(lists: [List<Value>]) -> List<Combination> {
   claim every choice: Combination { result.has(choice) == is_chosen(lists, choice.values) }
@@ -70,3 +76,11 @@ pub fn Value.show(self) -> Text {
 }
 
 pub fn Prop.show_values(self) -> Text { @values.map(value => value.show()).join(" | ") }
+
+// Returns a clause such as " when open is true", which is empty if there are no props.
+pub fn show_when(declared: [Prop], combination: Combination) -> Text {
+  if declared.is_empty() { return "" }
+  each =
+    List.filled_by(declared.size, at => "{declared[at].name} is {combination.values[at].show()}")
+  " when {each.join(" and ")}"
+}

@@ -3,6 +3,7 @@
 import ./explore { Watcher }
 import ./markup { Markup }
 import ./pattern { Tag }
+import ./props { Combination }
 import ./rules { Rules }
 
 data Stateless {}
@@ -13,8 +14,17 @@ Stateless is Watcher {
   fn after_unknown(self, _rules: Rules, _slot: Text) -> List<Stateless> { [self] }
 }
 
-// Returns the components that can't finish rendering when their slots are left unfilled.
-pub fn endless_components(rules: Rules, markup: Markup) -> List<Text> {
+// Returns the components that can't finish rendering when their slots are left unfilled, each
+// with the first combination for which it can't.
+pub fn endless_components(rules: Rules, markup: Markup) -> Map<Text, Combination> {
   found = explore.explore(rules, markup, :unfilled, _ => Stateless {})
-  found.chart.roots.filter((_, root) => found.chart.visit_links(root).ends.is_empty()).keys()
+  var endless = Map<Text, Combination>()
+  for root in found.chart.roots {
+    context = found.chart.context_of(root)
+    if found.chart.visit_links(root).ends.is_empty() and not endless.has(context.component) {
+      endless[context.component] = context.props
+    }
+  }
+
+  endless
 }

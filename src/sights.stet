@@ -1,8 +1,9 @@
 // What a watcher sees as it reads one rendering. Only claims use this.
 part proofs/sights
 
+import ./arguments { may_give }
 import ./explore { Watcher }
-import ./markup { BlockId, Kind, Markup, Node }
+import ./markup { BlockId, Kind, Markup, Node, may_take }
 import ./pattern { Tag }
 import ./rendering { Name, Piece, Rendering, Use, goes_on, renders, renders_one }
 import ./rules { Rules }

@@ -112,7 +112,7 @@ fn Tracer.look_into(edit self, step: Step, after: PointId, depth: Int) {
 
   inner_end = step.inner_end else @end_of_fill(node, after)
   inner_depth = if @label(node, inner_end) is none { depth } else { depth + 1 }
-  if @chart.node_at(node).kind is :call(_, _) {
+  if @chart.node_at(node).kind is :call(_, _, _) {
     @calls.push(node)
     @look_back(inner_end, inner_depth)
     _ = @calls.pop()
@@ -152,7 +152,7 @@ fn Tracer.label(self, outer: PointId, inner: PointId) -> Text? {
     :element(tag, _) => show_tag(tag)
     :choice(branches) => branches.first_where(branch => branch.body == block)?.label
     :repeat(label, _) => label
-    :call(name, _) => "<{name}>"
+    :call(name, _, _) => "<{name}>"
     :slot(name, fallback) => if block == fallback {
       show_unfilled_slot(name)
     } else {

@@ -1,14 +1,16 @@
 // The promise that wrapping content never changes the verdict.
 part proofs/wrapping
 
+import ./arguments { may_give }
 import ./checker { find_problems, is_faultless }
 import ./children { Children }
 import ./descendants { Descendants }
 import ./explore { Watcher }
 import ./headings { Headings }
-import ./markup { BlockId, Component, Kind, Markup, Node }
+import ./markup { BlockId, Component, Kind, Markup, Node, may_take }
 import ./problems { Inspector, always_passes, passes }
 import ./project { Project }
+import ./props { Combination, is_combination }
 import ./rendering { Piece, Rendering, Use, can_render, goes_on, renders, renders_one }
 
 // Wrappers may go around any run of nodes, at any depth, in any number of definitions.
@@ -35,6 +37,7 @@ spec fn has_counterparts(a: Markup, b: Markup, steps: Int) -> Bool {
   every name, mine in a.components {
     if b.components.get(name) is some(theirs) {
       mine.is_page == theirs.is_page
+        and identical(mine.props, theirs.props)
         and alike(a, a.nodes(mine.body), b, b.nodes(theirs.body), steps)
     } else {
       only_slot(a, mine) is not none
@@ -42,7 +45,7 @@ spec fn has_counterparts(a: Markup, b: Markup, steps: Int) -> Bool {
   }
 }
 
-// A wrapper's body is one slot, with no fallback.
+// A wrapper's body is one slot, with no fallback. It may have any props, and be given anything.
 spec fn only_slot(markup: Markup, component: Component) -> Text? {
   [node] = markup.nodes(component.body) else return none
   if node.kind is :slot(name, fallback) and markup.nodes(fallback).size == 0 { name } else { none }
@@ -50,7 +53,7 @@ spec fn only_slot(markup: Markup, component: Component) -> Text? {
 
 // If the first node is a wrapper, returns its content.
 spec fn wrapped_content(markup: Markup, nodes: [Node]) -> BlockId? {
-  :call(name, fills) = (try nodes.first()).kind else return none
+  :call(name, fills, _) = (try nodes.first()).kind else return none
   fills.get(try only_slot(markup, try markup.components.get(name)))
 }
 
@@ -96,11 +99,15 @@ spec fn kinds_alike(a: Markup, mine: Kind, b: Markup, theirs: Kind, steps: Int) 
   match (mine, theirs) {
     (:element(name, x), :element(other, y)) | (:slot(name, x), :slot(other, y)) =>
       name == other and blocks_alike(a, x, b, y, steps)
-    (:choice(xs), :choice(ys)) => xs.size == ys.size
-      and every at in 0..xs.size { blocks_alike(a, xs[at].body, b, ys[at].body, steps) }
+    (:choice(xs), :choice(ys)) => xs.size == ys.size and every at in 0..xs.size {
+      identical(xs[at].condition, ys[at].condition)
+        and blocks_alike(a, xs[at].body, b, ys[at].body, steps)
+    }
     (:repeat(_, x), :repeat(_, y)) => blocks_alike(a, x, b, y, steps)
-    (:call(name, xs), :call(other, ys)) =>
-      name == other and b.components.has(name) and fills_alike(a, xs, b, ys, steps)
+    (:call(name, xs, my_arguments), :call(other, ys, their_arguments)) => name == other
+      and identical(my_arguments, their_arguments)
+      and b.components.has(name)
+      and fills_alike(a, xs, b, ys, steps)
     else => false
   }
 }

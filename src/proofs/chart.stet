@@ -77,6 +77,18 @@ pub spec fn Chart.is_on_its_own(self, id: ContextId) -> Bool {
   @find_context(id) is some(context) and context.filled_slots is none
 }
 
+pub spec fn Chart.has_props(self, id: ContextId, own: Combination) -> Bool {
+  @find_context(id) is some(context) and identical(context.props, own)
+}
+
+pub spec fn Chart.may_call_with(self, call: PointId, given: Combination) -> Bool {
+  at = @place(call) else return false
+  some(:call(name, _, arguments)) = at.next else return false
+  component = @markup.components.get(name) else return false
+  context = @find_context(at.context) else return false
+  may_give(arguments, context.props, component.props, given)
+}
+
 pub spec fn Chart.ends_after(self, entrance: Entrance, end: PointId) -> Bool {
   @place(end) is some(at) and at.next is none and @has_entrance(at.point.visit, entrance)
 }
@@ -118,7 +130,7 @@ pub spec fn Chart.is_at_slot(self, id: PointId, reached: (Text, StateId)) -> Boo
 
 pub spec fn Chart.has_entered_fill(self, call: PointId, reached: (Text, StateId)) -> Bool {
   at = @place(call) else return false
-  some(:call(_, fills)) = at.next else return false
+  some(:call(_, fills, _)) = at.next else return false
   block = fills.get(reached.0) else return false
   any slot: PointId {
     @is_at_slot(slot, reached)
@@ -128,7 +140,7 @@ pub spec fn Chart.has_entered_fill(self, call: PointId, reached: (Text, StateId)
 
 pub spec fn Chart.has_called(self, call: PointId, id: ContextId) -> Bool {
   at = @place(call) else return false
-  some(:call(name, fills)) = at.next else return false
+  some(:call(name, fills, _)) = at.next else return false
   component = @markup.components.get(name) else return false
   filled_slots = @find_context(id)?.filled_slots else return false
   @has_caller(id, call)
@@ -273,7 +285,7 @@ pub spec fn Chart.visit_ended_by(self, end: PointId) -> Visit? {
 
 pub spec fn Chart.fill_of(self, call: PointId, slot: Text, entry: StateId) -> Visit? {
   at = try @place(call)
-  some(:call(_, fills)) = at.next else return none
+  some(:call(_, fills, _)) = at.next else return none
   Visit { context: at.context, block: try fills.get(slot), entry }
 }
 
@@ -289,11 +301,12 @@ pub spec fn Chart.ends_passage(self, end: PointId, call: PointId, passage: Passa
 
 pub spec fn Chart.is_use(self, call: PointId, id: ContextId, bound: Int) -> Bool {
   at = @place(call) else return false
-  some(:call(name, fills)) = at.next else return false
+  some(:call(name, fills, _)) = at.next else return false
   context = @find_context(id) else return false
   filled_slots = context.filled_slots else return false
   Int(call) < bound
     and @markup.components.get(name)?.body == context.body
+    and @may_call_with(call, context.props)
     and context.entry == at.point.state
     and (every slot: Text { filled_slots.has(slot) == fills.has(slot) })
     and every passage in context.passages { @offers(call, passage, bound) }

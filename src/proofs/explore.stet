@@ -9,8 +9,17 @@ spec fn Exploration.find_state(self, id: StateId) -> W? {
 }
 
 spec fn Exploration.keeps_up_with(self, call: PointId) -> Bool {
+  @calls_with_new_passages.has(call)
+    or (@chart.place(call) is some(at)
+      and @chart.find_context(at.context) is not none
+      and every given: Combination {
+        if @chart.may_call_with(call, given) { @keeps_up_for(call, given) }
+      })
+}
+
+spec fn Exploration.keeps_up_for(self, call: PointId, given: Combination) -> Bool {
   @calls_with_new_passages.has(call) or any id: ContextId {
-    @chart.has_called(call, id) and @chart.knows_passages(id, call)
+    @chart.has_called(call, id) and @chart.has_props(id, given) and @chart.knows_passages(id, call)
   }
 }
 
@@ -45,16 +54,19 @@ spec fn Exploration.has_continued(self, id: PointId) -> Bool {
   next = at.next else return @chart.has_end(at.point.visit, id)
   match next {
     :element(tag, children) => @has_opened(id, tag, children)
-    :choice(branches) => every branch in branches {
-      @chart.has_entered_block(id, branch.body, at.point.state)
-    }
+    :choice(branches) => @chart.find_context(at.context) is some(context)
+      and every taken in 0..branches.size {
+        if may_take(branches, taken, context.props) {
+          @chart.has_entered_block(id, branches[taken].body, at.point.state)
+        }
+      }
     :repeat(_, body) => @chart.has_entered_block(id, body, at.point.state)
     :slot(name, fallback) => if @chart.is_on_its_own(at.context) {
       @has_passed_unknown(id, name, fallback)
     } else {
       @chart.has_entered_slot(id, name, fallback)
     }
-    :call(_, _) => false
+    :call(_, _, _) => false
   }
 }
 
@@ -73,7 +85,7 @@ spec fn Exploration.has_left_node(self, id: PointId, exit: StateId) -> Bool {
     :repeat(_, _) =>
       @chart.has_advanced(at.point, exit) and @chart.points.has(Point { ..at.point, state: exit })
     :slot(_, _) => @chart.has_advanced(at.point, exit) or @chart.is_on_its_own(at.context)
-    :choice(_) | :call(_, _) => @chart.has_advanced(at.point, exit)
+    :choice(_) | :call(_, _, _) => @chart.has_advanced(at.point, exit)
   }
 }
 
@@ -119,7 +131,11 @@ spec fn Exploration.owes_nothing(self) -> Bool {
 }
 
 pub spec fn Exploration.has_handled(self, id: PointId) -> Bool {
-  if @chart.place(id)?.next is some(:call(_, _)) { @keeps_up_with(id) } else { @has_continued(id) }
+  if @chart.place(id)?.next is some(:call(_, _, _)) {
+    @keeps_up_with(id)
+  } else {
+    @has_continued(id)
+  }
 }
 
 pub spec fn Exploration.is_finished(self) -> Bool {
@@ -128,20 +144,36 @@ pub spec fn Exploration.is_finished(self) -> Bool {
   }
 }
 
-// Whether it began at this body, on its own, in this state.
-pub spec fn Exploration.has_started(self, body: BlockId, state: W) -> Bool {
-  any point: Point { @is_start(point, body, state) }
+// Whether it began at this definition, on its own, in this state, with every combination.
+pub spec fn Exploration.has_started_all(self, definition: Component, state: W) -> Bool {
+  every own: Combination {
+    if is_combination(definition.props, own) { @has_started(definition.body, own, state) }
+  }
 }
 
-pub spec fn Exploration.starts_with(self, visit: Visit, body: BlockId, state: W) -> Bool {
-  visit.block == body and @find_state(visit.entry) == state
+spec fn Exploration.has_started(self, body: BlockId, own: Combination, state: W) -> Bool {
+  any point: Point { @is_start(point, body, own, state) }
 }
 
-spec fn Exploration.is_start(self, point: Point, body: BlockId, state: W) -> Bool {
+pub spec fn Exploration.starts_with(self, visit: Visit, definition: Component, state: W) -> Bool {
+  visit.block == definition.body
+    and @find_state(visit.entry) == state
+    and @chart.find_context(visit.context) is some(context)
+    and is_combination(definition.props, context.props)
+}
+
+spec fn Exploration.is_start(
+  self,
+  point: Point,
+  body: BlockId,
+  own: Combination,
+  state: W,
+) -> Bool {
   visit = @chart.find_visit(point.visit) else return false
   context = @chart.find_context(visit.context) else return false
   @chart.points.has(point)
     and context.filled_slots is none
+    and identical(context.props, own)
     and point.position == 0
     and visit.block == body
     and @find_state(point.state) == state
@@ -196,6 +228,18 @@ proof fn keeping_up_lasts<W: Watcher>(
   claim if later.builds_on(earlier) and earlier.keeps_up_with(call) { later.keeps_up_with(call) }
 }
 
+proof fn keeping_up_for_one_lasts<W: Watcher>(
+  later: Exploration<W>,
+  earlier: Exploration<W>,
+  call: PointId,
+  given: Combination,
+) {
+  about later.builds_on(earlier), earlier.keeps_up_for(call, given)
+  claim if later.builds_on(earlier) and earlier.keeps_up_for(call, given) {
+    later.keeps_up_for(call, given)
+  }
+}
+
 proof fn building_is_transitive<W: Watcher>(
   last: Exploration<W>,
   middle: Exploration<W>,
@@ -214,10 +258,11 @@ proof fn starting_lasts<W: Watcher>(
   later: Exploration<W>,
   earlier: Exploration<W>,
   body: BlockId,
+  own: Combination,
   state: W,
 ) {
-  about later.includes(earlier), earlier.has_started(body, state)
-  claim if later.includes(earlier) and earlier.has_started(body, state) {
-    later.has_started(body, state)
+  about later.includes(earlier), earlier.has_started(body, own, state)
+  claim if later.includes(earlier) and earlier.has_started(body, own, state) {
+    later.has_started(body, own, state)
   }
 }

@@ -46,7 +46,9 @@ pub spec fn Exploration.starts_on_their_own(self) -> Bool {
 }
 
 pub spec fn Exploration.can_see_from_a_start(self, sight: Sight<W>) -> Bool {
-  any visit in @starts { @can_see_during(visit, :on_its_own, sight) }
+  any visit in @starts {
+    @can_see_during(visit, :on_its_own(@props_of(visit.context)), sight)
+  }
 }
 
 spec fn Exploration.scene(self, use: Use) -> Scene {
@@ -74,9 +76,10 @@ spec fn Exploration.can_see_at(self, id: PointId, use: Use, sight: Sight<W>) -> 
     and can_see_in(@scene(use), kind, state, sight)
 }
 
-// Whether this use's fills really offer every passage that the context has.
+// Whether this use has the context's props, and its fills really offer every passage that's there.
 spec fn Exploration.is_true_of(self, id: ContextId, use: Use) -> Bool {
-  :called(fills, caller) = use else return @chart.is_on_its_own(id)
+  if not @chart.has_props(id, use.own()) { return false }
+  :called(_, fills, caller) = use else return @chart.is_on_its_own(id)
   context = @chart.find_context(id) else return false
   filled_slots = context.filled_slots else return false
   (every slot: Text { filled_slots.has(slot) == fills.has(slot) })
@@ -99,9 +102,17 @@ spec fn Exploration.is_true_at(self, id: PointId, use: Use) -> Bool {
   @chart.place(id) is some(at) and @is_true_of(at.context, use)
 }
 
-// The use that the inside of a node belongs to.
-spec fn Exploration.use_within(self, id: PointId, use: Use) -> Use {
-  if @chart.place(id)?.next is some(:call(_, fills)) { :called(fills, use) } else { use }
+// The use that the inside of a node belongs to, when that's rendered in the context `inner`.
+spec fn Exploration.use_within(self, id: PointId, inner: ContextId, use: Use) -> Use {
+  if @chart.place(id)?.next is some(:call(_, fills, _)) {
+    :called(@props_of(inner), fills, use)
+  } else {
+    use
+  }
+}
+
+spec fn Exploration.props_of(self, id: ContextId) -> Combination {
+  @chart.find_context(id)?.props else Combination {}
 }
 
 proof fn a_call_is_true<W: Watcher>(
@@ -113,10 +124,10 @@ proof fn a_call_is_true<W: Watcher>(
 ) {
   require found.has_reasons(), found.is_true_at(call, use), found.chart.is_use(call, id, bound)
   decreases (bound, 0)
-  claim found.is_true_of(id, found.use_within(call, use))
+  claim found.is_true_of(id, found.use_within(call, id, use))
 
   if found.chart.find_context(id) is some(context)
-      and found.chart.place(call)?.next is some(:call(_, fills)) {
+      and found.chart.place(call)?.next is some(:call(_, fills, _)) {
     prove every passage in context.passages { found.is_offered(passage, fills, use) } by {
       prove every end: PointId {
         if Int(end) < bound and found.chart.ends_passage(end, call, passage) {
@@ -155,7 +166,7 @@ proof fn a_pass_is_seen<W: Watcher>(
 
   if found.chart.place(id) is some(at) and at.next is some(kind) {
     if found.may_skip_slot(id, exit) and kind is :slot(slot, fallback) {
-      if use is :called(fills, caller) {
+      if use is :called(_, fills, caller) {
         if found.state_of(id) is some(state) {
           sights.seen_through(found.scene(use), kind, caller, fills[slot], state, :end(next))
         }
@@ -170,8 +181,8 @@ proof fn a_pass_is_seen<W: Watcher>(
       if found.passes_through(id, end, exit, bound) { found.can_end_at(id, use, next) }
     } by {
       if found.chart.visit_ended_by(end) is some(visit) and found.state_of(end) is some(last) {
-        if kind is :call(_, _) { a_call_is_true(found, id, visit.context, use, bound) }
-        an_end_is_seen(found, end, found.use_within(id, use), last)
+        if kind is :call(_, _, _) { a_call_is_true(found, id, visit.context, use, bound) }
+        an_end_is_seen(found, end, found.use_within(id, visit.context, use), last)
         out_of_a_node(found, id, visit, use, :end(last), :end(next), bound)
       }
     }
@@ -196,11 +207,11 @@ proof fn out_of_a_node<W: Watcher>(
   bound: Int,
 ) {
   require found.is_true_at(id, use), found.is_within(id, visit, bound)
-  require found.can_see_during(visit, found.use_within(id, use), below)
+  require found.can_see_during(visit, found.use_within(id, visit.context, use), below)
   require match found.chart.place(id)?.next {
     some(:element(tag, _)) => found.state_of(id) is some(state)
       and sights.follows_from(sight, below, state, found.rules, tag)
-    some(:slot(_, _)) if use is :on_its_own => sight == below and sight is not :end(_)
+    some(:slot(_, _)) if use is :on_its_own(_) => sight == below and sight is not :end(_)
     else => sight == below
   }
 
@@ -215,12 +226,19 @@ proof fn out_of_a_node<W: Watcher>(
       return
     }
 
-    if kind is :slot(slot, block) and use is :on_its_own {
+    if kind is :slot(slot, block) and use is :on_its_own(_) {
       sights.seen_in_a_fallback(at, slot, block, state, inner, sight)
       return
     }
 
-    sights.seen_through(at, kind, found.use_within(id, use), visit.block, state, sight)
+    sights.seen_through(
+      at,
+      kind,
+      found.use_within(id, visit.context, use),
+      visit.block,
+      state,
+      sight,
+    )
   }
 }
 
@@ -297,7 +315,7 @@ proof fn back_to_body<W: Watcher>(found: Exploration<W>, id: PointId, use: Use, 
     prove every outer: PointId {
       if found.leads_into(:within(outer), visit, Int(id)) { is_seen }
     } by {
-      if found.chart.place(outer)?.next is not some(:call(_, _)) {
+      if found.chart.place(outer)?.next is not some(:call(_, _, _)) {
         out_of_a_node(found, outer, visit, use, sight, sight, Int(id))
         back_to_body(found, outer, use, sight)
       }
@@ -309,11 +327,11 @@ proof fn back_to_body<W: Watcher>(found: Exploration<W>, id: PointId, use: Use, 
         if found.leads_into(:fill(call, slot), visit, Int(id)) { is_seen }
       }
     } by {
-      inner = found.use_within(call, use)
       if found.chart.place(slot) is some(at)
           and at.next is some(kind)
           and found.find_state(visit.entry) is some(entry)
           and found.chart.body_of(at.context) is some(body) {
+        inner = found.use_within(call, at.context, use)
         a_call_is_true(found, call, at.context, use, Int(id))
         sights.seen_through(found.scene(inner), kind, use, visit.block, entry, sight)
         back_to_body(found, slot, inner, sight)
@@ -343,7 +361,10 @@ proof fn some_use_reaches<W: Watcher>(found: Exploration<W>, id: PointId) {
 
   a_visit_has_a_reason(found, id, Int(id))
   if found.chart.visit_of(id) is some(visit) {
-    prove if found.starts.has(visit) { found.is_reached_by(id, :on_its_own) }
+    prove if found.starts.has(visit) {
+      found.is_reached_by(id, :on_its_own(found.props_of(visit.context)))
+    }
+
     prove every entrance: Entrance {
       if found.leads_into(entrance, visit, Int(id)) { is_reached }
     } by {
@@ -355,8 +376,8 @@ proof fn some_use_reaches<W: Watcher>(found: Exploration<W>, id: PointId) {
       prove every use: Use {
         if found.is_reached_by(outer, use) { is_reached }
       } by {
-        if entrance is :within(_) and found.chart.place(outer)?.next is some(:call(_, _)) {
-          inner = found.use_within(outer, use)
+        if entrance is :within(_) and found.chart.place(outer)?.next is some(:call(_, _, _)) {
+          inner = found.use_within(outer, visit.context, use)
           a_call_is_true(found, outer, visit.context, use, Int(id))
           prove every sight: Sight<W> {
             if sight is not :end(_) and found.can_see_in_body(visit.context, inner, sight) {

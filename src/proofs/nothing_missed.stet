@@ -26,24 +26,29 @@ pub proof fn misses_nothing<W: Watcher>(
   output: rendering.Rendering,
   sight: Sight<W>,
 ) {
-  require found.is_finished(), found.has_started(definition.body, start)
+  require found.is_finished(), found.has_started_all(definition, start)
   require can_render(found.chart.markup, definition, output)
   require sees(start, found.rules, output.pieces, sight), sight is not :end(_)
   claim found.has_seen(sight)
 
-  prove every point: Point {
-    if found.is_start(point, definition.body, start) { found.has_seen(sight) }
+  nodes = found.chart.markup.nodes(definition.body)
+  prove every own: Combination {
+    every point: Point {
+      if found.is_start(point, definition.body, own, start)
+          and renders(found.chart.markup, :on_its_own(own), nodes, output.pieces, output.depth) {
+        found.has_seen(sight)
+      }
+    }
   } by {
-    nodes = found.chart.markup.nodes(definition.body)
-    follow_nodes(found, point, :on_its_own, nodes, output.pieces, output.depth, sight)
+    follow_nodes(found, point, :on_its_own(own), nodes, output.pieces, output.depth, sight)
   }
 }
 
-// Whether the context has every passage that this use's fills offer.
+// Whether the context has this use's props, and every passage that its fills offer.
 spec fn Exploration.covers(self, id: ContextId, use: Use) -> Bool {
-  match use {
-    :on_its_own => @chart.is_on_its_own(id)
-    :called(fills, caller) => any call: PointId {
+  @chart.has_props(id, use.own()) and match use {
+    :on_its_own(_) => @chart.is_on_its_own(id)
+    :called(_, fills, caller) => any call: PointId {
       @is_latest_use(call, id, fills)
         and @chart.place(call) is some(at)
         and @covers(at.context, caller)
@@ -59,7 +64,7 @@ spec fn Exploration.is_latest_use(
 ) -> Bool {
   @chart.has_called(call, id)
     and @chart.knows_passages(id, call)
-    and @chart.place(call)?.next is some(:call(_, given))
+    and @chart.place(call)?.next is some(:call(_, given, _))
     and identical(given, fills)
 }
 
@@ -252,18 +257,27 @@ proof fn follow_choice<W: Watcher>(
   claim if found.chart.place(id)?.next is some(:choice(_)) { found.follows_at(id, output, sight) }
 
   if found.chart.place(id) is some(at) and at.next is some(:choice(branches)) {
-    prove every branch in branches {
-      if renders(
-        found.chart.markup,
-        use,
-        found.chart.markup.nodes(branch.body),
-        output,
-        depth - 1,
-      ) {
+    prove every taken in 0..branches.size {
+      if may_take(branches, taken, use.own())
+          and renders(
+            found.chart.markup,
+            use,
+            found.chart.markup.nodes(branches[taken].body),
+            output,
+            depth - 1,
+          ) {
         found.follows_at(id, output, sight)
       }
     } by {
-      follow_block(found, at.visit_to(branch.body), :within(id), use, output, depth - 1, sight)
+      follow_block(
+        found,
+        at.visit_to(branches[taken].body),
+        :within(id),
+        use,
+        output,
+        depth - 1,
+        sight,
+      )
     }
   }
 }
@@ -339,18 +353,26 @@ proof fn follow_call<W: Watcher>(
 ) {
   require found.renders_at(id, use, output, depth), found.has_handled(id)
   decreases (max(depth, 0), 0, 0)
-  claim if found.chart.place(id)?.next is some(:call(_, _)) { found.follows_at(id, output, sight) }
+  claim if found.chart.place(id)?.next is some(:call(_, _, _)) {
+    found.follows_at(id, output, sight)
+  }
 
   if found.chart.place(id) is some(at)
-      and at.next is some(:call(name, fills))
+      and at.next is some(:call(name, fills, _))
       and found.chart.markup.components.get(name) is some(component) {
-    prove every context: ContextId {
-      if found.chart.has_called(id, context) and found.chart.knows_passages(context, id) {
-        found.follows_at(id, output, sight)
+    body = found.chart.markup.nodes(component.body)
+    prove every given: Combination {
+      every context: ContextId {
+        if found.chart.has_called(id, context)
+            and found.chart.has_props(context, given)
+            and found.chart.knows_passages(context, id)
+            and renders(found.chart.markup, :called(given, fills, use), body, output, depth - 1) {
+          found.follows_at(id, output, sight)
+        }
       }
     } by {
       visit = Visit { context, block: component.body, entry: at.point.state }
-      follow_block(found, visit, :within(id), :called(fills, use), output, depth - 1, sight)
+      follow_block(found, visit, :within(id), :called(given, fills, use), output, depth - 1, sight)
     }
   }
 }
@@ -368,7 +390,7 @@ proof fn follow_slot<W: Watcher>(
   claim if found.chart.place(id)?.next is some(:slot(_, _)) { found.follows_at(id, output, sight) }
 
   if found.chart.place(id) is some(at) and at.next is some(:slot(name, fallback)) {
-    if use is :called(fills, caller) {
+    if use is :called(_, fills, caller) {
       prove every call: PointId {
         if found.is_latest_use(call, at.context, fills)
             and found.chart.place(call) is some(outer)
@@ -396,7 +418,9 @@ proof fn follow_slot<W: Watcher>(
       }
     }
 
-    if use is :on_its_own and output is [:unknown(_, shown)] and found.state_of(id) is some(state) {
+    if use is :on_its_own(_)
+        and output is [:unknown(_, shown)]
+        and found.state_of(id) is some(state) {
       prove found.has_passed_unknown(id, name, fallback)
       if state_before_fallback(state, name) is some(inner) {
         follow_inner_block(found, id, fallback, inner, use, shown, depth - 1)

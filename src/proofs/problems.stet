@@ -14,7 +14,7 @@ proof fn no_fault_is_missed<W: Watcher + Inspector>(
   start: W,
 ) {
   require identical(found.chart.markup, project.markup), identical(found.rules, project.rules)
-  require found.is_finished(), found.has_started(definition.body, start)
+  require found.is_finished(), found.has_started_all(definition, start)
   require every id: PointId { is_fine_at(found, id) }
   claim always_passes(project, definition, start)
 
@@ -39,7 +39,7 @@ spec fn fails_from<W: Watcher + Inspector>(
 ) -> Bool {
   every definition: Component {
     every start: W {
-      if found.starts_with(visit, definition.body, start) {
+      if found.starts_with(visit, definition, start) {
         not always_passes(project, definition, start)
       }
     }
@@ -63,26 +63,30 @@ proof fn no_fault_is_invented<W: Watcher + Inspector>(found: Exploration<W>, pro
   } by {
     explore.invents_nothing(found, id, sight)
     prove every definition: Component {
-      every start: W {
-        if can_see_in_definition(project, definition, start, sight) {
-          not always_passes(project, definition, start)
+      every own: Combination {
+        every start: W {
+          if can_see_in_definition(project, definition, own, start, sight) {
+            not always_passes(project, definition, start)
+          }
         }
       }
     }
   }
 }
 
-spec fn alone_in(project: Project) -> sights.Scene {
-  sights.Scene { markup: project.markup, rules: project.rules, use: :on_its_own }
+spec fn alone_in(project: Project, own: Combination) -> sights.Scene {
+  sights.Scene { markup: project.markup, rules: project.rules, use: :on_its_own(own) }
 }
 
 spec fn can_see_in_definition<W: Watcher>(
   project: Project,
   definition: Component,
+  own: Combination,
   start: W,
   sight: Sight<W>,
 ) -> Bool {
-  sights.can_see(alone_in(project), project.markup.nodes(definition.body), start, sight)
+  is_combination(definition.props, own)
+    and sights.can_see(alone_in(project, own), project.markup.nodes(definition.body), start, sight)
 }
 
 pub proof fn passing_an_element<W: Watcher + Inspector>(

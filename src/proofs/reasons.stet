@@ -69,7 +69,10 @@ spec fn Exploration.is_within(self, id: PointId, visit: Visit, bound: Int) -> Bo
       and @state_of(id) is some(state)
       and @find_state(visit.entry) is some(inner)
       and states_inside(state, @rules, tag).has(inner)
-    :choice(branches) => any branch in branches { visit == at.visit_to(branch.body) }
+    :choice(branches) => @chart.find_context(at.context) is some(context)
+      and any taken in 0..branches.size {
+        may_take(branches, taken, context.props) and visit == at.visit_to(branches[taken].body)
+      }
     :repeat(_, body) => visit == at.visit_to(body)
     :slot(name, fallback) if @chart.is_on_its_own(at.context) => visit.context == at.context
       and visit.block == fallback
@@ -79,7 +82,7 @@ spec fn Exploration.is_within(self, id: PointId, visit: Visit, bound: Int) -> Bo
     :slot(name, fallback) => visit == at.visit_to(fallback)
       and @chart.find_context(at.context)?.filled_slots is some(filled)
       and not filled.has(name)
-    :call(_, _) =>
+    :call(_, _, _) =>
       @chart.is_use(id, visit.context, bound) and @chart.body_of(visit.context) == visit
   }
 }

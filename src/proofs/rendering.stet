@@ -46,12 +46,20 @@ pub proof fn depth_only_limits_one(
   }
 
   if kind is :choice(branches) {
-    prove every branch in branches {
-      if renders(markup, use, markup.nodes(branch.body), output, depth - 1) {
+    prove every at in 0..branches.size {
+      if may_take(branches, at, use.own())
+          and renders(markup, use, markup.nodes(branches[at].body), output, depth - 1) {
         renders_one(markup, use, kind, output, more)
       }
     } by {
-      depth_is_only_a_limit(markup, use, markup.nodes(branch.body), output, depth - 1, more - 1)
+      depth_is_only_a_limit(
+        markup,
+        use,
+        markup.nodes(branches[at].body),
+        output,
+        depth - 1,
+        more - 1,
+      )
     }
   }
 
@@ -73,20 +81,21 @@ pub proof fn depth_only_limits_one(
       depth_is_only_a_limit(markup, use, markup.nodes(fallback), inner, depth - 1, more - 1)
     }
 
-    if use is :called(fills, caller) and fills.get(name) is some(fill) {
+    if use is :called(_, fills, caller) and fills.get(name) is some(fill) {
       depth_is_only_a_limit(markup, caller, markup.nodes(fill), output, depth - 1, more - 1)
     }
   }
 
-  if kind is :call(name, fills) and markup.components.get(name)?.body is some(body) {
-    depth_is_only_a_limit(
-      markup,
-      :called(fills, use),
-      markup.nodes(body),
-      output,
-      depth - 1,
-      more - 1,
-    )
+  if kind is :call(name, fills, arguments) and markup.components.get(name) is some(component) {
+    body = markup.nodes(component.body)
+    prove every given: Combination {
+      if may_give(arguments, use.own(), component.props, given)
+          and renders(markup, :called(given, fills, use), body, output, depth - 1) {
+        renders_one(markup, use, kind, output, more)
+      }
+    } by {
+      depth_is_only_a_limit(markup, :called(given, fills, use), body, output, depth - 1, more - 1)
+    }
   }
 }
 

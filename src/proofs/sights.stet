@@ -194,17 +194,20 @@ pub proof fn seen_after_a_turn<W: Watcher>(
 pub spec fn stands_for(at: Scene, kind: Kind, inner: Use, block: BlockId) -> Bool {
   match kind {
     :element(_, _) => false
-    :choice(branches) => identical(inner, at.use)
-      and any branch in branches { branch.body == block }
+    :choice(branches) => identical(inner, at.use) and any taken in 0..branches.size {
+      may_take(branches, taken, at.use.own()) and branches[taken].body == block
+    }
     :repeat(_, body) => identical(inner, at.use) and block == body
-    :slot(name, fallback) => at.use is :called(fills, caller)
+    :slot(name, fallback) => at.use is :called(_, fills, caller)
       and if fills.get(name) is some(fill) {
         identical(inner, caller) and block == fill
       } else {
         identical(inner, at.use) and block == fallback
       }
-    :call(name, fills) =>
-      identical(inner, :called(fills, at.use)) and at.markup.components.get(name)?.body == block
+    :call(name, fills, arguments) => identical(inner, :called(inner.own(), fills, at.use))
+      and at.markup.components.get(name) is some(component)
+      and component.body == block
+      and may_give(arguments, at.use.own(), component.props, inner.own())
   }
 }
 
@@ -283,7 +286,7 @@ pub proof fn seen_in_a_fallback<W: Watcher>(
   inner: W,
   sight: Sight<W>,
 ) {
-  require at.use is :on_its_own, state_before_fallback(state, slot) == inner
+  require at.use is :on_its_own(_), state_before_fallback(state, slot) == inner
   require sight is not :end(_), can_see(at, at.markup.nodes(block), inner, sight)
   claim can_see_in(at, :slot(slot, block), state, sight)
 
@@ -307,7 +310,7 @@ pub proof fn an_unknown_slot_is_passed<W: Watcher>(
   state: W,
   next: W,
 ) {
-  require at.use is :on_its_own, states_after_unknown(state, at.rules, slot).has(next)
+  require at.use is :on_its_own(_), states_after_unknown(state, at.rules, slot).has(next)
   claim can_see_in(at, :slot(slot, block), state, :end(next))
 
   piece = Piece.unknown(Name { text: slot }, [:unfinished])

@@ -38,8 +38,22 @@ proof fn passing_carries_over<W: Watcher + Inspector>(
     if can_render(a.markup, mine, output) { passes(start, a.rules, output.pieces) }
   } by {
     if b.markup.components.get(name) is some(theirs) {
-      sides = Sides { a: a.markup, my_use: :on_its_own, b: b.markup, their_use: :on_its_own, steps }
-      a_block_carries_over(sides, mine.body, theirs.body, steps, output.pieces, output.depth)
+      prove every own: Combination {
+        if is_combination(mine.props, own)
+            and renders(
+              a.markup,
+              :on_its_own(own),
+              a.markup.nodes(mine.body),
+              output.pieces,
+              output.depth,
+            ) {
+          passes(start, a.rules, output.pieces)
+        }
+      } by {
+        use = Use.on_its_own(own)
+        sides = Sides { a: a.markup, my_use: use, b: b.markup, their_use: use, steps }
+        a_block_carries_over(sides, mine.body, theirs.body, steps, output.pieces, output.depth)
+      }
     }
   }
 }
@@ -55,8 +69,9 @@ spec fn Sides.correspond(self) -> Bool {
 spec data Depth { levels: Int }
 
 spec fn uses_alike(a: Markup, mine: Use, b: Markup, theirs: Use) -> Bool {
-  :called(my_fills, my_caller) = mine else return theirs is :on_its_own
-  :called(their_fills, their_caller) = theirs else return false
+  if not identical(mine.own(), theirs.own()) { return false }
+  :called(_, my_fills, my_caller) = mine else return theirs is :on_its_own(_)
+  :called(_, their_fills, their_caller) = theirs else return false
   uses_alike(a, my_caller, b, their_caller)
     and any steps: Depth { fills_alike(a, my_fills, b, their_fills, steps.levels) }
 }
@@ -204,7 +219,10 @@ proof fn a_node_carries_over(
 
   if mine is :choice(xs) and theirs is :choice(ys) {
     prove every at in 0..xs.size {
-      if renders(a, my_use, a.nodes(xs[at].body), output, depth - 1) { is_rendered }
+      if may_take(xs, at, my_use.own())
+          and renders(a, my_use, a.nodes(xs[at].body), output, depth - 1) {
+        is_rendered
+      }
     } by {
       a_block_carries_over(sides, xs[at].body, ys[at].body, steps, output, depth - 1)
     }
@@ -230,8 +248,8 @@ proof fn a_node_carries_over(
   }
 
   if mine is :slot(name, x) and theirs is :slot(_, y) {
-    if my_use is :called(xs, my_caller)
-        and their_use is :called(ys, their_caller)
+    if my_use is :called(_, xs, my_caller)
+        and their_use is :called(_, ys, their_caller)
         and xs.has(name) {
       prove every limit: Depth {
         if fills_alike(a, xs, b, ys, limit.levels) { is_rendered }
@@ -240,23 +258,41 @@ proof fn a_node_carries_over(
         a_block_carries_over(callers, xs[name], ys[name], limit.levels, output, depth - 1)
       }
     } else {
-      shown = if my_use is :on_its_own and output is [:unknown(_, inner)] { inner } else { output }
+      shown = if my_use is :on_its_own(_) and output is [:unknown(_, inner)] {
+        inner
+      } else {
+        output
+      }
+
       a_block_carries_over(sides, x, y, steps, shown, depth - 1)
     }
 
     return
   }
 
-  if mine is :call(name, xs) and theirs is :call(_, ys) {
-    callees = Sides { ..sides, my_use: :called(xs, my_use), their_use: :called(ys, their_use) }
-    a_block_carries_over(
-      callees,
-      a.components[name].body,
-      b.components[name].body,
-      sides.steps,
-      output,
-      depth - 1,
-    )
+  if mine is :call(name, xs, arguments) and theirs is :call(_, ys, _) {
+    callee = a.components[name]
+    prove every given: Combination {
+      if may_give(arguments, my_use.own(), callee.props, given)
+          and renders(a, :called(given, xs, my_use), a.nodes(callee.body), output, depth - 1) {
+        is_rendered
+      }
+    } by {
+      callees = Sides {
+        ..sides,
+        my_use: :called(given, xs, my_use),
+        their_use: :called(given, ys, their_use),
+      }
+
+      a_block_carries_over(
+        callees,
+        callee.body,
+        b.components[name].body,
+        sides.steps,
+        output,
+        depth - 1,
+      )
+    }
   }
 }
 
