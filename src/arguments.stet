@@ -75,6 +75,8 @@ fn Arguments.values_for(self, own: Combination, prop: Prop) -> List<Value> {
   }
 }
 
+pub fn Arguments.omits(self, prop: Prop) -> Bool { not @has_spread and not @given.has(prop.name) }
+
 // Returns none if the value is unknown. It may be off the prop's list.
 pub fn Arguments.value_for(self, own: Combination, prop: Prop) -> Value? {
   argument = @given.get(prop.name) else return if @has_spread { none } else { prop.default }

@@ -1,7 +1,9 @@
-// Rules and components that belong together: every name in the markup refers to something, and
-// every recursion can end.
+// Rules and components that belong together: every name in the markup refers to something, every
+// prop gets one of its values, and every recursion can end.
+import ./chart { Chart }
 import ./markup { Markup, Node }
 import ./markup_parser
+import ./off_list
 import ./pattern { text_tag }
 import ./props
 import ./recursion
@@ -26,7 +28,9 @@ pub fn load(rules_file: File, markup_files: [File]) -> Project {
   project = parse(rules_file, markup_files) catch error { fail Unusable { errors: ["{error}"] } }
   if project.markup.components.is_empty() { fail Unusable { errors: [nothing_to_check] } }
   refuse(project.unresolved_names())
-  refuse(project.endless_recursions())
+  unfilled = recursion.explore_unfilled(project.rules, project.markup)
+  refuse(off_list.errors(unfilled.chart))
+  refuse(project.endless_recursions(unfilled.chart))
   project
 }
 
@@ -58,9 +62,14 @@ fn Project.unresolved_names(self) -> List<InputError> {
 fn Project.unresolved_name(self, node: Node) -> Text? {
   match node.kind {
     :element(tag, _) if tag != text_tag and not @rules.elements.has(tag) => "<{tag}> has no rule"
-    :call(name, fills, _) => {
+    :call(name, fills, arguments) => {
       component = @markup.components.get(name) else return "there's no component {name}"
       if component.is_page { return "{name} is a page, and not a component" }
+      missing = component.props.first_where(prop => prop.default is none and arguments.omits(prop))
+      if missing is some(prop) {
+        return "{name} needs the prop {prop.name}, which has no default"
+      }
+
       unknown = try fills.keys().first_where(slot => not component.slots.has(slot))
       "{name} has no slot named {unknown}"
     }
@@ -68,8 +77,8 @@ fn Project.unresolved_name(self, node: Node) -> Text? {
   }
 }
 
-fn Project.endless_recursions(self) -> List<InputError> {
-  recursion.endless_components(@rules, @markup).map((name, combination) => {
+fn Project.endless_recursions(self, unfilled: Chart) -> List<InputError> {
+  recursion.endless_components(unfilled).map((name, combination) => {
     component = @markup.components[name]
     reason = "since it reaches a recursion with no way out"
     when = props.show_when(component.props, combination)

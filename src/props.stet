@@ -75,6 +75,11 @@ pub fn Value.show(self) -> Text {
   }
 }
 
+// Tells the string "3" from the number.
+pub fn Value.describe(self) -> Text {
+  if self is :string(text) { "the string \"{text}\"" } else { @show() }
+}
+
 pub fn Prop.show_values(self) -> Text { @values.map(value => value.show()).join(" | ") }
 
 // Returns a clause such as " when open is true", which is empty if there are no props.
