@@ -36,6 +36,37 @@ test "so is a use that's too large to write out" {
   expect emits("<L40/><L1/>", layers) == "L40 p p"
 }
 
+test "conditions on a prop agree, in every combination" {
+  expect emits(`<prop name=x/>{#if x}<h2/>{/if}{#if x}<p/>{/if}`) == "(h2 p)?"
+  expect emits(`<prop name=x/>{#if x}<h2/>{/if}<b/>{#if !x}<p/>{/if}`) == "h2 b | b p"
+  expect emits(`<prop name=n values="1 2"/>{#if n > 2}<p/>{:else}<b/>{/if}`) == "b"
+}
+
+test "a use emits just what its values allow" {
+  heading = component(
+    "H",
+    `<prop name=n values="2 3 4" default=2/>`
+      + `{#if n === 2}<h2/>{:else if n === 3}<h3/>{:else}<h4/>{/if}<slot/>`,
+  )
+  expect emits(`<H/><H n={4}/><H n={x}/>`, heading) == "h2 h4 (h2 | h3 | h4)"
+  expect emits(`<prop name=n values="2 3"/><H n={n + 1}>{#if n === 3}<p/>{/if}</H>`, heading)
+    == "h3 | h4 p"
+}
+
+test "independent flags stay short, even in a use that gives every combination" {
+  tags = ["a", "b", "p", "div", "h1", "h2", "h3", "h4"]
+  body = tags.map(tag => "<prop name={tag}/>").join("")
+    + tags.map(tag => "\{#if {tag}}<{tag}/>\{/if}").join("")
+  others = component("Flags", body) + component("Outer", `<Flags {...x}/>`)
+  expect emits(each(body, "<Outer/>"), others) == "a? b? p? div? h1? h2? h3? h4?"
+}
+
+test "a use is too large if its combinations multiply" {
+  flags = List.filled_by(8, n => "<prop name=f{n}/>").join("")
+  others = component("B", flags + `<C {...x}/>`) + component("C", flags + "<p/><p/>")
+  expect emits(`<B {...x}/><B/>`, others) == "B p p"
+}
+
 fn joined(tags: [Tag]) -> List<Tag> {
   var kept = List<Tag>()
   for tag in tags {

@@ -39,6 +39,22 @@ test "each prop gets a line, in the order declared" {
     """
 }
 
+test "one summary covers every combination, and follows the values that are passed on" {
+  box = `<prop name=linked/>{#if linked}<a><h4/><slot/></a>{:else}<ul><slot/></ul>{/if}`
+  body = `<prop name=n values="2 3"/>{#if n === 2}<h2/><Box><slot/></Box>{:else}<h3/>{/if}`
+  expect summarized(component("A", body) + component("Box", box)) == """
+    component A (f:1:1)
+      prop n: 2 | 3
+      emits: h3 | h2 ul
+      can contain: h2 h3 ul
+      first heading: h2 | h3
+      last heading: h3
+      slot default:
+        in <ul>, must match: li+
+        after <h2>, its first heading can't be deeper than <h3>
+    """
+}
+
 test "a wrapper demands nothing" {
   expect summarized(component("Wrap", "<slot/>")) == """
     component Wrap (f:1:1)
