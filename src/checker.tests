@@ -105,8 +105,8 @@ fn faults(sightings: Set<Sighting>) -> List<Text> {
 }
 
 // Expects the faults that renderings have, and no others, by paths that they take.
-fn compare_with_renderings(seed: Int, rules: ModelRules) {
-  site = Site(seed)
+fn compare_with_renderings(seed: Int, rules: ModelRules, has_props: Bool = false) {
+  site = Site(seed, has_props: has_props)
   found = problems_in(site, rules)
   var seen = Set<Sighting>()
   for attempt in 0..50 { seen.add_all(sample(site, rules, attempt, [])) }
@@ -140,19 +140,28 @@ test "it reports just the faults that renderings have, where transparent element
   }
 }
 
+test "it reports just the faults that renderings have, where props decide conditions" {
+  set_time_limit(120s)
+  for seed in 8000..11_000 {
+    rules = if seed % 2 == 0 { random_rules.fixed() } else { random_rules.drawn_with_lists(seed) }
+    compare_with_renderings(seed, rules, has_props: true)
+  }
+}
+
 test "wrapping content changes no fault" (seed: u32) {
+  has_props = each(false, true)
   for rules in [
     random_rules.fixed(),
     random_rules.drawn(seed),
     random_rules.drawn_with_lists(seed),
   ] {
-    expect faults(sightings_of(problems_in(Site(seed, is_wrapped: true), rules)))
-      == faults(sightings_of(problems_in(Site(seed), rules)))
+    expect faults(sightings_of(problems_in(Site(seed, true, has_props), rules)))
+      == faults(sightings_of(problems_in(Site(seed, false, has_props), rules)))
   }
 }
 
 test "damaged markup is checked or refused, without a panic" (seed: u8, at: u16, byte: u8?) {
-  var bytes = copy Site(seed).text.bytes
+  var bytes = copy Site(seed, has_props: each(false, true)).text.bytes
   index = Int(at) % bytes.size
   if byte is some(other) { bytes[index] = other } else { bytes.truncate(index) }
   loaded = fixtures.load(

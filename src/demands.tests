@@ -17,13 +17,14 @@ data Slot {
 
 data Subject { markup: Text, rules: Text, slots: List<Slot>, component_problems: List<Problem> }
 
+// The sites with negative seeds have props.
 fn Subject.new(seed: Int) -> Subject {
   Subject.under(if seed % 2 == 0 { random_rules.fixed() } else { random_rules.drawn(seed) }, seed)
 }
 
 fn Subject.under(model: ModelRules, seed: Int) -> Subject {
   rules = random_rules.written(model)
-  site = Site(seed)
+  site = Site(seed, has_props: seed < 0)
   markup = site.text.cut_text("<page").0
   loaded = fixtures.load(markup, rules)
   var slots = List<Slot>(), owner = ""
@@ -57,7 +58,7 @@ fn Subject.try_each(self, slot: Slot, contents: [Text], others: OtherSlots) -> L
   for number, content in contents {
     var fills = "<fill slot={slot.name}>{content}</fill>"
     if others is :unknown { fills += forwarded }
-    markup += component("Try{number}", "<{slot.component}>{fills}</{slot.component}>")
+    markup += component("Try{number}", "<{slot.component} \{...x}>{fills}</{slot.component}>")
   }
 
   found = checker.find_problems(fixtures.load(markup, @rules))
@@ -78,7 +79,7 @@ fn written(tag: Str) -> Text {
 
 test "a slot's demands on descendants are just what the check refuses" {
   set_time_limit(120s)
-  for seed in 0..1000 {
+  for seed in -500..1000 {
     subject = Subject(seed)
     for slot in subject.slots {
       for number, found in subject.try_each(slot, all_tags.map(tag => written(tag)), :unfilled) {
@@ -114,7 +115,7 @@ fn skips_a_level(found: [Problem]) -> Bool { found.any(each => each.fault is :sk
 
 test "a slot's demands on headings are just what the check refuses" {
   set_time_limit(120s)
-  for seed in 0..1000 {
+  for seed in -500..1000 {
     var subject = Subject(seed)
     subject.rules += "h4 h5 h6: anything;"
 
@@ -142,7 +143,7 @@ test "content that a slot's pattern rules out is refused" {
   set_time_limit(120s)
   var sequences: List<List<Text>> = [[]]
   for first in all_tags { sequences += [[first], [first, "a"], ["li", first]] }
-  for seed in 0..4000 {
+  for seed in -500..4000 {
     subject = if seed < 3000 {
       Subject(seed)
     } else {

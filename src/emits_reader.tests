@@ -53,7 +53,7 @@ fn item(edit input: scan.Scanner, filled: [Text]) -> Text {
   match name {
     "empty" => ""
     "#text" => "\{words}"
-    else => "<{name}>{fills(edit input, filled)}</{name}>"
+    else => "<{name} \{...x}>{fills(edit input, filled)}</{name}>"
   }
 }
 

@@ -84,8 +84,9 @@ fn near_misses(tags: [Tag]) -> List<List<Tag>> {
 
 test "what's printed covers every rendering, and for a definition with no slots, no more" {
   set_time_limit(120s)
-  for seed in 0..1000 {
-    site = Site(seed)
+  for seed in 0..2000 {
+    has_props = seed >= 1000
+    site = Site(seed, false, has_props)
     loaded = fixtures.load(site.text, random_rules.written(random_rules.fixed()))
     for number in 0..=page_number {
       definition = loaded.markup.components["C{number}"]
@@ -97,9 +98,12 @@ test "what's printed covers every rendering, and for a definition with no slots,
 
       expect (seed, possible(site.text, described, rendered)) == (seed, rendered)
       if not definition.slots.is_empty() { continue }
+
+      // A use that's left as its name doesn't say which values it gives.
+      if has_props and described.has('C') { continue }
       others = Set.of(rendered.keys().flat_map(tags => near_misses(tags.first_items(6))))
       expect (seed, possible(site.text, described, others))
-        == (seed, possible(site.text, "<C{number}/>", others))
+        == (seed, possible(site.text, "<C{number} \{...x}/>", others))
     }
   }
 }

@@ -114,3 +114,95 @@ fn compared(left: Str, sign: Str, right: Str) -> List<Bool> {
   (some(a), some(b)) = (left.to_int(), right.to_int()) else return [true, false]
   [(sign.has('<') and a < b) or (sign.has('>') and a > b) or (sign.has('=') and a == b)]
 }
+
+// What a use gives one prop.
+pub type Given =
+  | literal(Text)
+  | passed(name: Text)
+  | next(name: Text)  // one more than that prop
+  | test(Test)
+  | anything
+
+// A prop that isn't in `given` has its default.
+pub data Attributes { text: Text = "", given: Map<Text, Given> = Map() }
+
+// `may_count` says that a condition keeps `n + 1` on the list.
+pub fn draw_attributes(
+  edit rng: Rng,
+  own: [ModelProp],
+  theirs: [ModelProp],
+  may_count: Bool,
+) -> Attributes {
+  var drawn = Attributes {}
+  has_spread = rng.chance(0.2)
+  if has_spread {
+    for prop in theirs {
+      drawn.text += " {prop.name}=\{{prop.values[0]}}"
+      drawn.given[prop.name] = :anything
+    }
+
+    drawn.text += " \{...x}"
+  }
+
+  for prop in theirs {
+    if (has_spread or prop.default is not none) and rng.chance(0.4) { continue }
+    given: Given = match rng.below(7) {
+      _ if may_count and prop.name == "n" => :next("n")
+      0 => :anything
+      1..=3 if own.any(each => each.name == prop.name) => :passed(prop.name)
+      1..=4 if prop.is_flag() => :test(draw_test(edit rng, own, 1))
+      else => :literal(prop.values[rng.below(prop.values.size)])
+    }
+
+    drawn.text += " " + given.written(prop.name, is_short: rng.chance(0.5))
+    drawn.given[prop.name] = given
+  }
+
+  drawn
+}
+
+fn Given.written(self, prop: Str, is_short: Bool) -> Text {
+  match self {
+    :literal("true") if is_short => prop
+    :literal(`"u"`) if is_short => "{prop}=\"u\""
+    :passed(name) if is_short => "\{{name}}"
+    :anything if is_short => "{prop}=\"\{x}\""
+    :literal(code) | :passed(code) => "{prop}=\{{code}}"
+    :next(name) => "{prop}=\{{name} + 1}"
+    :test(test) => "{prop}=\{{test.written()}}"
+    :anything => "{prop}=\{x}"
+  }
+}
+
+// Chooses the values for one rendering of a use.
+pub fn Attributes.draw_values(
+  self,
+  edit rng: Rng,
+  own: ModelValues,
+  theirs: [ModelProp],
+) -> ModelValues {
+  Map.of(theirs, prop => {
+    options: List<Text> = match @given.get(prop.name) {
+      none => [prop.default else panic("only a prop with a default is left out")]
+      some(:literal(code)) => [code]
+      some(:passed(name)) => [own[name]]
+      some(:next(name)) => ["{(own[name].to_int() else panic("it's a number")) + 1}"]
+      some(:test(test)) => test.outcomes(own).map(outcome => "{outcome}")
+      some(:anything) => prop.values
+    }
+
+    (copy prop.name, copy options[rng.below(options.size)])
+  })
+}
+
+// Returns the branches that can be taken. There's one more branch than there are tests.
+pub fn possible_branches(tests: [Test], values: ModelValues) -> List<Int> {
+  if tests.is_empty() { return [0] }
+  outcomes = tests[0].outcomes(values)
+  var possible: List<Int> = if outcomes.has(true) { [0] } else { [] }
+  if outcomes.has(false) {
+    possible += possible_branches(tests[1..], values).map(at => at + 1)
+  }
+
+  possible
+}

@@ -1,5 +1,6 @@
 // Makes up small sites, and renders them with random choices. It uses none of the checker's code.
 import random { Rng }
+import ./random_props { Attributes, ModelProp, ModelValues, Test }
 
 const tags: List<Text> = ["p", "ul", "ul", "q", "q", "a", "a", "li", "li", "li", "h1", "h2", "h3"]
 const slot_names: List<Text> = ["default", "extra"]
@@ -9,6 +10,14 @@ const wrappers = """
   <component name=Wrap><slot/></component>
   <component name=Named><Wrap><Wrap><slot name=inner/></Wrap></Wrap></component>
   <component name=Again>\{#if x}<Again><slot/></Again>\{:else}<slot/>\{/if}</component>
+  """
+
+// The same, with props that have the names of other components' props.
+const wrappers_with_props = """
+  <component name=Wrap><prop name=f default=true/><prop name=g/><slot/></component>
+  <component name=Named><prop name=f/><Wrap f=\{!f}><Wrap \{...x}><slot name=inner/></Wrap></Wrap></component>
+  <component name=Again><prop name=n values="0 1 2" default=2/>
+  \{#if n > 0}<Again n=\{n - 1}><slot/></Again>\{:else}<slot/>\{/if}</component>
   """
 
 const wrapper_tags: List<(Text, Text)> = [
@@ -22,10 +31,10 @@ data Template { line: Int, form: Form }
 
 type Form =
   | element(Text, List<Template>)
-  | condition(branches: List<List<Template>>)
+  | condition(tests: List<Test>, branches: List<List<Template>>)
   | turns(List<Template>, if_empty: List<Template>?)  // none if the loop can't be empty
   | slot(Text, List<Template>)
-  | call(Int, Map<Text, List<Template>>)
+  | call(Int, Map<Text, List<Template>>, Attributes)
 
 // The definitions are named C0, C1 and so on. The last is the page.
 pub const page_number = 3
@@ -38,21 +47,34 @@ pub type Site {
   promised_slots: Set<(Int, Text)> = Set(),
   rng: Rng,
   wrapping: Rng?,
+  props: List<List<ModelProp>>,
+  // Props have their own stream, which leaves the sites that have none as they were.
+  prop_rng: Rng,
 }
 
 // A wrapped site is the plain one with wrappers added, and has the same line numbers.
-pub fn Site.new(seed: Int, is_wrapped: Bool = false) -> Site {
+pub fn Site.new(seed: Int, is_wrapped: Bool = false, has_props: Bool = false) -> Site {
   wrapping: Rng? = if is_wrapped { random.stream(seed, 1) } else { none }
-  var site = Site { rng: random.new(seed), wrapping }
+  var prop_rng = random.stream(seed, 4), props = List.filled(page_number + 1, List<ModelProp>())
+  if has_props {
+    for number in 0..page_number {
+      props[number] = random_props.draw_props(edit prop_rng, least: 1)
+    }
+  }
+
+  var site = Site { rng: random.new(seed), wrapping, props, prop_rng }
   for number in 0..=page_number { site.add_definition(number) }
-  if is_wrapped { site.text.add(wrappers) }
+  if is_wrapped {
+    site.text.add(if has_props { wrappers_with_props } else { wrappers })
+  }
+
   site
 }
 
 fn Site.add_definition(edit self, number: Int) {
   keyword = if number == page_number { "page" } else { "component" }
   @slots.push(Set())
-  @text.add("<{keyword} name=C{number}>")
+  @text.add("<{keyword} name=C{number}>{random_props.declarations(@props[number])}")
   var body = @add_block(3, least: 1)
   for name in slot_names {
     if @promised_slots.has((number, name)) and not @slots[number].has(name) {
@@ -103,17 +125,21 @@ fn Site.add_form(edit self, depth: Int) -> Form {
   match @rng.below(14) {
     0 => :element("#text", @add_between(`{words}`, "", 0))
     1 => @add_condition(depth)
+    10 | 11 if not @props[number].is_empty() => @add_condition(depth)
     2 => :turns(@add_between(`{#each xs}`, "", depth), @add_else(`{/each}`, depth))
     3 => :turns(@add_between(`{#each+ xs}`, `{/each}`, depth), none)
     4..=6 if number != page_number => @add_slot(slot_names[@rng.below(2)], depth)
     4..=8 if number > 0 => @add_call(@rng.below(number), depth)
     // A use of this component or a later one may be recursive, so it needs a way out.
     9 if number != page_number => {
-      @text.add(`{#if x}`)
+      may_count = @props[number].any(prop => prop.name == "n")
+      test = Test.both(:unknown, if may_count { :compare("n", "<", "2") } else { @draw_test() })
+      @text.add("\{#if {test.written()}}")
       line = @text.count("\n") + 1
-      recursion = Template { line, form: @add_call(@rng.between(number, page_number - 1), depth) }
+      callee = @rng.between(number, page_number - 1)
+      recursion = Template { line, form: @add_call(callee, depth, may_count) }
       @text.add(`{/if}`)
-      :condition([[recursion], []])
+      :condition([test], [[recursion], []])
     }
     else => {
       tag = tags[@rng.below(tags.size)]
@@ -122,11 +148,22 @@ fn Site.add_form(edit self, depth: Int) -> Form {
   }
 }
 
+fn Site.draw_test(edit self) -> Test {
+  depth = @prop_rng.below(3)
+  random_props.draw_test(edit @prop_rng, @props[@bodies.size], depth)
+}
+
 fn Site.add_condition(edit self, depth: Int) -> Form {
-  var branches: List<List<Template>> = [@add_between(`{#if x}`, "", depth)]
-  while @rng.chance(0.3) { branches.push(@add_between(`{:else if y}`, "", depth)) }
+  var tests = List<Test>(), branches = List<List<Template>>()
+  while tests.is_empty() or @rng.chance(0.3) {
+    keyword = if tests.is_empty() { "#if" } else { ":else if" }
+    test = @draw_test()
+    branches.push(@add_between("\{{keyword} {test.written()}}", "", depth))
+    tests.push(test)
+  }
+
   branches.push(@add_else(`{/if}`, depth))
-  :condition(branches)
+  :condition(tests, branches)
 }
 
 fn Site.add_else(edit self, closing: Str, depth: Int) -> List<Template> {
@@ -146,8 +183,10 @@ fn Site.add_slot(edit self, name: Str, depth: Int) -> Form {
   :slot(name, @add_between(opening, "</slot>", depth))
 }
 
-fn Site.add_call(edit self, callee: Int, depth: Int) -> Form {
-  @text.add("<C{callee}>")
+fn Site.add_call(edit self, callee: Int, depth: Int, may_count: Bool = false) -> Form {
+  attributes =
+    random_props.draw_attributes(edit @prop_rng, @props[@bodies.size], @props[callee], may_count)
+  @text.add("<C{callee}{attributes.text}>")
   offered = @slots.get(callee)?.keys() else slot_names
   filled = offered.filter(_ => @rng.chance(0.8))
   for name in filled { @promised_slots.put((callee, name)) }
@@ -164,7 +203,7 @@ fn Site.add_call(edit self, callee: Int, depth: Int) -> Form {
 
   if is_loose and @rng.chance(0.3) { fills["default"] += @add_block(depth, least: 1) }
   @text.add("</C{callee}>")
-  :call(callee, fills)
+  :call(callee, fills, attributes)
 }
 
 // Stands in the output for the content of a slot that isn't known.
@@ -173,7 +212,7 @@ pub const unknown_tag = "?"
 // `path` is the lines of the templates that led to the element, ending with its own.
 pub data Element { tag: Text, path: List<Int>, children: List<Element> = [] }
 
-data Frame { fills: Map<Text, List<Template>>, caller: Int? }
+data Frame { fills: Map<Text, List<Template>>, caller: Int?, values: ModelValues }
 
 type Renderer {
   site: read Site,
@@ -184,6 +223,7 @@ type Renderer {
   liveliness: F64,
   obedience: F64,
   frames: List<Frame> = [],
+  root_values: ModelValues = Map(),
   // The unknown slots whose fallbacks are being rendered.
   unfilled: List<Text> = [],
 }
@@ -192,6 +232,7 @@ type Renderer {
 // since chance alone seldom finds a path that goes deep into a recursion.
 pub fn Site.render(self, number: Int, seed: Int, route: [Int] = []) -> List<Element> {
   var renderer = Renderer(self, seed, route)
+  renderer.root_values = random_props.draw_values(edit renderer.rng, @props[number])
   renderer.block(@bodies[number], none, [])
 }
 
@@ -203,7 +244,8 @@ pub fn Site.render_use(self, number: Int, filled: [Text], seed: Int) -> List<Ele
   }
 
   var renderer = Renderer(self, seed, [])
-  renderer.form(:call(number, fills), none, [])
+  given = Map.of(@props[number], prop => (copy prop.name, random_props.Given.anything))
+  renderer.form(:call(number, fills, Attributes { given }), none, [])
 }
 
 fn Renderer.new(site: Site, seed: Int, take route: List<Int>) -> Renderer {
@@ -230,14 +272,19 @@ fn Renderer.is_on_route(self, block: [Template], path: [Int]) -> Bool {
   block.any(each => @route.get(passed) == each.line)
 }
 
+fn Renderer.values_in(self, frame: Int?) -> ModelValues {
+  if frame is some(index) { @frames[index].values } else { @root_values }
+}
+
 fn Renderer.form(edit self, form: Form, frame: Int?, path: [Int]) -> List<Element> {
   may_grow = @frames.size < 20 and @rng.chance(@liveliness)
   is_steered = @rng.chance(@obedience)
   match form {
     :element(tag, children) => [Element { tag, path, children: @block(children, frame, path) }]
-    :condition(branches) => {
-      drawn = if may_grow { @rng.below(branches.size) } else { branches.size - 1 }
-      taken = branches.find_where(branch => is_steered and @is_on_route(branch, path)) else drawn
+    :condition(tests, branches) => {
+      possible = random_props.possible_branches(tests, @values_in(frame))
+      drawn = possible[if may_grow { @rng.below(possible.size) } else { possible.size - 1 }]
+      taken = possible.first_where(at => is_steered and @is_on_route(branches[at], path)) else drawn
       @block(branches[taken], frame, path)
     }
     :turns(body, if_empty) => {
@@ -252,8 +299,9 @@ fn Renderer.form(edit self, form: Form, frame: Int?, path: [Int]) -> List<Elemen
       fill = copy @frames[index].fills.get(name) else return @block(fallback, frame, path)
       @block(fill, @frames[index].caller, path)
     }
-    :call(callee, fills) => {
-      @frames.push(Frame { fills, caller: frame })
+    :call(callee, fills, attributes) => {
+      values = attributes.draw_values(edit @rng, @values_in(frame), @site.props[callee])
+      @frames.push(Frame { fills, caller: frame, values })
       @block(@site.bodies[callee], @frames.size - 1, path)
     }
   }
