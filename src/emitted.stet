@@ -3,12 +3,12 @@
 // too large to write out, so the result is exact, apart from the props that such a use gives.
 import ./arguments { Arguments }
 import ./markup { BlockId, Component, Markup, Node, open_branches }
-import ./props { Combination, max_combinations }
+import ./props { Combination }
 import ./shape { Shape }
 
 // How many nodes one use of a component may expand to, for one choice of props and for all of them.
 const max_expansion = 300
-const max_total_expansion = max_expansion * max_combinations
+const max_total_expansion = 4000
 
 data TooLarge {}
 
