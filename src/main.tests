@@ -66,12 +66,12 @@ const text_rules = "h1 h2 h3 title textarea: #text?;\na: transparent, never a;\n
 // The body is on line 2.
 fn page_with(body: Str) -> Text { "<page name=\"P\">\n{body}\n</page>\n" }
 
-fn expect_result(rules: Str, site: Str, expected: CommandResult) {
+fn expect_result(rules: Str, site: Str, expected: CommandResult, options: Str = "--quiet ") {
   scenarios.run(main, autostart: false, () => {
     write_file("rules", rules)
     write_file("site.html", site)
     write_file("empty.html", "")
-    expect run_command("--quiet rules site.html empty.html") == expected
+    expect run_command("{options}rules site.html empty.html") == expected
   })
 }
 
@@ -141,4 +141,218 @@ test "an empty file, and what only resembles a refused input, still pass" with s
     ].join("\n")
   )
   expect_result(figure_rules, site, CommandResult { stdout: "no problems\n" })
+}
+
+const prop_rules = """
+  a: transparent, never a;
+  p h1 h2 h3 h4 button dt dd: (#text | a)*;
+  li div: (#text | a | p | h2 | h3 | h4)*;
+  ul: li+;
+  dl: (dt+ dd+)+;
+  """
+
+test "props mend a link in a link, choose an element, and make conditions agree" with scenarios {
+  site = """
+    <component name="Byline">
+    <prop name="linked" default="true"/>
+    <p>\{#if author.url && linked}<a>\{author.name}</a>\{:else}\{author.name}\{/if}</p>
+    </component>
+    <component name="Card">
+    <prop name="as" values="li div"/>
+    <prop name="href"/>
+    \{#if as === "li" && href}<li><a><Byline linked=\{!href}/></a></li>
+    \{:else if as !== "div"}<li><Byline/></li>\{:else}<div><Byline linked/></div>\{/if}
+    </component>
+    <component name="Facts">
+    <prop name="dated"/>
+    <dl><dt/><dd/>\{#if dated}<dt/>\{/if}\{#if dated}<dd/>\{/if}</dl>
+    </component>
+    <page name="P">
+    <a><Byline linked=\{false} class="small"/></a>
+    <ul>\{#each+ stories as story}<Card \{...story} as="li"/>\{/each}</ul>
+    <Facts dated=\{story.date}/>
+    </page>
+    """
+  expect_result(prop_rules, site, CommandResult { stdout: "no problems\n" })
+}
+
+test "a spread undoes the props before it, and not those after it" with scenarios {
+  site = """
+    <component name="Byline">
+    <prop name="linked" default="true"/>
+    <p>\{#if author.url && linked}<a>\{author.name}</a>\{:else}\{author.name}\{/if}</p>
+    </component>
+    <page name="P">
+    <a><Byline \{...story} linked=\{false}/></a>
+    <a><Byline linked=\{false} \{...story}/></a>
+    </page>
+    """
+  stdout = """
+    site.html:7:4: <a> can't be anywhere inside <a>
+      site.html:7:1   P       <a>  <-- its rule is broken
+      site.html:7:4   P         <Byline>
+      site.html:3:1   Byline      <p>
+      site.html:3:4   Byline        \{#if author.url && linked} is true
+      site.html:3:30  Byline          <a>  <-- here
+      the rule at rules:1:1 is `a: transparent, never a`
+
+    1 problem
+
+    """
+  expect_result(prop_rules, site, CommandResult { exit_code: 1, stdout })
+}
+
+test "a summary lists the props, and follows the values that a page gives" with scenarios {
+  site = """
+    <component name="Heading">
+    <prop name="level" values="2 3 4" default="2"/>
+    \{#if level === 2}<h2/>\{:else if level === 3}<h3/>\{:else}<h4/>\{/if}
+    </component>
+    <component name="Button">
+    <prop name="href"/>
+    \{#if href}<a/>\{:else}<button/>\{/if}
+    </component>
+    <page name="P">
+    <h1/><Heading/><Button href="/more"/><Heading level=\{3}/><Button/>
+    </page>
+    """
+  stdout = """
+    component Heading (site.html:1:1)
+      prop level: 2 | 3 | 4, default 2
+      emits: h2 | h3 | h4
+      can contain: h2 h3 h4
+      first heading: h2 | h3 | h4
+      last heading: h2 | h3 | h4
+
+    component Button (site.html:5:1)
+      prop href: true | false, default false
+      emits: a | button
+      can contain: a button
+
+    page P (site.html:9:1)
+      emits: h1 h2 a h3 button
+      can contain: a button h1 h2 h3
+      first heading: h1
+      last heading: h3
+
+    no problems
+
+    """
+  expect_result(prop_rules, site, CommandResult { stdout }, options: "")
+}
+
+test "a fill's condition is on its own definition's prop, and a problem is reported once"
+    with scenarios {
+  site = """
+    <component name="Box">
+    <prop name="linked"/>
+    \{#if linked}<a><slot/></a>\{:else}<slot/>\{/if}
+    </component>
+    <component name="Good">
+    <prop name="linked"/>
+    <Box linked=\{!linked}>\{#if linked}<a/>\{/if}</Box>
+    </component>
+    <component name="Bad">
+    <prop name="linked"/><prop name="wide"/>
+    <Box \{linked}>\{#if linked}<a/>\{/if}</Box>
+    </component>
+    <page name="P">
+    <Good linked=\{x}/><Bad linked/><Bad linked wide/>
+    </page>
+    """
+  stdout = """
+    site.html:11:27: <a> can't be anywhere inside <a>
+      site.html:11:1   Bad  <Box>
+      site.html:3:1    Box    \{#if linked} is true
+      site.html:3:13   Box      <a>  <-- its rule is broken
+      site.html:3:16   Box        <slot>
+      site.html:11:15  Bad          \{#if linked} is true
+      site.html:11:27  Bad            <a>  <-- here
+      the rule at rules:1:1 is `a: transparent, never a`
+
+    1 problem
+
+    """
+  expect_result(prop_rules, site, CommandResult { exit_code: 1, stdout })
+}
+
+test "a recursion can deepen its headings while a condition keeps them on the list" with scenarios {
+  site = """
+    <component name="Heading">
+    <prop name="level" values="2 3 4" default="2"/>
+    \{#if level === 2}<h2/>\{:else if level === 3}<h3/>\{:else}<h4/>\{/if}
+    </component>
+    <component name="Thread">
+    <prop name="level" values="2 3 4"/>
+    <Heading level=\{level}/>
+    \{#each replies as reply}
+    \{#if level < 4}<Thread level=\{level + 1}/>\{:else}<Thread \{level}/>\{/if}
+    \{/each}
+    </component>
+    <page name="P">
+    <h1/><Thread level=\{2}/>
+    </page>
+    """
+  expect_result(prop_rules, site, CommandResult { stdout: "no problems\n" })
+}
+
+test "a level that can leave its list is refused" with scenarios {
+  site = """
+    <component name="Heading">
+    <prop name="level" values="2 3 4" default="2"/>
+    \{#if level === 2}<h2/>\{:else if level === 3}<h3/>\{:else}<h4/>\{/if}
+    </component>
+    <component name="Thread">
+    <prop name="level" values="2 3 4"/>
+    <Heading level=\{level}/>
+    \{#each replies as reply}
+    \{#if level <= 4}<Thread level=\{level + 1}/>\{:else}<Thread \{level}/>\{/if}
+    \{/each}
+    </component>
+    <page name="P">
+    <h1/><Thread level=\{2}/>
+    </page>
+    """
+  stderr = "site.html:9:17: Thread's level can be 5, which is off its list: 2 | 3 | 4\n"
+  expect_result(prop_rules, site, CommandResult { exit_code: 2, stderr })
+}
+
+test "a recursion that one combination can't leave is refused" with scenarios {
+  site = """
+    <component name="Menu">
+    <prop name="open"/>
+    \{#if open}<Menu open/>\{/if}
+    </component>
+    <page name="P">
+    <Menu/>
+    </page>
+    """
+  stderr = "site.html:1:1: Menu can't finish rendering when open is true, since it reaches a "
+    + "recursion with no way out\n"
+  expect_result(prop_rules, site, CommandResult { exit_code: 2, stderr })
+}
+
+test "a ternary is unknown as a whole, unless it's in parentheses" with scenarios {
+  site = """
+    <component name="Tag">
+    <prop name="linked"/>
+    \{#if linked && short ? brief : url}<a/>\{/if}
+    \{#if linked && (short ? brief : url)}<a/>\{/if}
+    </component>
+    <page name="P">
+    <a><Tag/></a>
+    </page>
+    """
+  stdout = """
+    site.html:7:4: <a> can't be anywhere inside <a>
+      site.html:7:1   P    <a>  <-- its rule is broken
+      site.html:7:4   P      <Tag>
+      site.html:3:1   Tag      \{#if linked && short ? brief : url} is true
+      site.html:3:36  Tag        <a>  <-- here
+      the rule at rules:1:1 is `a: transparent, never a`
+
+    1 problem
+
+    """
+  expect_result(prop_rules, site, CommandResult { exit_code: 1, stdout })
 }

@@ -26,6 +26,12 @@ sed -e 's/#each/#each+/' -e 's/h3/h2/g' -e 's|<a href={author.url}>{author.name}
   "$examples/news.html" > mended.html
 check mended.html 0 'no problems'
 
+# The byline is mended by a prop, as README.md shows.
+sed -e 's|name="Byline">|&<prop name="linked" default="true"/>|' -e 's/#if author.url/& \&\& linked/' \
+  -e 's/<Byline /&linked={false} /' "$examples/news.html" > unlinked.html
+check unlinked.html 1 '2 problems'
+expect_text "prop linked: true | false, default true"
+
 # HTML wants each of these directly in its parent. A link may still go around the whole.
 cat > linked.html <<'END'
 <page name=Linked>
@@ -77,3 +83,19 @@ timeout 20 "$PROGRAM" "$examples/html.rules" blocks.html > out || code=$?
 [ "$code" = 1 ] || { echo "blocks.html: expected exit code 1 within 20 s, but got $code"; exit 1; }
 expect_text "<form> can't be anywhere inside <form>"
 [ "$(grep -c 'inside <form>, must never contain' out)" = 11 ]
+
+# A recursive component with 256 combinations, each of which can use all the others, and a page that
+# uses it 500 times. Half of them put the last fill in a link. It needs about 2 s.
+awk 'BEGIN {
+  split("p blockquote section hr pre nav aside", tags)
+  print "<component name=Tree><prop name=linked/>"
+  for (n = 1; n <= 7; n++) print "<prop name=f" n "/>"
+  for (n = 1; n <= 7; n++) print "{#if f" n "}<" tags[n] "/>{/if}"
+  print "{#each xs}<div><Tree {...x}><slot/></Tree></div>{/each}"
+  print "{#if linked}<a><slot/></a>{:else}<slot/>{/if}</component><page name=Forest>"
+  for (n = 0; n < 500; n++) print "<Tree {...x}><p/></Tree>"
+  print "<Tree linked={false}><a/></Tree></page>"
+}' > props.html
+check props.html 1 '1 problem'
+expect_text "props.html:518:22: <a> can't be anywhere inside <a>"
+expect_text "emits: p? blockquote? section? hr? pre? nav? aside? div* ([default] | a)"
