@@ -23,6 +23,20 @@ pub spec fn may_give(
     and every at, prop in declared { may_have(arguments, own, prop, given.values[at]) }
 }
 
+// No use is left with nothing to give, which would let its component and its fills pass.
+pub proof fn some_values_are_given(arguments: Arguments, own: Combination, declared: List<Prop>) {
+  claim any given: Combination { may_give(arguments, own, declared, given) }
+
+  values = declared.map(prop => a_value_for(arguments, own, prop))
+  prove may_give(arguments, own, declared, Combination { values })
+}
+
+spec fn a_value_for(arguments: Arguments, own: Combination, prop: Prop) -> Value {
+  claim prop.values.has(result) and may_have(arguments, own, prop, result)
+
+  prop.values.first_where(value => fits(arguments, own, prop, value)) else prop.values[0]
+}
+
 // If no value fits, the site is refused. Until then any will do, so the rest of it is still
 // reached.
 spec fn may_have(arguments: Arguments, own: Combination, prop: Prop, value: Value) -> Bool {
@@ -34,15 +48,11 @@ spec fn fits(arguments: Arguments, own: Combination, prop: Prop, value: Value) -
   argument =
     arguments.given.get(prop.name) else return arguments.has_spread or prop.default == value
 
-  if not prop.is_flag() { return may_equal(argument, own, value) }
-  value is :flag(outcome)
-    and if argument is :condition(condition) {
-      may_be(condition, own, outcome)
-    } else {
-      any real: Value {
-        may_equal(argument, own, real) and props.may_seem(real, outcome)
-      }
-    }
+  :flag(outcome) = value else return may_equal(argument, own, value)
+  if argument is :condition(condition) { return may_be(condition, own, outcome) }
+  any real: Value {
+    may_equal(argument, own, real) and props.may_seem(real, outcome)
+  }
 }
 
 spec fn may_equal(argument: Argument, own: Combination, value: Value) -> Bool {

@@ -45,6 +45,9 @@ pub fn open_branches(branches: [Branch], own: Combination) -> List<Int> {
   // A branch is left out only when the props' values rule it out.
   claim every at: Int { result.has(at) == may_take(branches, at, own) }
 
+  // No values can leave a choice with no way on, which would let all that follows it pass.
+  claim if branches.last()?.condition is some(:unknown) { result.size > 0 }
+
   var open = List<Int>()
   for at, branch in branches {
     outcome = branch.condition.decide(own)

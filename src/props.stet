@@ -11,7 +11,9 @@ pub type Value =
   | flag(Bool)
   | other(truth: Bool?)  // such as null or 2.5, which are on no list
 
-pub type Values = List<Value> where it.size > 0
+// A list has no flags on it.
+pub type Values = List<Value>
+  where it.size > 0 and every value in it { (value is :flag(_)) == (it[0] is :flag(_)) }
 
 // A flag's values are true and false, since only whether it's truthy matters.
 pub data Prop { name: Text, values: Values, default: Value? }
@@ -35,12 +37,30 @@ pub fn product(lists: [List<Value>]) -> List<Combination> {
   claim every choice: Combination { result.has(choice) == is_chosen(lists, choice.values) }
 
   var chosen: List<Combination> = [Combination {}]
-  for list in lists {
-    chosen =
-      chosen.flat_map(start => list.map(value => Combination { values: start.values + [value] }))
+  for done, list in lists {
+    invariant every choice: Combination {
+      chosen.has(choice) == is_chosen(lists[..done], choice.values)
+    }
+
+    chosen = extended(chosen, list)
   }
 
   chosen
+}
+
+fn extended(starts: [Combination], list: [Value]) -> List<Combination> {
+  claim every choice: Combination {
+    result.has(choice)
+      == (choice.values.last() is some(last)
+        and list.has(last)
+        and starts.has(choice.without_last()))
+  }
+
+  starts.flat_map(start => list.map(value => Combination { values: start.values + [value] }))
+}
+
+spec fn Combination.without_last(self) -> Combination {
+  Combination { values: @values[..max(@values.size - 1, 0)] }
 }
 
 pub spec fn is_chosen(lists: [List<Value>], values: [Value]) -> Bool {

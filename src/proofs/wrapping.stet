@@ -270,10 +270,10 @@ proof fn a_node_carries_over(
     return
   }
 
-  if mine is :call(name, xs, arguments) and theirs is :call(_, ys, _) {
+  if mine is :call(name, xs, written) and theirs is :call(_, ys, _) {
     callee = a.components[name]
     prove every given: Combination {
-      if may_give(arguments, my_use.own(), callee.props, given)
+      if may_give(written, my_use.own(), callee.props, given)
           and renders(a, :called(given, xs, my_use), a.nodes(callee.body), output, depth - 1) {
         is_rendered
       }
@@ -364,6 +364,10 @@ proof fn adding_a_wrapper(
   require wrapped_content(markup, nodes) == content, depth >= 0
   require renders(markup, use, markup.nodes(content) + nodes[1..], output, depth)
   claim renders(markup, use, nodes, output, depth + 2)
+
+  if nodes[0].kind is :call(name, _, given) and markup.components.get(name) is some(wrapper) {
+    arguments.some_values_are_given(given, use.own(), wrapper.props)
+  }
 
   two_runs(markup, use, markup.nodes(content), nodes[1..], output, depth)
   prove every split in 0..=output.size {
