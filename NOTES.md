@@ -33,6 +33,8 @@
   exactly, from 2^53 on, is refused. A value that's listed twice counts once.
 - `null` and fractions such as `2.5` are literals that are on no list. `undefined`, a string with an
   escape in it, and numbers such as `0x10` or `1e3` are unknown. `linked=""` is false.
+- A condition or an attribute is unknown as a whole if it nests 2,000 deep, has a `/` that could be read
+  either way, or has white space that isn't ASCII outside its strings.
 - Adding to a prop whose value isn't a whole number, or subtracting from it, gives a value that's off
   every list, and that's unknown to a flag.
 - If an attribute is given twice, the last one counts. A `{…}` among the attributes that's more than a

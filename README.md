@@ -1,8 +1,8 @@
 # nestcheck
 
-Checks that page components nest correctly, for every choice of conditions and loop counts, through
-slots and recursion. It summarizes what each component can emit and what it demands of its slots.
-Then it reports illegal nesting, missing required children and skipped heading levels.
+Checks that page components nest correctly, for every choice of props, conditions and loop counts,
+through slots and recursion. It summarizes what each component can emit and what it demands of its
+slots. Then it reports illegal nesting, missing required children and skipped heading levels.
 
     stet build -o tmp/nestcheck
     tmp/nestcheck examples/html.rules examples/news.html
@@ -33,7 +33,8 @@ it exits with 2.
 
 A loop may be empty, unless it's written `{#each+ …}`. A tag that begins with a capital letter uses a
 component. `{…}` is a JavaScript expression, which counts as text and can't hold markup. Attributes
-are ignored. Every tag has to be closed, apart from HTML's void elements, such as `<img>`.
+are ignored, unless they give a declared prop. Every tag has to be closed, apart from HTML's void
+elements, such as `<img>`.
 
 A mistyped or foreign directive, such as `{else}`, `{{#if x}}` or `{% if x %}`, is refused. That's any
 `{…}` outside attributes that isn't one of ours, and that begins, after any more `{` and white space,
@@ -50,6 +51,54 @@ A `/` that begins a line after a word is always taken for a division. That's wro
 
 Between the tags of a `<textarea>` or a `<title>`, a comment or a declaration is refused, since a
 browser reads `<!` there as text. Slots, conditions and expressions work as usual.
+
+## Props
+
+A component can declare the props that shape it. This mends the link in a link in examples/news.html:
+
+```html
+<component name="Byline">
+  <prop name="linked" default="true"/>
+  <p>By {#if author.url && linked}<a href={author.url}>{author.name}</a>{:else}{author.name}{/if}</p>
+</component>
+
+<page name="Front">
+  <a href={story.url}><Byline linked={false}/></a>
+</page>
+```
+
+`<prop>` tags come first in a component, and render nothing.
+- `<prop name="href"/>` is a flag: only whether it's truthy matters. It defaults to false, unless it has
+  `default="true"`.
+- `<prop name="level" values="2 3 4" default="2"/>` lists its values, each a whole number or else a
+  string. The default is optional.
+
+A prop has one value throughout a use, so conditions on it agree. A name means the prop of the
+definition where it's written, in fills and fallbacks too. In `{#if}` and `{:else if}`, these are worked
+out as JavaScript would, and any other part is unknown, and chosen afresh each time:
+- a prop alone
+- a listed prop compared with a literal by `===` or `!==`, or, between whole numbers, by `<`, `<=`, `>`
+  or `>=`
+- `!`, `&&`, `||` and parentheses.
+
+A use can give:
+- a literal: `level={3}`, `as="li"`, `as={"li"}`, `linked={false}`, or a bare `linked`, which is true
+- its own component's prop: `level={level}`, `{level}`, or that plus or minus a whole number
+- to a flag, any condition: `linked={!href}`.
+
+Anything else, including quoted text that holds `{`, is unknown: any of the prop's values, chosen once
+each time the use renders. **The list is then taken on trust,** so a value that's really off it goes
+unchecked. A default applies only where the attribute is absent. A spread, `{...x}`, makes unknown each
+prop that isn't given after it.
+
+On its own, a component is checked with every combination of its values. These are refused:
+- a `<prop>` that's anywhere else, repeats a name, has an empty list, or has a default that isn't one of
+  its values
+- a use that omits a listed prop with no default, or can give one a value that's off its list.
+  `level="3"` gives a string. `level={level + 1}` is fine where conditions on props keep it on the list.
+- a loop that has one of its component's props named after its `as`
+- a recursion with no way out for some combination
+- a component with more than 256 combinations.
 
 ## Rules
 
@@ -88,6 +137,10 @@ component StoryCard (examples/news.html:3:1)
 In `emits`, `[name]` is the content of a slot. A use of a component that's recursive, or too large to
 write out, appears by its name.
 
+A component has one summary, which covers every combination of its props. So a slot's demands are those
+of all the combinations together, and a use may be held to fewer. Before `emits`, each prop gets a line,
+such as `prop level: 2 | 3 | 4, default 2`.
+
 A problem is reported in the component that brings its parts together. Each line of its trace gives a
 place, and the component that the place is in:
 
@@ -108,13 +161,16 @@ and headings.stet). src/explore.stet finds every state that such a machine can r
 unrolling any loop or recursion. Generated sites of 5,000 components have taken 2 to 18 seconds to
 check, and from 6 seconds to a minute with summaries. Recursion that passes slots down costs the most.
 A renderer of 40 kinds of block with six such slots took 10 seconds and 1.6 GB, or 2 seconds with
-`--quiet`. Contrived rules or recursions can take exponential time.
+`--quiet`. Each combination of props is explored separately: giving 5,000 components six each took the
+check to 7 seconds, or 35 with summaries, from 2. Contrived rules or recursions can take exponential
+time.
 
 ## What's proved, and what's tested
 
 The proofs start from the parsed rules and components, and end at the verdict: whether there are any
-problems. They cover runs that finish. src/rendering.stet says what a site can render, with every
-condition chosen afresh, and src/proofs/ has the lemmas.
+problems. They cover runs that finish. src/rendering.stet says what a site can render, and
+src/proofs/ has the lemmas. There, each use has one value for each prop, from its list, and the unknown
+parts of conditions are chosen afresh.
 
 Proved, for every site and all rules:
 - **If there are no problems, every page that the site can render is legal.** Each element's children
@@ -122,13 +178,16 @@ Proved, for every site and all rules:
   that it has. No heading level is skipped. No element has a forbidden descendant, however many slots
   lie between them.
 - **If there's a problem, some rendering leads one of the three checks to a fault,** so the search
-  invents none. That rendering may be of a component on its own, and may end at the fault. A tag is
-  refused just when the watched ancestor forbids it, and a heading just when a level lies between it
-  and the one remembered. That the checks accept every legal page is only tested.
+  invents none, and needs no prop to have two values in one use. That rendering may be of a component
+  on its own, with any combination, and may end at the fault. A tag is refused just when the watched
+  ancestor forbids it, and a heading just when a level lies between it and the one remembered. That
+  the checks accept every legal page is only tested.
+- **A branch is left out just when the props' values rule it out,** given the conditions and the
+  attributes as they were read. Reading them from JavaScript is only tested.
 - **Wrapping content never changes the verdict,** if the wrapper's body is just a slot with no
-  fallback. There can be any number of them, around any content. An empty one isn't covered, since it
-  can displace a fallback. Wrappers that pass their content on to others, or to themselves, are only
-  tested.
+  fallback. There can be any number of them, with any props, around any content. An empty one isn't
+  covered, since it can displace a fallback. Wrappers that pass their content on to others, or to
+  themselves, are only tested.
 - **A loop may be empty.** `{#each}` is read as a choice between running and not running, and without
   an `{:else}` in it, the second renders nothing. Only `{#each+}` is read as a loop that has to run.
 - The command doesn't exit with 0 once a problem has been found.
@@ -142,10 +201,13 @@ Only tested:
   checked. Markup that was skipped in reading would escape every proof, so random expressions,
   scripts and comments are tested to hide no tag around them, as are misread regular expressions and
   whatever begins inside a textarea.
-- Which problems are listed, whom they blame, and their traces. On 8,000 random sites, most of them
-  under random rules, the faults are just those that a separate validator finds in sampled renderings,
-  and each trace follows a path that a rendering took. Adding wrappers changes no fault, and no
-  slot's demands.
+- Which parts of a condition or an attribute are known, and which prop a name means. Random conditions
+  are compared with a separate model. That a value off its list is refused is only tested too, and the
+  proofs treat such a value as unknown.
+- Which problems are listed, whom they blame, and their traces. On 11,000 random sites, 3,000 of them
+  with props and most under random rules, the faults are just those that a separate validator finds in
+  sampled renderings, and each trace follows a path that a rendering took. Adding wrappers changes no
+  fault, and no slot's demands.
 - That `h1` to `h6` have their levels, since the claims use the code's table of them.
 - Summaries. On random sites, each definition's `emits`, `can contain` and outer headings cover its
   sampled renderings. A slot's demands on descendants and headings agree with what the check refuses
