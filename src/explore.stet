@@ -68,6 +68,7 @@ pub fn explore<W: Watcher>(
 
   var exploration = Exploration<W> { chart: Chart { markup }, rules }
   for name, component in markup.components {
+    // Adding roots leaves no work undone, and each definition so far has all of its roots.
     invariant identical(exploration.chart.markup, markup) and identical(exploration.rules, rules)
     invariant exploration.owes_nothing() and exploration.has_reasons()
     invariant if root_slots is :unknown {
@@ -94,7 +95,6 @@ fn Exploration.add_roots(edit self, name: Str, component: Component, slots: Root
 
   combinations = props.combinations(component.props)
   for done, own in combinations {
-    invariant @builds_on(old self)
     invariant if slots is :unknown {
       every earlier in 0..done { @has_started(component.body, combinations[earlier], state) }
     }

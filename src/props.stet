@@ -38,6 +38,7 @@ pub fn product(lists: [List<Value>]) -> List<Combination> {
 
   var chosen: List<Combination> = [Combination {}]
   for done, list in lists {
+    // It has every way to choose from the lists so far.
     invariant every choice: Combination {
       chosen.has(choice) == is_chosen(lists[..done], choice.values)
     }

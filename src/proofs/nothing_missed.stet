@@ -226,8 +226,6 @@ proof fn follow_element<W: Watcher>(
       and output is [:element(_, children)]
       and found.state_of(id) is some(state) {
     prove sees(state, found.rules, output, sight) == sees_in(state, found.rules, output[0], sight)
-    prove found.shows(id, :opening(state, tag))
-    prove found.has_opened(id, tag, block)
     prove every inner: W {
       if found.has_entered_in(id, block, inner) { found.follows_within(id, inner, children) }
     } by {

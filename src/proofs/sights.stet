@@ -16,7 +16,6 @@ pub proof fn sees_in_two_parts<W: Watcher>(
     })
 
   if first.size > 0 {
-    prove (first + rest)[1..] == first[1..] + rest
     prove every next: W {
       sees(next, rules, first[1..] + rest, sight)
         == ((sight is not :end(_) and sees(next, rules, first[1..], sight)) or any middle: W {
