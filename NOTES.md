@@ -1,10 +1,14 @@
 # Notes
 
 ## Open questions
-- **May a flag be passed on to a listed prop?** It's refused, since a flag's values are `true` and
-  `false`, and neither is on any list. If it should count as unknown, the list would be taken on trust.
-- **Is an unquoted value a string?** It's taken to be, as in HTML. So `as=li` is a literal, `level=3` is
-  off a list of numbers, and `linked=false` is truthy.
+- **Does a guard reach into a loop that gives its name a new meaning?** In
+  `{#if tags.length}{#each groups as tags}…`, it's taken not to. The inner `tags` is another list, which
+  may be empty, so passing it would break rule 1.
+- **Is `!(tags.length)` or `(tags.length) > 0` a guard?** Neither is, since a "part" that may have
+  parentheses is taken to be a part of a chain of `&&`.
+- **Do the names in a guarded loop's `{:else}` still count?** They do, as in a branch that props rule out.
+  So an element with no rule is refused there. A slot that's only there may still be filled, and its
+  summary says "no demands".
 
 ## Rules that must always hold
 1. If my components pass, no page that they can render has illegal nesting, lacks a required child or
@@ -14,7 +18,7 @@
 3. Wrapping content in a component that adds no elements never changes the verdict, even if the wrapper
    has a prop of the same name. That's for a wrapper that renders its content exactly once, around
    content that's there. `{#if x}<slot/>{/if}` isn't one, and a wrapper around nothing is still a fill.
-4. A loop may be empty, unless I declare that it isn't.
+4. A loop may be empty, unless I declare that it isn't, by `{#each+}` or by a guard on its list.
 5. A forbidden descendant is caught however many slots lie between it and its ancestor.
 6. A summary agrees with the check: it leaves out nothing that a component can emit, and what it
    demands of a slot is really demanded.
@@ -22,7 +26,9 @@
 8. If my site passes, no transparent element in any page that it renders has a child that's off its
    list, and wrapping that child makes no difference.
 9. Markup that a browser would render is checked or refused, and never skipped in silence.
-10. A branch is left out only when the props' values rule it out.
+10. A branch is left out only when the props' values rule it out, or it's a guarded loop's `{:else}`.
+11. Inside its guard, a list that I've guarded is never reported as empty.
+12. Guards change neither the output nor the speed of a site that has none.
 
 ## Other rules
 - Conditions on a prop agree throughout a use. All else is independent, whatever its text, so
@@ -37,11 +43,19 @@
   either way, or has white space that isn't ASCII outside its strings.
 - Adding to a prop whose value isn't a whole number, or subtracting from it, gives a value that's off
   every list, and that's unknown to a flag.
+- A flag that's passed on to a listed prop is refused, since `true` and `false` are on no list.
+- An unquoted value is a string, as in HTML. So `as=li` is a literal, `level=3` is off a list of
+  numbers, and `linked=false` is truthy.
 - If an attribute is given twice, the last one counts. A `{…}` among the attributes that's more than a
   name or a comment, such as `{#if x}`, counts as a spread.
 - A value that's off its list is refused only if some rendering reaches that use, so the conditions
   that keep it on may be in a component that it's a fill of. A missing prop is refused anywhere.
 - After a loop's `as`, a prop's name is refused in a pattern or a key too, but not after a dot.
+- A guard on `story.tags` stops at the body of a loop that binds `story`, as its item, in a pattern or as
+  its index. A key, a default value or a property that's renamed binds nothing.
+- `{#each tags}`, `{#each tags, i}` and `{#each (tags) as tag}` are loops over `tags` too.
+- A condition or a loop that nests 2,000 deep, or has a `/` that could be read either way, is no guard
+  and isn't guarded. Such a loop is taken to bind every name in it.
 - A problem is reported once, with the trace of one of the combinations that lead to it.
 - A slot's demands are those of all the combinations together. Where `emits` has a use by its name, it
   leaves out the values that the use gives.
