@@ -24,7 +24,7 @@ pub fn parse(code: Str, own: [Prop]) -> Condition {
 }
 
 pub fn condition(terms: [Term], own: [Prop]) -> Condition {
-  if terms.any(term => term is :token(token) and loose_tokens.has(token)) { return :unknown }
+  if terms.any(term => is_loose(term)) { return :unknown }
   options = terms.split_where(term => is_token(term, "||"))
   if options.size > 1 {
     return :disjunction(options.map(option => condition(option, own)))
@@ -35,7 +35,8 @@ pub fn condition(terms: [Term], own: [Prop]) -> Condition {
   comparison(terms, own) else operand(terms, own)
 }
 
-fn is_token(term: Term, text: Str) -> Bool { term is :token(token) and token == text }
+pub fn is_loose(term: Term) -> Bool { term is :token(token) and loose_tokens.has(token) }
+pub fn is_token(term: Term, text: Str) -> Bool { term is :token(token) and token == text }
 
 fn comparison(terms: [Term], own: [Prop]) -> Condition? {
   at = try terms.find_where(term => comparisons_of(term) is not none)
