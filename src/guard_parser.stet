@@ -1,9 +1,13 @@
-// Reads the length checks that guard a list. A list's name has plain dots and no white space.
+// Reads the length checks that guard a list, and the loops that they may guard. A list's name has
+// plain dots and no white space.
 import ./condition_parser { is_loose, is_token }
 import ./expressions { Term, is_in_name }
 
 // The lists that can't be empty, for each outcome of a condition.
 pub data Guards { if_true: List<Text> = [], if_false: List<Text> = [] }
+
+// `list` is none if the loop is over anything but a name. `bound` is the names that it declares.
+pub data Loop { list: Text?, bound: List<Text> }
 
 pub fn parse_condition(code: Str) -> Guards {
   // Most conditions needn't be split into terms at all.
@@ -11,6 +15,16 @@ pub fn parse_condition(code: Str) -> Guards {
   terms = terms_of(code) else return Guards {}
   if tested_for_none(terms) is some(list) { return Guards { if_false: [list] } }
   Guards { if_true: tested_for_some(terms) }
+}
+
+pub fn parse_loop(code: Str) -> Loop {
+  terms = terms_of(code) else return Loop { list: none, bound: words_in(code) }
+
+  // The list may itself be named `as`.
+  rest = terms.last_items(max(terms.size - 1, 0))
+  at = rest.find(:token("as")) else rest.find(:token(","))
+  some(end) = at else return Loop { list: looped_list(terms), bound: [] }
+  Loop { list: looped_list(terms[..=end]), bound: bound_by(rest[end + 1..]) }
 }
 
 // Makes all white space plain first, since the unusual kinds would leave the terms in doubt.
@@ -60,6 +74,37 @@ fn compared_with_zero(terms: [Term], sign: Str) -> [Term]? {
 }
 
 fn measured_list(terms: [Term]) -> Text? { (try dotted_name(terms)).strip_suffix(".length") }
+
+fn looped_list(terms: [Term]) -> Text? {
+  if terms is [:group("(", inside)] { looped_list(inside) } else { dotted_name(terms) }
+}
+
+// Reads patterns that have commas between them.
+fn bound_by(terms: [Term], is_object: Bool = false) -> List<Text> {
+  var names = List<Text>()
+  for entry in terms.split_where(term => is_token(term, ",")) {
+    end = entry.find(:token("=")) else entry.size
+    start = if is_object and entry[..end].find(:token(":")) is some(colon) { colon + 1 } else { 0 }
+    for at, term in entry[start..end] {
+      match term {
+        :token(token) => names += words_in(token)
+        :group("(", _) if at > 0 => {}  // the loop's key
+        :group(bracket, inside) => names += bound_by(inside, is_object: bracket == "\{")
+      }
+    }
+  }
+
+  names
+}
+
+fn words_in(code: Str) -> List<Text> {
+  var spaced = ""
+  for character in code.chars {
+    spaced.push_char(if is_in_name(character) { character } else { ' ' })
+  }
+
+  spaced.words().map(word => "{word}")
+}
 
 fn dotted_name(terms: [Term]) -> Text? {
   var tokens = List<Str>()
