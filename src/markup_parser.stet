@@ -2,6 +2,8 @@
 import ./argument_parser
 import ./condition_parser
 import ./expressions
+import ./guard_parser
+import ./guards { Fact }
 import ./markup { BlockId, Branch, Component, Kind, Markup, Node, default_slot, show_unfilled_slot }
 import ./pattern { text_tag }
 import ./prop_parser
@@ -22,6 +24,7 @@ type Parser {
   props: List<Prop> = [],           // of the component that's being read
   slots: Set<Text> = Set(),         // likewise
   open_fallbacks: List<Text> = [],  // the slots whose fallbacks are being read
+  facts: List<Fact> = [],           // from the conditions and loops that are open
 }
 
 // Returns `earlier` with this file's components added.
@@ -180,6 +183,7 @@ fn Parser.node(edit self) -> Node? {
       :element(text_tag, @parsed.add_block([]))
     }
     :directive("#if", condition) => @condition(condition)
+    :directive("#each", items) if is_guarded(@facts, items) => @guarded_loop(items)
     :directive("#each", items) => @possibly_empty_loop(items)
     :directive("#each+", items) => @nonempty_loop(items)
     :directive(_, _) => return none
@@ -257,6 +261,7 @@ fn Parser.condition(edit self, condition: Str) -> Kind {
   claim if succeeds { result is :choice(_) }
 
   opened_at = @here()
+  outer_facts = @facts.size
   @position += 1
   var last_test = "\{#if {one_line(condition)}}"
   var branches: List<Branch> = [@branch(last_test, condition)]
@@ -267,18 +272,27 @@ fn Parser.condition(edit self, condition: Str) -> Kind {
   }
 
   branches.push(Branch { label: "{last_test} is false", body: @else_block() })
+  @facts.truncate(outer_facts)
   @expect_end_of("if", opened_at)
   :choice(branches)
 }
 
+// It leaves the facts that hold in every later branch.
 fn Parser.branch(edit self, directive: Str, code: Str) -> Branch {
   claim @continues(old self)
 
-  Branch {
-    label: "{directive} is true",
-    condition: condition_parser.parse(code, @props),
-    body: @block(),
-  }
+  guarded = guard_parser.parse_condition(code)
+  body = @block_with(guarded.if_true.map(list => Fact.nonempty(list)))
+  @facts += guarded.if_false.map(list => Fact.nonempty(list))
+  Branch { label: "{directive} is true", condition: condition_parser.parse(code, @props), body }
+}
+
+fn Parser.block_with(edit self, take inner: List<Fact>) -> BlockId {
+  outer_facts = @facts.size
+  @facts += inner
+  body = @block()
+  @facts.truncate(outer_facts)
+  body
 }
 
 fn Parser.else_block(edit self) -> BlockId {
@@ -290,9 +304,7 @@ fn Parser.possibly_empty_loop(edit self, items: Str) -> Kind {
   claim if succeeds { @may_be_empty(result, old @position) }
 
   at = @here()
-  @refuse_hidden_props(items)
-  @position += 1
-  repeat = Node { at, kind: :repeat("\{#each {one_line(items)}}", @block()) }
+  repeat = Node { at, kind: :repeat("\{#each {one_line(items)}}", @loop_body(items)) }
   runs = Branch { label: none, body: @parsed.add_block([repeat]) }
   is_empty = Branch { label: "\{#each {one_line(items)}} is empty", body: @else_block() }
   @expect_end_of("each", at)
@@ -301,11 +313,33 @@ fn Parser.possibly_empty_loop(edit self, items: Str) -> Kind {
 
 fn Parser.nonempty_loop(edit self, items: Str) -> Kind {
   opened_at = @here()
-  @refuse_hidden_props(items)
-  @position += 1
-  body = @block()
+  body = @loop_body(items)
   @expect_end_of("each", opened_at)
   :repeat("\{#each+ {one_line(items)}}", body)
+}
+
+fn Parser.guarded_loop(edit self, items: Str) -> Kind {
+  opened_at = @here()
+  body = @loop_body(items)
+  _ = @else_block()  // It never renders.
+  @expect_end_of("each", opened_at)
+  :repeat("\{#each {one_line(items)}}", body)
+}
+
+fn is_guarded(facts: [Fact], items: Str) -> Bool {
+  not facts.is_empty()
+    and guard_parser.parse_loop(items).list is some(list)
+    and guards.is_guarded(facts, list)
+}
+
+// Reads from a loop's directive, which is the next token, to its {:else} or its end.
+fn Parser.loop_body(edit self, items: Str) -> BlockId {
+  @refuse_hidden_props(items)
+  @position += 1
+
+  // Its names only matter if they can hide a guard.
+  if @facts.is_empty() { return @block() }
+  @block_with(guard_parser.parse_loop(items).bound.map(name => Fact.rebound(name)))
 }
 
 // Inside such a loop, the name would no longer mean the prop.

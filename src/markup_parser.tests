@@ -40,6 +40,47 @@ test "a loop may be empty unless it has a plus" {
   expect outline(`{#each+ xs}<a/>{/each}`) == "(a())+"
 }
 
+// Puts a loop over `a.tags` at each _, and says which of them have to run.
+fn must_run(body: Str) -> List<Bool> {
+  parts =
+    outline(body.replace("_", `{#each a.tags as tag}<li/>{:else}<p/>{/each}`)).split_text("(li())+")
+  parts[1..].map(rest => not rest.starts_with("|p()"))
+}
+
+test "a guarded loop has to run, and has no else" {
+  expect outline(`{#if xs.length}{#each xs}<a/>{:else}<b/>{/each}{/if}`) == "[(a())+|]"
+}
+
+test "a guard covers its own branch, or else every later one" {
+  expect must_run(`_{#if x}_{:else if a.tags.length}_{:else if y}_{:else}_{/if}_`)
+    == [false, false, true, false, false, false]
+  expect must_run(`_{#if x}_{:else if !a.tags.length}_{:else if y}_{:else}_{/if}_`)
+    == [false, false, false, true, true, false]
+}
+
+test "a guard covers whatever is written inside its branch" {
+  inner = each(
+    "<div><ul>_</ul></div>",
+    "<B>_</B>",
+    "<B><fill slot=x>_</fill></B>",
+    "<slot>_</slot>",
+    `{#if a.tags.length}{:else}_{/if}`,
+    `{#if !b.length}_{/if}`,
+    `{#each+ xs as tags}_{/each}`,
+    `{#each a.tags as { a: b, c = a }, i (a.id)}_{/each}`,
+  )
+  expect must_run("\{#if a.tags.length}{inner}_\{/if}") == [true, true]
+}
+
+test "a loop that binds the list's name hides its guard, in its body alone" {
+  opening =
+    "\{{each("#each", "#each+")} {each("xs", "a.tags")} as {each("a", "x, a", `{ x: [a] }`)}}"
+  expect must_run("\{#if a.tags.length}{opening}_\{#if a.tags.length}_\{/if}\{/each}_\{/if}")
+    == [false, true, true]
+  expect must_run(`{#if a.tags.length}{#each xs as a}{:else}_{/each}{/if}`) == [true]
+  expect outline(`{#if a.length}{#each a as a}<b/>{/each}{/if}`) == "[(b())+|]"
+}
+
 test "content outside a fill goes to the default slot" {
   expect outline("<B><a/><fill slot=x><slot name=y><i/></slot></fill><slot/></B>")
     == "B(x=slot:y(i()),default=a() slot:default())"
