@@ -105,8 +105,13 @@ fn faults(sightings: Set<Sighting>) -> List<Text> {
 }
 
 // Expects the faults that renderings have, and no others, by paths that they take.
-fn compare_with_renderings(seed: Int, rules: ModelRules, has_props: Bool = false) {
-  site = Site(seed, has_props: has_props)
+fn compare_with_renderings(
+  seed: Int,
+  rules: ModelRules,
+  has_props: Bool = false,
+  has_guards: Bool = false,
+) {
+  site = Site(seed, false, has_props, has_guards)
   found = problems_in(site, rules)
   var seen = Set<Sighting>()
   for attempt in 0..50 { seen.add_all(sample(site, rules, attempt, [])) }
@@ -146,6 +151,19 @@ test "it reports just the faults that renderings have, where props decide condit
     rules = if seed % 2 == 0 { random_rules.fixed() } else { random_rules.drawn_with_lists(seed) }
     compare_with_renderings(seed, rules, has_props: true)
   }
+}
+
+test "it reports just the faults that renderings have, where length checks guard loops" {
+  set_time_limit(120s)
+  for seed in 11_000..12_000 {
+    compare_with_renderings(seed, random_rules.fixed(), has_props: seed % 2 == 0, has_guards: true)
+  }
+}
+
+test "wrapping content changes no fault, even between a guard and its loop" (seed: u32) {
+  rules = random_rules.fixed()
+  expect faults(sightings_of(problems_in(Site(seed, true, has_guards: true), rules)))
+    == faults(sightings_of(problems_in(Site(seed, false, has_guards: true), rules)))
 }
 
 test "wrapping content changes no fault" (seed: u32) {

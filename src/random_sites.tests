@@ -1,5 +1,6 @@
 // Makes up small sites, and renders them with random choices. It uses none of the checker's code.
 import random { Rng }
+import ./random_guards { Lists }
 import ./random_props { Attributes, ModelProp, ModelValues, Test }
 
 const tags: List<Text> = ["p", "ul", "ul", "q", "q", "a", "a", "li", "li", "li", "h1", "h2", "h3"]
@@ -50,10 +51,16 @@ pub type Site {
   props: List<List<ModelProp>>,
   // Props have their own stream, which leaves the sites that have none as they were.
   prop_rng: Rng,
+  lists: Lists?,  // none if the site has no guards
 }
 
 // A wrapped site is the plain one with wrappers added, and has the same line numbers.
-pub fn Site.new(seed: Int, is_wrapped: Bool = false, has_props: Bool = false) -> Site {
+pub fn Site.new(
+  seed: Int,
+  is_wrapped: Bool = false,
+  has_props: Bool = false,
+  has_guards: Bool = false,
+) -> Site {
   wrapping: Rng? = if is_wrapped { random.stream(seed, 1) } else { none }
   var prop_rng = random.stream(seed, 4), props = List.filled(page_number + 1, List<ModelProp>())
   if has_props {
@@ -62,7 +69,8 @@ pub fn Site.new(seed: Int, is_wrapped: Bool = false, has_props: Bool = false) ->
     }
   }
 
-  var site = Site { rng: random.new(seed), wrapping, props, prop_rng }
+  lists: Lists? = if has_guards { Lists {} } else { none }
+  var site = Site { rng: random.new(seed), wrapping, props, prop_rng, lists }
   for number in 0..=page_number { site.add_definition(number) }
   if is_wrapped {
     site.text.add(if has_props { wrappers_with_props } else { wrappers })
@@ -75,7 +83,12 @@ fn Site.add_definition(edit self, number: Int) {
   keyword = if number == page_number { "page" } else { "component" }
   @slots.push(Set())
   @text.add("<{keyword} name=C{number}>{random_props.declarations(@props[number])}")
-  var body = @add_block(3, least: 1)
+  var body: List<Template> = if @lists is none {
+    @add_block(3, least: 1)
+  } else {
+    [Template { line: @add_line(), form: @add_condition(3) }]
+  }
+
   for name in slot_names {
     if @promised_slots.has((number, name)) and not @slots[number].has(name) {
       body.push(Template { line: @add_line(), form: @add_slot(name, 0) })
@@ -122,10 +135,12 @@ fn Site.add_between(edit self, opening: Str, closing: Str, depth: Int) -> List<T
 
 fn Site.add_form(edit self, depth: Int) -> Form {
   number = @bodies.size
+  if @lists is not none and @rng.chance(0.2) { return @add_list_loop(depth) }
   match @rng.below(14) {
     0 => :element("#text", @add_between(`{words}`, "", 0))
     1 => @add_condition(depth)
     10 | 11 if not @props[number].is_empty() => @add_condition(depth)
+    2 if @lists is not none => @add_list_loop(depth)
     2 => :turns(@add_between(`{#each xs}`, "", depth), @add_else(`{/each}`, depth))
     3 => :turns(@add_between(`{#each+ xs}`, `{/each}`, depth), none)
     4..=6 if number != page_number => @add_slot(slot_names[@rng.below(2)], depth)
@@ -155,15 +170,30 @@ fn Site.draw_test(edit self) -> Test {
 
 fn Site.add_condition(edit self, depth: Int) -> Form {
   var tests = List<Test>(), branches = List<List<Template>>()
+  outer = copy @lists
   while tests.is_empty() or @rng.chance(0.3) {
     keyword = if tests.is_empty() { "#if" } else { ":else if" }
     test = @draw_test()
-    branches.push(@add_between("\{{keyword} {test.written()}}", "", depth))
-    tests.push(test)
+    check = random_guards.draw_check(edit @rng, @lists, test)
+    @lists = check.if_true
+    branches.push(@add_between("\{{keyword} {check.text}}", "", depth))
+    tests.push(check.test)
+    @lists = check.if_false
   }
 
   branches.push(@add_else(`{/if}`, depth))
+  @lists = outer
   :condition(tests, branches)
+}
+
+fn Site.add_list_loop(edit self, depth: Int) -> Form {
+  outer = copy @lists else panic("only a site with guards has these")
+  drawn = outer.draw_loop(edit @rng)
+  @lists = drawn.inside
+  body = @add_between("\{#each {drawn.text}}", "", depth)
+  @lists = outer
+  if_empty = @add_else(`{/each}`, depth)
+  :turns(body, if drawn.may_be_empty { if_empty } else { none })
 }
 
 fn Site.add_else(edit self, closing: Str, depth: Int) -> List<Template> {
