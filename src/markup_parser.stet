@@ -124,6 +124,7 @@ fn Parser.name_in(self, tag: OpenTag, attribute: Str) -> Text? {
 // Reads from `tag`, which is the next token, to its closing tag.
 fn Parser.children(edit self, tag: OpenTag) -> BlockId {
   claim @continues(old self)
+  claim if succeeds { @facts == old @facts }
 
   opened_at = @here()
   @position += 1
@@ -133,6 +134,7 @@ fn Parser.children(edit self, tag: OpenTag) -> BlockId {
 // Reads the rest of what `tag` holds, and its closing tag.
 fn Parser.content(edit self, tag: OpenTag, opened_at: Location) -> BlockId {
   claim @continues(old self)
+  claim if succeeds { @facts == old @facts }
 
   if tag.is_self_closing or void_elements.has(tag.name) { return @parsed.add_block([]) }
   body = @block()
@@ -154,6 +156,7 @@ fn Parser.expect_end_of(edit self, keyword: Str, opened_at: Location) {
 
 fn Parser.block(edit self) -> BlockId {
   claim @continues(old self)
+  claim if succeeds { @facts == old @facts }
 
   var nodes = List<Node>()
   while @node() is some(node) { nodes.push(node) }
@@ -165,13 +168,28 @@ fn Parser.node(edit self) -> Node? {
   max_depth max_nesting
   claim @continues(old self)
 
-  // A loop may be empty, unless it's declared otherwise.
-  claim if succeeds and (old self).is_at("#each") {
-    result is some(node) and @may_be_empty(node.kind, old @position)
+  // No guard outlasts its {#if}, and none is lost before that ends.
+  claim if succeeds { @facts == old @facts }
+
+  // A loop may be empty, unless it's declared otherwise, by a guard or by a plus.
+  claim if succeeds and (old self).peek() is :directive("#each", items) {
+    result is some(node)
+      and if is_guarded(old @facts, items) {
+        node.kind is :repeat(_, _)
+      } else {
+        @may_be_empty(node.kind, old @position)
+      }
   }
 
-  claim if succeeds {
+  claim if succeeds and not (old self).is_at("#each") {
     (result?.kind is some(:repeat(_, _))) == (old self).is_at("#each+")
+  }
+
+  // With no length check around it, a loop is never trusted to run.
+  claim if succeeds
+      and (old self).is_at("#each")
+      and every fact in old @facts { fact is :rebound(_) } {
+    result is some(node) and @may_be_empty(node.kind, old @position)
   }
 
   at = @here()
@@ -194,6 +212,7 @@ fn Parser.node(edit self) -> Node? {
 
 fn Parser.tagged(edit self, tag: OpenTag) -> Kind {
   claim @continues(old self)
+  claim if succeeds { @facts == old @facts }
   claim if succeeds { result is not :repeat(_, _) }
 
   match tag.name {
@@ -211,6 +230,7 @@ fn Parser.tagged(edit self, tag: OpenTag) -> Kind {
 
 fn Parser.slot(edit self, tag: OpenTag) -> Kind {
   claim @continues(old self)
+  claim if succeeds { @facts == old @facts }
 
   name = @name_in(tag, "name") else default_slot
   @slots.add(name)
@@ -228,6 +248,7 @@ fn Parser.slot(edit self, tag: OpenTag) -> Kind {
 
 fn Parser.fills(edit self, call: OpenTag) -> Map<Text, BlockId> {
   claim @continues(old self)
+  claim if succeeds { @facts == old @facts }
 
   opened_at = @here()
   @position += 1
@@ -258,6 +279,7 @@ fn Parser.fills(edit self, call: OpenTag) -> Map<Text, BlockId> {
 
 fn Parser.condition(edit self, condition: Str) -> Kind {
   claim @continues(old self)
+  claim if succeeds { @facts == old @facts }
   claim if succeeds { result is :choice(_) }
 
   opened_at = @here()
@@ -280,6 +302,7 @@ fn Parser.condition(edit self, condition: Str) -> Kind {
 // It leaves the facts that hold in every later branch.
 fn Parser.branch(edit self, directive: Str, code: Str) -> Branch {
   claim @continues(old self)
+  claim if succeeds { @facts.first_items((old @facts).size) == old @facts }
 
   guarded = guard_parser.parse_condition(code)
   body = @block_with(guarded.if_true.map(list => Fact.nonempty(list)))
@@ -288,6 +311,9 @@ fn Parser.branch(edit self, directive: Str, code: Str) -> Branch {
 }
 
 fn Parser.block_with(edit self, take inner: List<Fact>) -> BlockId {
+  claim @continues(old self)
+  claim if succeeds { @facts == old @facts }
+
   outer_facts = @facts.size
   @facts += inner
   body = @block()
@@ -301,6 +327,7 @@ fn Parser.else_block(edit self) -> BlockId {
 
 fn Parser.possibly_empty_loop(edit self, items: Str) -> Kind {
   claim @continues(old self)
+  claim if succeeds { @facts == old @facts }
   claim if succeeds { @may_be_empty(result, old @position) }
 
   at = @here()
@@ -312,6 +339,10 @@ fn Parser.possibly_empty_loop(edit self, items: Str) -> Kind {
 }
 
 fn Parser.nonempty_loop(edit self, items: Str) -> Kind {
+  claim @continues(old self)
+  claim if succeeds { @facts == old @facts }
+  claim if succeeds { result is :repeat(_, _) }
+
   opened_at = @here()
   body = @loop_body(items)
   @expect_end_of("each", opened_at)
@@ -319,6 +350,10 @@ fn Parser.nonempty_loop(edit self, items: Str) -> Kind {
 }
 
 fn Parser.guarded_loop(edit self, items: Str) -> Kind {
+  claim @continues(old self)
+  claim if succeeds { @facts == old @facts }
+  claim if succeeds { result is :repeat(_, _) }
+
   opened_at = @here()
   body = @loop_body(items)
   _ = @else_block()  // It never renders.
@@ -327,6 +362,9 @@ fn Parser.guarded_loop(edit self, items: Str) -> Kind {
 }
 
 fn is_guarded(facts: [Fact], items: Str) -> Bool {
+  claim result
+    == (guard_parser.parse_loop(items).list is some(list) and guards.has_guard(facts, list))
+
   not facts.is_empty()
     and guard_parser.parse_loop(items).list is some(list)
     and guards.is_guarded(facts, list)
@@ -334,6 +372,9 @@ fn is_guarded(facts: [Fact], items: Str) -> Bool {
 
 // Reads from a loop's directive, which is the next token, to its {:else} or its end.
 fn Parser.loop_body(edit self, items: Str) -> BlockId {
+  claim @continues(old self)
+  claim if succeeds { @facts == old @facts }
+
   @refuse_hidden_props(items)
   @position += 1
 
