@@ -1,3 +1,5 @@
+import ./random_sites { Site }
+
 fn outline_of(parsed: Markup, block: BlockId) -> Text {
   var parts = List<Text>()
   for node in parsed.blocks[block] {
@@ -79,6 +81,25 @@ test "a loop that binds the list's name hides its guard, in its body alone" {
     == [false, true, true]
   expect must_run(`{#if a.tags.length}{#each xs as a}{:else}_{/each}{/if}`) == [true]
   expect outline(`{#if a.length}{#each a as a}<b/>{/each}{/if}`) == "[(b())+|]"
+}
+
+test "on random sites, a loop is guarded just when its list can't be empty" {
+  set_time_limit(120s)
+  for seed in 0..1000 {
+    site = Site(seed, is_wrapped: seed % 3 == 0, has_props: seed % 2 == 0, has_guards: true)
+    var plain_loops = Set<Int>(), choices = Set<Int>()
+    for block in parse("f", site.text).blocks {
+      for node in block {
+        match node.kind {
+          :repeat(label, _) if label.starts_with(`{#each `) => plain_loops.add(node.at.line)
+          :choice(_) => choices.add(node.at.line)
+          else => {}
+        }
+      }
+    }
+
+    expect (seed, plain_loops.difference(choices).keys().sorted()) == (seed, site.guarded_lines)
+  }
 }
 
 test "content outside a fill goes to the default slot" {

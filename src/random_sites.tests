@@ -42,6 +42,7 @@ pub const page_number = 3
 
 pub type Site {
   pub readonly text: Text = "",
+  pub readonly guarded_lines: List<Int> = [],  // those of the loops that a guard makes run
   bodies: List<List<Template>> = [],
   slots: List<Set<Text>> = [],
   // The slots that were filled before their component was written, and that it then has to have.
@@ -189,6 +190,7 @@ fn Site.add_condition(edit self, depth: Int) -> Form {
 fn Site.add_list_loop(edit self, depth: Int) -> Form {
   outer = copy @lists else panic("only a site with guards has these")
   drawn = outer.draw_loop(edit @rng)
+  if not drawn.may_be_empty { @guarded_lines.push(@text.count("\n") + 1) }
   @lists = drawn.inside
   body = @add_between("\{#each {drawn.text}}", "", depth)
   @lists = outer

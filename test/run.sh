@@ -99,3 +99,13 @@ awk 'BEGIN {
 check props.html 1 '1 problem'
 expect_text "props.html:518:22: <a> can't be anywhere inside <a>"
 expect_text "emits: p? blockquote? section? hr? pre? nav? aside? div* ([default] | a)"
+
+# A guard with 10,000 later branches. Only the last can be empty, since it binds the name again.
+awk 'BEGIN {
+  list = "<ul>{#each tags as tag}<li>{tag}</li>{/each}</ul>"
+  print "<page name=Guarded>{#if !tags.length}"
+  for (n = 0; n < 9999; n++) print "{:else if !list" n ".length}" list
+  print "{:else}{#each groups as tags}" list "{/each}{/if}</page>"
+}' > guarded.html
+check guarded.html 1 '1 problem'
+expect_text "guarded.html:10001:30: <ul> can end without a required <li>"
