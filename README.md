@@ -31,10 +31,10 @@ it exits with 2.
 </page>
 ```
 
-A loop may be empty, unless it's written `{#each+ …}`. A tag that begins with a capital letter uses a
-component. `{…}` is a JavaScript expression, which counts as text and can't hold markup. Attributes
-are ignored, unless they give a declared prop. Every tag has to be closed, apart from HTML's void
-elements, such as `<img>`.
+A loop may be empty, unless it's guarded or written `{#each+ …}`. A tag that begins with a capital
+letter uses a component. `{…}` is a JavaScript expression, which counts as text and can't hold markup.
+Attributes are ignored, unless they give a declared prop. Every tag has to be closed, apart from HTML's
+void elements, such as `<img>`.
 
 A mistyped or foreign directive, such as `{else}`, `{{#if x}}` or `{% if x %}`, is refused. That's any
 `{…}` outside attributes that isn't one of ours, and that begins, after any more `{` and white space,
@@ -51,6 +51,30 @@ A `/` that begins a line after a word is always taken for a division. That's wro
 
 Between the tags of a `<textarea>` or a `<title>`, a comment or a declaration is refused, since a
 browser reads `<!` there as text. Slots, conditions and expressions work as usual.
+
+## Guards
+
+A length check declares that a loop isn't empty, so this `<ul>` always has an `<li>`:
+
+```html
+{#if tags.length}<ul>{#each tags as tag}<li>{tag}</li>{/each}</ul>{/if}
+```
+
+A list is known by its name, which may have dots, as in `story.tags`. In `{#if}` and `{:else if}`:
+- `tags.length` or `tags.length > 0` guards `tags` in its own branch. It can be the whole condition, or
+  a part of a chain of `&&`.
+- `!tags.length` or `tags.length === 0`, as the whole condition, guards `tags` in every later branch.
+
+White space makes no difference, nor do parentheses around a condition or a part of its chain. A `?.`
+counts as a `.`, except that a comparison with `=== 0` is then no guard. Nothing else is a guard.
+
+An `{#each}` over that list runs at least once, if it's written at any depth inside the guarded branch.
+That includes a fill, but not the body of a component that's used there. The loop's `{:else}` is left
+out of the check and the summary. A loop over anything else, such as `tags.filter(f)`, may be empty. So
+may `tags` inside `{#each groups as tags}`, where the name means another list.
+
+**The list is trusted not to change** between its guard and its loop. The guard's own condition is
+unknown and chosen afresh, so two guards needn't agree.
 
 ## Props
 
@@ -183,13 +207,18 @@ Proved, for every site and all rules:
   ancestor forbids it, and a heading just when a level lies between it and the one remembered. That
   the checks accept every legal page is only tested.
 - **A branch is left out just when the props' values rule it out,** given the conditions and the
-  attributes as they were read. Reading them from JavaScript is only tested.
+  attributes as they were read. Reading them from JavaScript is only tested. A guarded loop's `{:else}`
+  isn't such a branch, since it's dropped in reading.
 - **Wrapping content never changes the verdict,** if the wrapper's body is just a slot with no
   fallback. There can be any number of them, with any props, around any content. An empty one isn't
   covered, since it can displace a fallback. Wrappers that pass their content on to others, or to
   themselves, are only tested.
-- **A loop may be empty.** `{#each}` is read as a choice between running and not running, and without
-  an `{:else}` in it, the second renders nothing. Only `{#each+}` is read as a loop that has to run.
+- **A loop may be empty, unless it's declared otherwise.** `{#each+}` and a guarded `{#each}` are read as
+  loops that have to run. Any other `{#each}` is read as a choice between running and not running, and
+  without an `{:else}` in it, the second renders nothing.
+- **No guard outlasts its `{#if}`.** Given the guards and the bound names that were found around a loop,
+  it's guarded just when its list has a guard and the name hasn't been bound again since. Finding
+  those, and which branches a guard covers, is only tested.
 - The command doesn't exit with 0 once a problem has been found.
 - Loading the files never succeeds unless they define a component or a page.
 
@@ -204,10 +233,12 @@ Only tested:
 - Which parts of a condition or an attribute are known, and which prop a name means. Random conditions
   are compared with a separate model. That a value off its list is refused is only tested too, and the
   proofs treat such a value as unknown.
-- Which problems are listed, whom they blame, and their traces. On 11,000 random sites, 3,000 of them
-  with props and most under random rules, the faults are just those that a separate validator finds in
-  sampled renderings, and each trace follows a path that a rendering took. Adding wrappers changes no
-  fault, and no slot's demands.
+- Which conditions are guards, which list a loop is over, and which names it binds. On 1,000 random
+  sites, the guarded loops are just those that a separate model says can't be empty.
+- Which problems are listed, whom they blame, and their traces. On 12,000 random sites, 3,500 of them
+  with props, 1,000 with guards and most under random rules, the faults are just those that a separate
+  validator finds in sampled renderings, and each trace follows a path that a rendering took. Adding
+  wrappers changes no fault, and no slot's demands.
 - That `h1` to `h6` have their levels, since the claims use the code's table of them.
 - Summaries. On random sites, each definition's `emits`, `can contain` and outer headings cover its
   sampled renderings. A slot's demands on descendants and headings agree with what the check refuses
