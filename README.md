@@ -218,7 +218,7 @@ Proved, for every site and all rules:
   without an `{:else}` in it, the second renders nothing.
 - **No guard outlasts its `{#if}`.** Given the guards and the bound names that were found around a loop,
   it's guarded just when its list has a guard and the name hasn't been bound again since. Finding
-  those, and which branches a guard covers, is only tested.
+  those is only tested. So is which branches a guard covers, and that binding `story` hides `story.tags`.
 - The command doesn't exit with 0 once a problem has been found.
 - Loading the files never succeeds unless they define a component or a page.
 
