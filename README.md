@@ -191,50 +191,51 @@ time.
 
 ## What's proved, and what's tested
 
-The proofs start from the parsed rules and components, and end at the verdict: whether there are any
-problems. They cover runs that finish. src/rendering.stet says what a site can render, and
-src/proofs/ has the lemmas. There, each use has one value for each prop, from its list, and the unknown
-parts of conditions are chosen afresh.
+The main proofs are about the verdict: whether a site has any problems. They cover runs that finish.
+src/rendering.stet says what a site can render, and src/proofs/ has the lemmas.
+
+They share two gaps:
+- **They take the files as they were read,** and most of the reading is only tested. Markup that's
+  skipped, or a condition or a name that's misread, escapes every proof.
+- **They trust what you declare:** that a prop's value is on its list, and that `{#each+}` and a guarded
+  loop run at least once.
 
 Proved, for every site and all rules:
 - **If there are no problems, every page that the site can render is legal.** Each element's children
-  match its pattern, or if it's transparent, are ones that its parent permits and that are on any list
-  that it has. No heading level is skipped. No element has a forbidden descendant, however many slots
-  lie between them.
-- **If there's a problem, some rendering leads one of the three checks to a fault,** so the search
-  invents none, and needs no prop to have two values in one use. That rendering may be of a component
-  on its own, with any combination, and may end at the fault. A tag is refused just when the watched
-  ancestor forbids it, and a heading just when a level lies between it and the one remembered. That
-  the checks accept every legal page is only tested.
-- **A branch is left out just when the props' values rule it out,** given the conditions and the
-  attributes as they were read. Reading them from JavaScript is only tested. A guarded loop's `{:else}`
-  isn't such a branch, since it's dropped in reading.
+  match its pattern. A transparent element's children are ones that its parent permits, and are on its
+  list if it has one. No heading level is skipped. No element has a forbidden descendant, however many
+  slots lie between them.
+- **If there are problems, the site can render something that fails a check,** with one value for each
+  prop in each use. That may be a page, or a component on its own with any combination of props. This
+  proves one failure, and not each problem that's listed. That every listed problem is real, and that
+  the checks accept every legal page, are only tested.
+- **A branch is left out just when the props' values rule it out.** The exception is a guarded loop's
+  `{:else}`, which is dropped in reading.
 - **Wrapping content never changes the verdict,** if the wrapper's body is just a slot with no
-  fallback. There can be any number of them, with any props, around any content. An empty one isn't
+  fallback. There can be any number of wrappers, with any props. A wrapper around nothing isn't
   covered, since it can displace a fallback. Wrappers that pass their content on to others, or to
   themselves, are only tested.
-- **A loop may be empty, unless it's declared otherwise.** `{#each+}` and a guarded `{#each}` are read as
-  loops that have to run. Any other `{#each}` is read as a choice between running and not running, and
-  without an `{:else}` in it, the second renders nothing.
-- **No guard outlasts its `{#if}`.** Given the guards and the bound names that were found around a loop,
-  it's guarded just when its list has a guard and the name hasn't been bound again since. Finding
-  those is only tested. So is which branches a guard covers, and that binding `story` hides `story.tags`.
+- **A loop may be empty, unless it's guarded or written `{#each+}`.** Those two have to run. Any other loop
+  is checked both running and empty. If there's no `{:else}` anywhere in it, it renders nothing when
+  it's empty. That a loop's `{:else}` renders then is only tested.
+- **No guard outlasts its `{#if}`,** and none reaches into a loop that's known to bind its name again.
+  Recognizing guards and bound names is only tested.
 - The command doesn't exit with 0 once a problem has been found.
-- Loading the files never succeeds unless they define a component or a page.
+- Files that define no component and no page are never accepted.
 
 Checked on every run, by a panic: that some component is blamed if a fault was seen. The proofs of the
 verdict rest on that check. Indexes and arithmetic are checked too, where they aren't proved.
 
 Only tested:
 - The rest of reading the files and handing them to the check, and refusing input that can't be
-  checked. Markup that was skipped in reading would escape every proof, so random expressions,
-  scripts and comments are tested to hide no tag around them, as are misread regular expressions and
-  whatever begins inside a textarea.
+  checked. Random expressions, scripts and comments are tested to hide no tag around them, as are
+  misread regular expressions and whatever begins inside a textarea.
 - Which parts of a condition or an attribute are known, and which prop a name means. Random conditions
   are compared with a separate model. That a value off its list is refused is only tested too, and the
   proofs treat such a value as unknown.
-- Which conditions are guards, which list a loop is over, and which names it binds. On 1,000 random
-  sites, the guarded loops are just those that a separate model says can't be empty.
+- Which conditions are guards, which branches they cover, which list a loop is over, which names it
+  binds, and that binding `story` hides `story.tags`. On 1,000 random sites, the guarded loops are just
+  those that a separate model says can't be empty.
 - Which problems are listed, whom they blame, and their traces. On 12,000 random sites, 3,500 of them
   with props, 1,000 with guards and most under random rules, the faults are just those that a separate
   validator finds in sampled renderings, and each trace follows a path that a rendering took. Adding
