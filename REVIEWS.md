@@ -91,3 +91,82 @@ These mislead, or cost time:
   recursive threads and trees took under 0.1 s. Ten nested components, with eight flags and a spread
   each, took 15 s.
 - **`<slot {name}/>` is read as the default slot,** though `<slot name={name}/>` is refused.
+
+## 2027-01-08, at 458b0d1
+
+The code is the same as above, so those findings stand, and aren't repeated. This time I tried traces and
+blame, the rules file's syntax, prop declarations, names, encodings, and files given by a pipe or a link.
+For size: 10,000 files, 100,000 problems, a 10 MB page, patterns of 100 elements, and 30 slots in one
+ordered parent. None took over 4 s.
+
+I also wrote a separate model that lists a page's renderings, with loops of up to three turns. On 66,000
+random sites with props, slots and random rules, but no recursion or guards, the program missed no kind of
+fault, and blamed none on a page that lacks it. Each page's `can contain` and outer headings were exact.
+So was its `emits`, up to three children, wherever that was written out.
+
+### Bugs, worst first
+Each input is run with `--quiet examples/html.rules`, unless it gives rules. What a browser does is taken
+from HTML's parsing rules, and wasn't tried in one.
+
+1. **A skipped heading's trace leaves out the component and the condition that cause it.**
+
+   ```html
+   <component name="Masthead">{#if title}<h1>{title}</h1>{/if}</component>
+   <page name="P"><Masthead/><h2>News</h2></page>
+   ```
+
+   The level is skipped only when Masthead's `{#if title}` is false, so the trace should show that. SPEC.md
+   and rule 2 have each problem traced "through the components involved", and a missing `<li>` of the same
+   shape is. The verdict is right, but the whole trace is `P  <h2>  <-- here`, with no `…`, on a page that
+   seems to have its `<h1>`. Likewise for an optional `<h2>` between an `<h1>` and an `<h3>`.
+
+2. **Some `{…}` among a use's attributes are ignored, so the prop's default is trusted.**
+
+   ```html
+   <component name="Byline"><prop name="linked"/>{#if linked}<a>x</a>{/if}</component>
+   <page name="P"><a><Byline {`${on ? "linked" : ""}`}/></a></page>
+   ```
+
+   By NOTES.md, one that's "more than a name or a comment" counts as a spread, so the link in a link should
+   be reported. The program prints `no problems`, as it does for `{"linked"}` and `{story.attrs}`. It does
+   report `{on ? "linked" : ""}`, `{story?.attrs}` and `{story["attrs"]}`.
+
+3. **Comments, scripts and SVG aren't always read as in HTML,** against NOTES.md and rule 9. In a page,
+   each of these unlikely lines has a link in a link that should be reported or refused, and gets
+   `no problems`. The last has the rules `svg p: anything; style: empty; a: transparent, never a;`.
+
+   ```html
+   <!--!><img alt="--><a><a>x</a></a>">
+   <script><!--<script></script><!--</script><a><a>x</a></a>-->
+   <svg><style><p><a><a>x</a></a></p></style></svg>
+   ```
+
+   In HTML, `<!--!>` only opens a comment, the first `</script>` after `<!--<script>` doesn't end the
+   script, and SVG's `<style>` holds markup. Two legal inputs fail too:
+   - `<script><!-- document.write("<script src=ad.js></script>") //--></script>` is refused, with
+     `expected </page>`.
+   - `<svg><text><![CDATA[hi]]></text></svg>`, under `svg: anything; text: #text;`, is said to lack its text.
+
+4. **Some fair names can't be used.** Each should be accepted, and exits with 2.
+   - `<esi:include src="/nav"/>` "has no rule", and can't be given one: `esi:include: empty;` gets
+     ``expected `;` ``. So a site that has it can't be checked. Nor can one with `<x-menü/>`, though by
+     NOTES.md a tag's name runs up to a space, `/` or `>`.
+   - `<component name="Übersicht">` gets `Übersicht has to begin with a capital letter`, which it does.
+
+### Gaps for the owner to decide
+Each was tried. These pass a page that can be illegal:
+- **examples/html.rules lets `<main>` stand in a `<main>` or an `<li>`,** which HTML forbids. So a layout
+  and its page may each have one. The file says only that it's stricter than the standard.
+- **A mistaken `<prop>` turns a branch off in silence.** `defualt="true"` is ignored, so the default is
+  false. `values="a,span"` is one string, so `as === "a"` is never true. `values="true false"` is two
+  truthy strings, so `!plain` is never true. Each hid a link in a link.
+- **A prop is trusted not to be assigned.** With `onclick={() => open = !open}` in its component, a use
+  that leaves `open` false isn't checked with `{#if open}` true.
+
+These mislead:
+- **A slot's demands can be stricter than the check, where they come from another slot's fallback.** In
+  `<slot name="teaser"><p><slot/></p></slot><div><slot/></div>`, the default slot "must match: @phrasing*",
+  yet a `<ul>` passes once `teaser` is filled. A fallback's `<h3>` likewise makes a demand of the slot
+  before it. NOTES.md says only that a fallback may make `must match` looser.
+- **Two mistakes can count as one problem.** If Card is `<Link/><Link/>`, then `<a><Card/></a>` shows only
+  the first Link, and the second appears once that's mended.
