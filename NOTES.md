@@ -1,14 +1,7 @@
 # Notes
 
 ## Open questions
-- **Does a guard reach into a loop that gives its name a new meaning?** In
-  `{#if tags.length}{#each groups as tags}…`, it's taken not to. The inner `tags` is another list, which
-  may be empty, so passing it would break rule 1.
-- **Is `!(tags.length)` or `(tags.length) > 0` a guard?** Neither is, since a "part" that may have
-  parentheses is taken to be a part of a chain of `&&`.
-- **Do the names in a guarded loop's `{:else}` still count?** They do, as in a branch that props rule out.
-  So an element with no rule is refused there. A slot that's only there may still be filled, and its
-  summary says "no demands".
+None.
 
 ## Rules that must always hold
 1. If my components pass, no page that they can render has illegal nesting, lacks a required child or
@@ -54,6 +47,9 @@
 - A guard on `story.tags` stops at the body of a loop that binds `story`, as its item, in a pattern or as
   its index. A key, a default value or a property that's renamed binds nothing.
 - `{#each tags}`, `{#each tags, i}` and `{#each (tags) as tag}` are loops over `tags` too.
+- `!(tags.length)` and `(tags.length) > 0` aren't guards.
+- The names in a guarded loop's `{:else}` still count, so an element with no rule is refused there. A slot
+  that's only there may still be filled, and its summary says "no demands".
 - A condition or a loop that nests 2,000 deep, or has a `/` that could be read either way, is no guard
   and isn't guarded. Such a loop is taken to bind every name in it.
 - A problem is reported once, with the trace of one of the combinations that lead to it.
