@@ -523,3 +523,33 @@ test "a trace shows a guarded loop as it's written" with scenarios {
     """
   expect_result(guard_rules, site, CommandResult { exit_code: 1, stdout })
 }
+
+test "a loop's own name isn't taken for a prop" with scenarios {
+  (items, reason) = each(
+    ("pages, page", "page is a prop, so it can't be this loop's index"),
+    ("page of pages", "a loop with `of` and no `as` can't be checked: write `list as item`"),
+  )
+  site = """
+    <component name="Pager">
+    <prop name="page" values="0 1 2" default="0"/>
+    \{#each pages, i}\{i}\{/each}\{#each story.in}\{/each}
+    \{#each {items}}\{#if page > 0}<a>\{page}</a>\{/if}\{/each}
+    </component>
+    <page name="P"><a><Pager/></a></page>
+    """
+  expect_refusal(site, "site.html:4:1: {reason}")
+}
+
+test "a loop's own name isn't taken for a guarded list" with scenarios {
+  site = """
+    <page name="P">
+    \{#if tags.length}
+    \{#each tags of groups}
+    <ul>\{#each tags as tag}<li/>\{/each}</ul>
+    \{/each}
+    \{/if}
+    </page>
+    """
+  stderr = "site.html:3:1: a loop with `of` and no `as` can't be checked: write `list as item`\n"
+  expect_result(guard_rules, site, CommandResult { exit_code: 2, stderr })
+}
