@@ -22,6 +22,7 @@ None.
 10. A branch is left out only when the props' values rule it out, or it's a guarded loop's `{:else}`.
 11. Inside its guard, a list that I've guarded is never reported as empty.
 12. Guards change neither the output nor the speed of a site that has none.
+13. A prop rules a branch out only where the name means that prop.
 
 ## Other rules
 - Conditions on a prop agree throughout a use. All else is independent, whatever its text, so
@@ -44,8 +45,10 @@ None.
 - A value that's off its list is refused only if some rendering reaches that use, so the conditions
   that keep it on may be in a component that it's a fill of. A missing prop is refused anywhere.
 - After a loop's `as`, a prop's name is refused in a pattern or a key too, but not after a dot.
-- A guard on `story.tags` stops at the body of a loop that binds `story`, as its item, in a pattern or as
-  its index. A key, a default value or a property that's renamed binds nothing.
+- A loop's `as` is one that's outside brackets, and follows a value. In a loop without one, `of` and `in`
+  are refused inside brackets too, but not in a comment or a regular expression.
+- A guard on `tags` or `tags.all` stops at the body of a loop that binds `tags`, as its item, in a pattern
+  or as its index. A key, a default value or a property that's renamed binds nothing.
 - `{#each tags}`, `{#each tags, i}` and `{#each (tags) as tag}` are loops over `tags` too.
 - `!(tags.length)` and `(tags.length) > 0` aren't guards.
 - The names in a guarded loop's `{:else}` still count, so an element with no rule is refused there. A slot

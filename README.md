@@ -36,6 +36,10 @@ letter uses a component. `{…}` is a JavaScript expression, which counts as tex
 Attributes are ignored, unless they give a declared prop. Every tag has to be closed, apart from HTML's
 void elements, such as `<img>`.
 
+A loop names its item after `as`, or has none, as in `{#each tags}` and `{#each tags, i}`. One with no
+`as` is refused if it has the word `of` or `in`, outside its strings and not after a dot. So write
+`{#each page of pages}` as `{#each pages as page}`.
+
 A mistyped or foreign directive, such as `{else}`, `{{#if x}}` or `{% if x %}`, is refused. That's any
 `{…}` outside attributes that isn't one of ours, and that begins, after any more `{` and white space,
 with one of `% # / : @ > ^`, or with the word `if`, `else`, `elif`, `elseif` or `for`. Other foreign
@@ -120,7 +124,7 @@ On its own, a component is checked with every combination of its values. These a
   its values
 - a use that omits a listed prop with no default, or can give one a value that's off its list.
   `level="3"` gives a string. `level={level + 1}` is fine where conditions on props keep it on the list.
-- a loop that has one of its component's props named after its `as`
+- a loop that has one of its component's props named after its `as`, or as its index
 - a recursion with no way out for some combination
 - a component with more than 256 combinations.
 

@@ -9,6 +9,11 @@ pub data Guards { if_true: List<Text> = [], if_false: List<Text> = [] }
 // `list` is none if the loop is over anything but a name. `bound` is the names that it declares.
 pub data Loop { list: Text?, bound: List<Text> }
 
+// A loop with no `as`. Other languages bind a name by `of` or `in`, which is its `foreign_word`.
+pub data BareLoop { indexes: List<Text>, foreign_word: Text? }
+
+const joining_signs = ascii_set(".,|&?:")
+
 pub fn parse_condition(code: Str) -> Guards {
   // Most conditions needn't be split into terms at all.
   if not code.contains("length") { return Guards {} }
@@ -19,12 +24,56 @@ pub fn parse_condition(code: Str) -> Guards {
 
 pub fn parse_loop(code: Str) -> Loop {
   terms = terms_of(code) else return Loop { list: none, bound: words_in(code) }
+  loop_of(terms)
+}
 
-  // The list may itself be named `as`.
-  rest = terms.last_items(max(terms.size - 1, 0))
-  at = rest.find(:token("as")) else rest.find(:token(","))
+// Returns none if the loop has an `as`.
+pub fn parse_bare_loop(code: Str) -> BareLoop? {
+  // If the terms are in doubt, every word counts, apart from one that has a dot.
+  terms = terms_of(code) else words_in(code.replace(".", "_")).map(word => Term.token(word))
+  if find_as(terms) is not none { return none }
+  BareLoop { indexes: loop_of(terms).bound, foreign_word: foreign_word_in(terms) }
+}
+
+fn loop_of(terms: [Term]) -> Loop {
+  at = find_as(terms) else terms.find(:token(","))
   some(end) = at else return Loop { list: looped_list(terms), bound: [] }
-  Loop { list: looped_list(terms[..=end]), bound: bound_by(rest[end + 1..]) }
+  Loop { list: looped_list(terms[..end]), bound: bound_by(terms[end + 1..]) }
+}
+
+// Only an `as` that follows a value is the keyword. A list or an index may itself be named `as`.
+fn find_as(terms: [Term]) -> Int? {
+  for at in 1..terms.size {
+    if is_token(terms[at], "as") and follows_value(terms, at) { return at }
+  }
+
+  none
+}
+
+fn follows_value(terms: [Term], at: Int) -> Bool {
+  match terms[at - 1] {
+    :token("const" | "let" | "var") => follows(terms, at - 1, ".")
+    :token("of" | "in") => at == 1 or follows(terms, at - 1, joining_signs)
+    else => not follows(terms, at, joining_signs)
+  }
+}
+
+fn foreign_word_in(terms: [Term]) -> Text? {
+  for at, term in terms {
+    match term {
+      :group(_, inside) => if foreign_word_in(inside) is some(word) { return word }
+      :token(token) => {
+        word = token.cut('.').0
+        if word is "of" | "in" and not follows(terms, at, ".") { return word }
+      }
+    }
+  }
+
+  none
+}
+
+fn follows(terms: [Term], at: Int, signs: AsciiSet) -> Bool {
+  terms.get(at - 1) is some(:token(before)) and signs.has(before[before.size - 1])
 }
 
 // Makes all white space plain first, since the unusual kinds would leave the terms in doubt.

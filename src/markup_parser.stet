@@ -376,6 +376,7 @@ fn Parser.loop_body(edit self, items: Str) -> BlockId {
   claim if succeeds { @facts == old @facts }
 
   @refuse_hidden_props(items)
+  @refuse_unclear_names(items)
   @position += 1
 
   // Its names only matter if they can hide a guard.
@@ -387,6 +388,17 @@ fn Parser.loop_body(edit self, items: Str) -> BlockId {
 fn Parser.refuse_hidden_props(self, items: Str) {
   prop = @props.first_where(each => may_bind(items, each.name)) else return
   fail @error("{prop.name} is a prop, so it can't be named after this loop's `as`")
+}
+
+// A loop with no `as` can bind a name too, which would be taken for a prop or a guarded list.
+fn Parser.refuse_unclear_names(self, items: Str) {
+  bare = guard_parser.parse_bare_loop(items) else return
+  if bare.foreign_word is some(word) {
+    fail @error("a loop with `{word}` and no `as` can't be checked: write `list as item`")
+  }
+
+  prop = @props.first_where(each => bare.indexes.has(each.name)) else return
+  fail @error("{prop.name} is a prop, so it can't be this loop's index")
 }
 
 fn may_bind(items: Str, name: Str) -> Bool {

@@ -173,6 +173,19 @@ test "a loop can't hide a prop" {
   expect loop_outline(each("xs as as", "as as as")).starts_with("f:3:1: as is a prop")
 }
 
+test "a prop can't be the index of a loop with no `as`" {
+  name = each("level", "as")
+  expect loop_outline(each("xs, {name}", "(xs as T), {name} (x)"))
+    == "f:3:1: {name} is a prop, so it can't be this loop's index"
+}
+
+test "a loop with no `as` can't have `of` or `in`, even where it hides nothing" {
+  word = each("of", "in")
+  items = each("x _ xs", "x\u{a0}_\u{a0}xs", "f([x _ xs])", "_", "_.xs", "x _ typeof /x/")
+  expect outline("\{{each("#each", "#each+")} {items.replace("_", word)}}\{/each}")
+    == "f:2:1: a loop with `{word}` and no `as` can't be checked: write `list as item`"
+}
+
 test "a loop can use a prop before its `as`, and other names after it" {
   items = each(
     "",

@@ -27,7 +27,8 @@ fn each_loop_binding(name: Str) -> Text {
     "(x, NAME) in LIST",
     "NAME of LIST; track x",
   )
-  list = each("xs", "as", "a. as", "f(a, b)", "(xs as T)", "'a as b'.split(c)", "f(typeof /x/)")
+  list =
+    each("xs", "as", "as[0]", "a. as", "f(a, b)", "(xs as T)", "'a as b'.split(c)", "f(typeof /x/)")
   gap = each(" ", "\r\n\t", "\u{a0}", " /* as */ ")
   items = form.replace(" ", gap).replace("LIST", list).replace("NAME", name)
   "\{{each("#each", "#each+")} {items}}"
@@ -64,6 +65,7 @@ test "props and guards still hold inside a loop that binds other names" {
     "tags /* in order */",
     "xs.filter(x => 'a' in x) as x",
     "of as x",
+    "('a' in b ? xs : ys) as x",
   )
   body = `{#if n}<a/>{/if}<ul>{#each tags}<li/>{/each}</ul>`
   site = component("A", "<prop name=n/>\{#if tags.length}\{#each {items}}{body}\{/each}\{/if}")
