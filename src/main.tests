@@ -553,3 +553,30 @@ test "a loop's own name isn't taken for a guarded list" with scenarios {
   stderr = "site.html:3:1: a loop with `of` and no `as` can't be checked: write `list as item`\n"
   expect_result(guard_rules, site, CommandResult { exit_code: 2, stderr })
 }
+
+test "a default isn't trusted where the use may give the prop" with scenarios {
+  site = """
+    <component name="Byline">
+    <prop name="linked"/>
+    \{#if linked}<a>x</a>\{/if}
+    </component>
+    <page name="P">
+    <a><Byline bind:linked=\{x}/></a>
+    <a><Byline linked=\{false} :linked=""/></a>
+    <a><Byline \{story.attrs}/></a>
+    <a><Byline \{"linked"}/></a>
+    <a><Byline bind:linked=\{x} \{story.attrs} linked=\{false}/></a>
+    <a><Byline \{author} bind:unlinked=\{x} data-linked/></a>
+    </page>
+    """
+  reports = [6, 7, 8, 9].map(line => """
+    site.html:{line}:4: <a> can't be anywhere inside <a>
+      site.html:{line}:1   P       <a>  <-- its rule is broken
+      site.html:{line}:4   P         <Byline>
+      site.html:3:1   Byline      \{#if linked} is true
+      site.html:3:13  Byline        <a>  <-- here
+      the rule at rules:1:1 is `a: transparent, never a`
+    """)
+  stdout = "{reports.join("\n\n")}\n\n4 problems\n"
+  expect_result(prop_rules, site, CommandResult { exit_code: 1, stdout })
+}
