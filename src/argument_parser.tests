@@ -57,3 +57,42 @@ test "unknown props are chosen independently" {
   expect given(`a={x} b={x} {it}`, declared)
     == "true,3,true true,3,false false,3,true false,3,false"
 }
+
+const any_value = "2 3 li"
+
+// Each attribute, with the values that it leaves `it` with. That's none if it can't set `it`.
+const effects: List<(Text, Text?)> = [
+  (`it={3}`, "3"),
+  ("it=li", "li"),
+  (`{it}`, "3"),
+  (`it={x}`, any_value),
+  (`bind:it={3}`, any_value),
+  (`:it="li"`, any_value),
+  (`v-bind:it=9`, any_value),
+  ("a:b:it", any_value),
+  (`{...x}`, any_value),
+  (`{x.attrs}`, any_value),
+  (`{it.x}`, any_value),
+  (`{x?.attrs}`, any_value),
+  (`{"it"}`, any_value),
+  ("\{`$\{x}`}", any_value),
+  (`{(x)}`, any_value),
+  (`{/x/}`, any_value),
+  (`{3}`, any_value),
+  (`{null}`, any_value),
+  (`{*}`, any_value),
+  (`{ }`, any_value),
+  (`{größe}`, none),
+  (`{ $x /* it */ }`, none),
+  (`{/* x.it */}`, none),
+  (`bind:unit={x}`, none),
+  (`it:x={3}`, none),
+  ("bind:It", none),
+  ("data-it", none),
+]
+
+test "a prop has its default only if no attribute can set it, and otherwise the last one counts" {
+  drawn = [each(effects), each(effects)]
+  expected = drawn.filter_map(((_, values)) => copy values).last() else "2"
+  expect given(drawn.map(((attribute, _)) => copy attribute).join(" "), [listed]) == expected
+}

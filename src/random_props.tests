@@ -15,6 +15,7 @@ const candidates: List<ModelProp> = [
 
 const literals: List<Text> = ["0", "1", "2", `"u"`, `"1"`]
 const signs: List<Text> = ["===", "!==", "<", "<=", ">", ">="]
+const spreads: List<Text> = [`{...x}`, `{x.attrs}`, `{"f"}`]
 
 pub fn draw_props(edit rng: Rng, least: Int = 0) -> List<ModelProp> {
   var drawn = rng.sample(candidates, rng.between(least, 2))
@@ -141,7 +142,7 @@ pub fn draw_attributes(
       drawn.given[prop.name] = :anything
     }
 
-    drawn.text += " \{...x}"
+    drawn.text += " " + spreads[rng.below(spreads.size)]
   }
 
   for prop in theirs {
@@ -154,7 +155,13 @@ pub fn draw_attributes(
       else => :literal(prop.values[rng.below(prop.values.size)])
     }
 
-    drawn.text += " " + given.written(prop.name, is_short: rng.chance(0.5))
+    attribute = if given is :anything and rng.chance(0.5) {
+      "bind:{prop.name}=\{{prop.values[0]}}"
+    } else {
+      given.written(prop.name, is_short: rng.chance(0.5))
+    }
+
+    drawn.text += " {attribute}"
     drawn.given[prop.name] = given
   }
 
