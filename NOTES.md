@@ -22,7 +22,8 @@ None.
 10. A branch is left out only when the props' values rule it out, or it's a guarded loop's `{:else}`.
 11. Inside its guard, a list that I've guarded is never reported as empty.
 12. Guards change neither the output nor the speed of a site that has none.
-13. A prop rules a branch out only where the name means that prop.
+13. A prop rules a branch out only where the name means that prop, and the use can't have given it
+    another value.
 
 ## Other rules
 - Conditions on a prop agree throughout a use. All else is independent, whatever its text, so
@@ -40,8 +41,8 @@ None.
 - A flag that's passed on to a listed prop is refused, since `true` and `false` are on no list.
 - An unquoted value is a string, as in HTML. So `as=li` is a literal, `level=3` is off a list of
   numbers, and `linked=false` is truthy.
-- If an attribute is given twice, the last one counts. A `{…}` among the attributes that's more than a
-  name or a comment, such as `{#if x}`, counts as a spread.
+- If any attribute is given twice, the last one counts. Among a use's attributes, `{}`, `{true}`,
+  `{(linked)}` and `{#if x}` are spreads, since none is a name or a comment.
 - A value that's off its list is refused only if some rendering reaches that use, so the conditions
   that keep it on may be in a component that it's a fill of. A missing prop is refused anywhere.
 - After a loop's `as`, a prop's name is refused in a pattern or a key too, but not after a dot.

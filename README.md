@@ -116,8 +116,13 @@ A use can give:
 
 Anything else, including quoted text that holds `{`, is unknown: any of the prop's values, chosen once
 each time the use renders. **The list is then taken on trust,** so a value that's really off it goes
-unchecked. A default applies only where the attribute is absent. A spread, `{...x}`, makes unknown each
-prop that isn't given after it.
+unchecked. A default applies only where no attribute can give the prop:
+- An attribute whose name ends in a colon and the prop's name, such as `bind:linked` or `:linked`, gives
+  it an unknown value, whatever is written after it.
+- A spread makes unknown each prop that isn't given after it. That's `{...x}`, or any other `{…}` among
+  the attributes, unless it's a comment or one name with no dot.
+
+If several attributes can give a prop, the last one counts.
 
 On its own, a component is checked with every combination of its values. These are refused:
 - a `<prop>` that's anywhere else, repeats a name, has an empty list, or has a default that isn't one of

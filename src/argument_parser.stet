@@ -1,35 +1,41 @@
 // Reads the attributes of a use. Its component may not have been read yet, so all of them are kept.
-import ./arguments { Argument, Arguments }
-import ./condition_parser { literal, prop_named }
+import ./arguments { Argument, Arguments, Given, unknown }
+import ./condition_parser { literal, lone_name, prop_named }
 import ./expressions { Term }
 import ./props { Prop }
 import ./tokens { Attribute }
 
-const unknown: Argument = :condition(:unknown)
-
 pub fn parse(attributes: [Attribute], own: [Prop]) -> Arguments {
   var parsed = Arguments {}
   for attribute in attributes {
-    match attribute {
-      :bare(name) => parsed.given[name] = :literal(:flag(true))
-      :quoted(name, text) | :unquoted(name, text) if not text.has('{') =>
-        parsed.given[name] = :literal(:string(text))
-      :quoted(name, _) => parsed.given[name] = unknown
-      :unquoted(name, code) => parsed.given[name] = match expressions.terms(code) {
-        some([:group("\{", terms)]) => argument(terms, own)
-        else => unknown
-      }
-      :braced(code) => match expressions.terms(code) {
-        some([]) => {}
-        some([:token(name)]) if not name.starts_with("...") =>
-          parsed.given[name] = argument([:token(name)], own)
-        // Whatever else it is, it may set any prop.
-        else => parsed = Arguments { has_spread: true }
-      }
+    if attribute.is_comment() { continue }
+    match given_by(attribute, own) {
+      some(given) => parsed.given.push(given)
+      none => parsed = Arguments { has_spread: true }
     }
   }
 
   parsed
+}
+
+// Returns none for a spread, which may set any prop.
+fn given_by(written: Attribute, own: [Prop]) -> Given? {
+  (attribute, value): (Text, Argument) = match written {
+    :bare(name) => (name, :literal(:flag(true)))
+    :quoted(name, text) | :unquoted(name, text) if not text.has('{') =>
+      (name, :literal(:string(text)))
+    :quoted(name, _) => (name, unknown)
+    :unquoted(name, code) => match expressions.terms(code) {
+      some([:group("\{", terms)]) => (name, argument(terms, own))
+      else => (name, unknown)
+    }
+    :braced(code) => {
+      terms = try expressions.terms(code)
+      (try lone_name(terms), argument(terms, own))
+    }
+  }
+
+  Given { attribute, argument: value }
 }
 
 fn argument(terms: [Term], own: [Prop]) -> Argument {

@@ -9,8 +9,23 @@ pub type Argument =
   | sum(own: Int, Int)
   | condition(Condition)  // or anything else, as an unknown one
 
-// `given` leaves out the attributes that come before a spread.
-pub data Arguments { given: Map<Text, Argument> = Map(), has_spread: Bool = false }
+pub const unknown: Argument = :condition(:unknown)
+
+pub data Given { attribute: Text, argument: Argument }
+
+// `given` is in the order written, and leaves out the attributes that come before a spread.
+pub data Arguments { given: List<Given> = [], has_spread: Bool = false }
+
+// The last attribute that names the prop counts. One such as `bind:linked` may give it anything.
+fn Arguments.argument_for(self, prop: Prop) -> read Argument? {
+  for each in reverse @given {
+    prefix = each.attribute.strip_suffix(prop.name) else continue
+    if prefix.is_empty() { return each.argument }
+    if prefix.ends_with(":") { return unknown }
+  }
+
+  none
+}
 
 // Whether a use can give these values, when its own definition's props have the values `own`.
 pub spec fn may_give(
@@ -45,8 +60,7 @@ spec fn may_have(arguments: Arguments, own: Combination, prop: Prop, value: Valu
 }
 
 spec fn fits(arguments: Arguments, own: Combination, prop: Prop, value: Value) -> Bool {
-  argument =
-    arguments.given.get(prop.name) else return arguments.has_spread or prop.default == value
+  argument = arguments.argument_for(prop) else return arguments.has_spread or prop.default == value
 
   :flag(outcome) = value else return may_equal(argument, own, value)
   if argument is :condition(condition) { return may_be(condition, own, outcome) }
@@ -85,11 +99,11 @@ fn Arguments.values_for(self, own: Combination, prop: Prop) -> List<Value> {
   }
 }
 
-pub fn Arguments.omits(self, prop: Prop) -> Bool { not @has_spread and not @given.has(prop.name) }
+pub fn Arguments.omits(self, prop: Prop) -> Bool { not @has_spread and @argument_for(prop) is none }
 
 // Returns none if the value is unknown. It may be off the prop's list.
 pub fn Arguments.value_for(self, own: Combination, prop: Prop) -> Value? {
-  argument = @given.get(prop.name) else return if @has_spread { none } else { prop.default }
+  argument = @argument_for(prop) else return if @has_spread { none } else { prop.default }
   value: Value = match argument {
     :literal(literal) => literal
     :prop(at) => own.values[at]

@@ -68,9 +68,15 @@ fn operand(terms: [Term], own: [Prop]) -> Condition {
 // Returns the position of the prop that these terms name.
 pub fn prop_named(terms: [Term], own: [Prop]) -> Int? {
   if terms is [:group("(", inside)] { return prop_named(inside, own) }
+  name = try lone_name(terms)
+  own.find_where(prop => prop.name == name)
+}
+
+// Reads one name, with no dot.
+pub fn lone_name(terms: [Term]) -> Str? {
   [:token(word)] = terms else return none
   is_name = word.chars.all(is_in_name) and not word[0].is_digit() and literal(terms) is none
-  if is_name { own.find_where(prop => prop.name == word) } else { none }
+  if is_name { word } else { none }
 }
 
 pub fn literal(terms: [Term]) -> Value? {

@@ -13,6 +13,10 @@ pub type Attribute =
   | unquoted(name: Text, value: Text)
   | braced(code: Text)  // such as {...rest}
 
+pub fn Attribute.is_comment(self) -> Bool {
+  self is :braced(code) and code.starts_with("/") and expressions.terms(code) is some([])
+}
+
 // Returns the value that's last written for this name, which is empty if the attribute is bare.
 pub fn OpenTag.attribute(self, wanted: Str) -> Text? {
   for attribute in reverse @attributes {
