@@ -580,3 +580,24 @@ test "a default isn't trusted where the use may give the prop" with scenarios {
   stdout = "{reports.join("\n\n")}\n\n4 problems\n"
   expect_result(prop_rules, site, CommandResult { exit_code: 1, stdout })
 }
+
+test "a mistaken declaration can't turn a branch off" with scenarios {
+  advice = "can't be listed: use spaces between values, or a flag for true and false"
+  (attributes, condition, reason) = each(
+    (
+      `name="linked" defualt="true"`,
+      "linked",
+      "<prop> takes only `name`, `values` and `default`, and not `defualt`",
+    ),
+    (`name="as" values="a,span"`, `as === "a"`, "`a,span` {advice}"),
+    (`name="plain" values="true false" default="false"`, "!plain", "`true` {advice}"),
+  )
+  site = """
+    <component name="Byline">
+    <prop {attributes}/>
+    \{#if {condition}}<a>x</a>\{/if}
+    </component>
+    <page name="P"><a><Byline as=\{x}/></a></page>
+    """
+  expect_refusal(site, "site.html:2:1: {reason}")
+}
