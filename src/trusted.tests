@@ -71,3 +71,50 @@ test "props and guards still hold inside a loop that binds other names" {
   site = component("A", "<prop name=n/>\{#if tags.length}\{#each {items}}{body}\{/each}\{/if}")
   expect verdict(site + page("<a><A/></a>")) == :passed
 }
+
+// Drops, doubles or capitalizes one letter, or swaps it with the next.
+fn each_misspelling(word: Str) -> Text {
+  at = each(0..word.size)
+  (before, letter, after) = (word[..at], word[at..=at], word[at + 1..])
+  each(
+    "{before}{after}",
+    "{before}{letter}{letter}{after}",
+    "{before}{letter.upper_ascii()}{after}",
+    "{before}{after.first_bytes(1)}{letter}{after.trim_prefix(after.first_bytes(1))}",
+  )
+}
+
+// Writes the attribute with a slip, or as another language would.
+fn each_mistaken(name: Str, value: Str) -> Text {
+  if each(true, false) { return "{each_misspelling(name)}='{value}'" }
+  each(
+    ":{name}='{value}'",
+    "{name}:{value}",
+    "{name} {value}",
+    "{name}={value}",
+    "\{{name}}",
+    "\{...\{ {name}: '{value}' }}",
+    "{name}='{value.replace(" ", each(",", ", ", " ,"))}'",
+  )
+}
+
+fn expect_link_is_not_missed(declaration: Str, condition: Str, given: Str) {
+  body = "<prop name=n {declaration}/>\{#if {condition}}<a/>\{/if}"
+  site = component("A", body) + page("<a><A {given}/></a>")
+  expect (site, verdict(site)) != (site, :passed)
+}
+
+test "a declaration with a slip in its default is understood or refused" {
+  expect_link_is_not_missed(each_mistaken("default", "true"), "n", "")
+}
+
+test "a declaration with a slip in its list is understood or refused" {
+  condition = "n === '{each("a", "b", "span")}'"
+  expect_link_is_not_missed(each_mistaken("values", "a b span"), condition, `n={x}`)
+}
+
+test "a declaration that lists true or false is understood or refused" {
+  value = each("true", "false")
+  list = each("{value}", "true false", "auto {value}", "{value} 1")
+  expect_link_is_not_missed("values='{list}'", "n === {value}", `n={x}`)
+}
