@@ -32,6 +32,7 @@ None.
 - A literal alone in a condition, as in `{#if false}`, is unknown. So is a flag that's compared.
 - A whole number in a list may be negative or have leading zeros. One that JavaScript can't hold
   exactly, from 2^53 on, is refused. A value that's listed twice counts once.
+- A `{…}` among a `<prop>`'s attributes is refused, unless it's a comment.
 - `null` and fractions such as `2.5` are literals that are on no list. `undefined`, a string with an
   escape in it, and numbers such as `0x10` or `1e3` are unknown. `linked=""` is false.
 - A condition or an attribute is unknown as a whole if it nests 2,000 deep, has a `/` that could be read

@@ -127,6 +127,8 @@ If several attributes can give a prop, the last one counts.
 On its own, a component is checked with every combination of its values. These are refused:
 - a `<prop>` that's anywhere else, repeats a name, has an empty list, or has a default that isn't one of
   its values
+- a `<prop>` with any attribute but `name`, `values` and `default`
+- a listed value that holds a comma, or is `true` or `false`. Use spaces between values, or a flag.
 - a use that omits a listed prop with no default, or can give one a value that's off its list.
   `level="3"` gives a string. `level={level + 1}` is fine where conditions on props keep it on the list.
 - a loop that has one of its component's props named after its `as`, or as its index

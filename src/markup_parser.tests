@@ -149,6 +149,11 @@ test "mistakes in a prop are refused" {
     .ends_with("exactly, so it can't be checked")
 }
 
+test "what only resembles a mistaken prop is accepted" {
+  rest = each(`values="True falsehood a-b"`, `default=true {/* so */}`, "default=1 values='1\n2'")
+  expect outline("<prop {rest} name=a/>") == ""
+}
+
 test "a default has to be one of the values" {
   rest = each("default=yes", "default", `default={true}`, "values=2 default=3", "values=b default")
   expect outline("<prop name=a {rest}/>") == "f:2:1: the default of a isn't one of its values"
