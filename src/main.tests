@@ -601,3 +601,27 @@ test "a mistaken declaration can't turn a branch off" with scenarios {
     """
   expect_refusal(site, "site.html:2:1: {reason}")
 }
+
+const void_rules = "a: transparent, never a; p: (#text | a)*; hr input: empty;"
+
+test "stray braces can't hide a void element" with scenarios {
+  site = page_with(
+    [
+      `<p>{i < col && x} {i<input.length} {"<hr>"}</p>`,
+      "<p>Type \{ to open a block <hr>{each(" ", "\n")}and } to close it</p>",
+    ].join("\n")
+  )
+  stderr = "site.html:3:27: markup inside \{…} can't be checked\n"
+  expect_result(void_rules, site, CommandResult { exit_code: 2, stderr })
+}
+
+test "stray braces in two attributes can't hide a link in a link" with scenarios {
+  site = page_with(
+    [
+      `<input pattern="[0-9]{3}"><p>{s.replace(/[(]/, "]")}</p>`,
+      `<input pattern="[^{]*"><a><a>x</a></a><input pattern="[^}]*">`,
+    ].join("\n")
+  )
+  stderr = "site.html:3:19: a \{…} whose brackets don't pair up can't be checked\n"
+  expect_result(void_rules, site, CommandResult { exit_code: 2, stderr })
+}
