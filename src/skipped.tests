@@ -16,6 +16,9 @@ const lookalikes: List<Text> = [
   ">",
   "<i>",
   "</i>",
+  "<hr>",
+  `\(`,
+  "]",
   `{/if}`,
   "<!--",
   "- ",
@@ -164,6 +167,39 @@ test "markup is refused wherever it is in an expression" {
   }
 }
 
+const html_voids = "area base br col embed hr img input link meta source track wbr"
+
+// Quotes and slashes are left out, since README.md says that those can still hide a tag.
+const prose: List<Text> = ["word", " in ", "2", " ", "\n", ".", ", ", "!", "<", "(", ")", "[", "]"]
+
+test "a tag in prose between stray braces is refused" {
+  names = html_voids.words().map(name => "{name}")
+  for seed in 0..5000 {
+    var rng = random.new(seed)
+    form =
+      one_of(edit rng, ["<_>", "<_/>", "<_\n>", "<_\u{c}>", "<_ title='x'>", "<b>x</b>", "<B/>"])
+    tag = form.replace("_", one_of(edit rng, names))
+    text = "\{{noise(edit rng, prose)}{tag}{noise(edit rng, prose)}}"
+    expect (text, tags_in(text).join(" ").ends_with("can't be checked")) == (text, true)
+  }
+}
+
+fn pairs_up(brackets: Str) -> Bool {
+  shorter = brackets.replace("()", "").replace("[]", "").replace(`{}`, "")
+  brackets.is_empty() or (shorter != brackets and pairs_up(shorter))
+}
+
+test "an expression is accepted just when its brackets pair up" {
+  for seed in 0..5000 {
+    var rng = random.new(seed)
+    parts = List.filled_by(3, _ => noise(edit rng, ["(", ")", "[", "]", "()", "[]"]))
+    (opening, closing) = [("", ""), (`{`, `}`), ("`$\{", "}`")][rng.below(3)]
+    text = placed(edit rng, "x{parts[0]}{opening}{parts[1]}{closing}{parts[2]}")
+    brackets = "{parts[0]}{opening.last_bytes(1)}{parts[1]}{closing.first_bytes(1)}{parts[2]}"
+    expect (text, tags_in(text).is_empty()) == (text, pairs_up(brackets))
+  }
+}
+
 // In each of these, a regular expression in place of RE is taken for a division.
 const misleading: List<Text> = [
   `{(() => { if (x) RE.test(s) })()}`,
@@ -195,6 +231,11 @@ test "markup between misread regular expressions is seen or refused" {
     )
     expect (text, is_seen) == (text, true)
   }
+}
+
+test "a bracket or a tag in a misread regular expression doesn't count" {
+  code = each(misleading).replace("RE", each(`/\(x/g`, "/x[)]/g", "/x<br>x/g"))
+  expect tags_in("{code}<a/>") == ["a"]
 }
 
 // A browser ends these at their first closing tag, whatever seems to be open there.
