@@ -92,6 +92,9 @@ None.
 - So is an expression, even in an attribute, that has a tag outside its strings, as `{x && <a/>}`
   does, a quote straight after a word, or a `'`, `"` or regular expression that's open at the end of
   its line. A `/` after `)`, `}` or a word is a division, except after `if`, `else`, `case` or `return`.
+- Brackets have to pair up in a directive too, and inside each `{…}` or `${…}` of an expression. A void
+  element's name there is in lower case, so `{i<Link && x}` is accepted. Where a `/` could be read either
+  way, it's enough that one reading has paired brackets and no void tag.
 - A tag's name runs up to a space, `/` or `>`, so `<Menü/>` and `<Card:Link/>` can be components.
 - The contents of `<script>` and `<style>` are skipped, so they count as empty. They and comments end
   as in HTML, so `</SCRIPT >` and `--!>` count.

@@ -45,6 +45,13 @@ A mistyped or foreign directive, such as `{else}`, `{{#if x}}` or `{% if x %}`, 
 with one of `% # / : @ > ^`, or with the word `if`, `else`, `elif`, `elseif` or `for`. Other foreign
 syntax, such as `v-if`, goes unnoticed.
 
+A `{` always opens an expression, even in a quoted attribute. **Write a literal brace** as `{"{"}` or
+`&#123;`. To catch a stray one, an expression is refused if its round or square brackets don't pair up,
+or if it has `<` straight before a void element's name and then white space, `/` or `>`. So write
+`{i<col && x}` as `{i < col && x}`. Strings, regular expressions and comments don't count for either.
+**A stray brace can't always be told from an expression,** and it then hides the tags up to the next `}`.
+In `Type { and "a <hr> line" and }`, the `<hr>` is taken to be in a string, and isn't checked.
+
 In an expression, a `/` after `)`, `}` or most words is taken for a division, though it may begin a
 regular expression. So after a division, no string in that expression may hold a `}`, other than one
 that closes a template's `${`. `{n / 2 + "}"}` is refused, and can be written `{n / 2}{"}"}`. Where the

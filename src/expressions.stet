@@ -4,6 +4,7 @@
 part terms
 
 import scan
+import ./markup { void_elements }
 import ./source { max_nesting }
 
 const letters = ascii_set_where(c => c is 'a'..='z')
@@ -21,6 +22,8 @@ const doubtful_words: List<Text> = [
 // A statement follows the parentheses after these.
 const statement_words: List<Text> = ["for", "if", "while", "with"]
 
+const markup_refusal = "markup inside \{…} can't be checked"
+
 // What comes next. That tells a regular expression from a division, and a tag from a comparison.
 type Next = value | operator | either
 
@@ -33,7 +36,14 @@ type Reading {
   // What will follow each pair of parentheses that's open, and the next pair to open.
   after_open_pairs: List<Next> = [],
   after_next_pair: Next = :operator,
+  // The brackets inside the innermost braces that have no partner so far.
+  unpaired: List<Char> = [],
+  flaw: Flaw? = none,
 }
+
+// A sign that the braces are stray. It doesn't end the reading, since it may be in a regular
+// expression that was taken for a division.
+data Flaw { offset: Size, message: Text }
 
 type Slash = division | regular_expression
 
@@ -45,20 +55,24 @@ pub fn braced(edit input: scan.Scanner) -> Text {
     fail input.error_at(start, "this is nested too deeply")
   }
 
-  if reading.has_guessed
-      and size_by_other_guess(input.text[start..]) is some(size)
-      and start + size != input.offset() {
-    fail input.error_at(start, "a / leaves this expression's end in doubt, so it can't be checked")
+  if reading.has_guessed and by_other_guess(input.text[start..]) is some((size, other)) {
+    if start + size != input.offset() {
+      message = "a / leaves this expression's end in doubt, so it can't be checked"
+      fail input.error_at(start, message)
+    }
+
+    if other.flaw is none { reading.flaw = none }
   }
 
+  if reading.flaw is some(flaw) { fail input.error_at(flaw.offset, flaw.message) }
   input.text[start + 1..input.offset() - 1].trim()
 }
 
-// Returns none if the text doesn't begin with an expression when it's read that way.
-fn size_by_other_guess(text: Str) -> Size? {
+// Returns the size of the expression that begins the text, if it has one when it's read that way.
+fn by_other_guess(text: Str) -> (Size, Reading)? {
   var input = scan.new(text), reading = Reading { guess: :regular_expression }
   skip_braces(edit input, edit reading) catch _ { return none }
-  input.offset()
+  (input.offset(), reading)
 }
 
 fn skip_braces(edit input: scan.Scanner, edit reading: Reading) {
@@ -67,11 +81,21 @@ fn skip_braces(edit input: scan.Scanner, edit reading: Reading) {
   start = input.offset()
   input.expect_token("\{")
   skip_directive(edit input)
+  outer = replace(edit reading.unpaired, [])
   var next = Next.value
   while not input.eat_token("}") {
     if input.is_at_end() { fail input.error_at(start, "this \{ is never closed") }
     next = skip_token(edit input, edit reading, next)
+    if is_in_void_tag(input) { reading.note_flaw(input.offset() - 1, markup_refusal) }
   }
+
+  if not replace(edit reading.unpaired, outer).is_empty() {
+    reading.note_flaw(start, "a \{…} whose brackets don't pair up can't be checked")
+  }
+}
+
+fn Reading.note_flaw(edit self, offset: Size, message: Str) {
+  if @flaw is none { @flaw = Flaw { offset, message } }
 }
 
 // Skips what would be mistaken for a regular expression or an `if` statement.
@@ -96,7 +120,7 @@ fn skip_token(edit input: scan.Scanner, edit reading: Reading, next: Next) -> Ne
   // These may come before a value or after one.
   if input.eat("++") or input.eat("--") or input.eat("!") { return next }
   if input.eat("<<") { return :value }
-  if is_markup(input.rest, next) { fail input.error("markup inside \{…} can't be checked") }
+  if is_markup(input.rest, next) { fail input.error(markup_refusal) }
   match input.peek() else panic("the caller has found a token") {
     '/' if reading.slash(next) is :regular_expression =>
       skip_literal(edit input, "regular expression")
@@ -123,7 +147,9 @@ fn Reading.slash(edit self, next: Next) -> Slash {
 }
 
 fn skip_punctuation(edit input: scan.Scanner, edit reading: Reading) -> Next {
-  match input.next() else panic("the caller has found a token") {
+  sign = input.next() else panic("the caller has found a token")
+  reading.pair_up(sign)
+  match sign {
     '/' => reading.has_division = true
     '(' => reading.after_open_pairs.push(replace(edit reading.after_next_pair, :operator))
     ')' => return reading.after_open_pairs.pop() else :operator
@@ -134,6 +160,14 @@ fn skip_punctuation(edit input: scan.Scanner, edit reading: Reading) -> Next {
   :value
 }
 
+fn Reading.pair_up(edit self, sign: Char) {
+  match (@unpaired.last(), sign) {
+    (some('('), ')') | (some('['), ']') => _ = @unpaired.pop()
+    (_, '(' | ')' | '[' | ']') => @unpaired.push(sign)
+    else => {}
+  }
+}
+
 fn follows(input: scan.Scanner, bytes: AsciiSet) -> Bool {
   input.text.get(input.offset() - 1) is some(byte) and bytes.has(byte)
 }
@@ -141,6 +175,15 @@ fn follows(input: scan.Scanner, bytes: AsciiSet) -> Bool {
 fn is_markup(rest: Str, next: Next) -> Bool {
   if next is :value { return rest.starts_with("<") }
   rest.starts_with("</") or rest.starts_with("/>")
+}
+
+// After a value, any other element gives itself away by its `</` or `/>`.
+fn is_in_void_tag(input: scan.Scanner) -> Bool {
+  if not follows(input, "<") { return false }
+  var ahead = scan.new(input.rest)
+  void_elements.has(ahead.eat_while(letters))
+    and ahead.peek() is some(after)
+    and (after is '/' | '>' or after.is_space())
 }
 
 fn skip_comment(edit input: scan.Scanner) -> Bool {

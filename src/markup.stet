@@ -9,6 +9,12 @@ pub type BlockId = index of Markup.blocks
 
 pub const default_slot = "default"
 
+// HTML's elements that have no closing tag.
+pub const void_elements: List<Text> = [
+  "area", "base", "br", "col", "embed", "hr", "img", "input", "link", "meta", "source", "track",
+  "wbr",
+]
+
 pub data Markup { components: Map<Text, Component> = Map(), blocks: List<List<Node>> = [] }
 
 pub data Component {

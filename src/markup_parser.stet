@@ -4,18 +4,14 @@ import ./condition_parser
 import ./expressions
 import ./guard_parser
 import ./guards { Fact }
-import ./markup { BlockId, Branch, Component, Kind, Markup, Node, default_slot, show_unfilled_slot }
+import ./markup {
+  BlockId, Branch, Component, Kind, Markup, Node, default_slot, show_unfilled_slot, void_elements,
+}
 import ./pattern { text_tag }
 import ./prop_parser
 import ./props { Prop, max_combinations }
 import ./source { InputError, Location, max_nesting }
 import ./tokens { OpenTag, Token, tokenize }
-
-// HTML's elements that have no closing tag.
-const void_elements: List<Text> = [
-  "area", "base", "br", "col", "embed", "hr", "img", "input", "link", "meta", "source", "track",
-  "wbr",
-]
 
 type Parser {
   tokens: List<(Location, Token)>,

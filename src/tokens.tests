@@ -73,6 +73,19 @@ test "markup between braces is refused" {
   expect outline(`if (x) { go</code><div/><code>}`) == `f:1:12: markup inside {…} can't be checked`
 }
 
+test "a comparison with a void element's name is refused only where it reads as a tag" {
+  code = each("i < col && x", "i<input.length", "i<col", "i<cols ", "i<col2 ", "i<Link ", "i<=col ")
+  expect outline("\{{code}}") == "text end"
+  expect outline(each(`{i<col && x}`, `{i<col/2}`)) == `f:1:3: markup inside {…} can't be checked`
+}
+
+test "a literal brace can be written as a string or an entity" {
+  (opening, closing) = each((`{"{"}`, `{"}"}`), ("&#123;", "&#125;"))
+  expect outline("{opening}<hr>{closing}") == "text hr text end"
+  expect outline("<input pattern=\"[^{opening}]*\"><a/><input pattern=\"[^{closing}]*\">")
+    == "input a/ input end"
+}
+
 test "a tag keeps its whole name, whatever is in it" (rest: Text) {
   name = "A" + rest.split_in(ascii_set(" \t\r\n/>")).list().join("")
   expect outline("<{name} x></{name}><{name}/>") == "{name} /{name} {name}/ end"
