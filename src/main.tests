@@ -625,3 +625,36 @@ test "stray braces in two attributes can't hide a link in a link" with scenarios
   stderr = "site.html:3:19: a \{…} whose brackets don't pair up can't be checked\n"
   expect_result(void_rules, site, CommandResult { exit_code: 2, stderr })
 }
+
+test "a skipped heading's trace shows why the missing heading isn't there" with scenarios {
+  site = """
+    <component name="Masthead">
+    \{#if title}<h1>\{title}</h1>\{/if}
+    </component>
+    <page name="P">
+    <Masthead/>
+    \{#if ad}<p/>\{/if}
+    <h2>News</h2>
+    </page>
+    <page name="Q">
+    <h1/>
+    \{#each stories as story}<h2/>\{/each}
+    <h3/>
+    </page>
+    """
+  stdout = """
+    site.html:7:1: <h2> can be the page's first heading, which skips <h1>
+      site.html:5:1  P         <Masthead>
+      site.html:2:1  Masthead    \{#if title} is false
+      site.html:7:1  P         <h2>  <-- here
+
+    site.html:12:1: <h3> can follow <h1>, which skips <h2>
+      site.html:10:1  Q  <h1>  <-- the heading before it
+      site.html:11:1  Q  \{#each stories as story} is empty
+      site.html:12:1  Q  <h3>  <-- here
+
+    2 problems
+
+    """
+  expect_result(prop_rules, site, CommandResult { exit_code: 1, stdout })
+}
