@@ -84,14 +84,7 @@ fn sighting_of(problem: Problem) -> Sighting {
 // Returns the lines of the trace that lead down to the fault.
 fn route_of(problem: Problem) -> List<Int> {
   last = problem.trace.find_last_where(line => line.note is not none) else panic("it has a note")
-  var route = List<Int>(), depth = problem.trace[last].depth
-  for line in reverse problem.trace[..last + 1] {
-    if line.depth != depth { continue }
-    route.push(line.at.line)
-    depth -= 1
-  }
-
-  route.reversed()
+  fixtures.way_to(problem.trace, last)
 }
 
 fn problems_in(site: Site, rules: ModelRules) -> List<Problem> {

@@ -2,6 +2,7 @@
 import ./checker
 import ./project { File, Project }
 import ./report
+import ./tracing { Line }
 
 const rules_text = """
   @inline = #text a b button;
@@ -28,4 +29,16 @@ pub fn page(body: Str) -> Text { "<page name=Page>{body}</page>\n" }
 pub fn complaints(markup: Str, rules: Str = rules_text) -> List<Text> {
   found = checker.find_problems(load(markup, rules))
   found.map(problem => "{problem.component}: {report.describe(problem.fault)}")
+}
+
+// Returns the source lines by which a trace leads down to its line at `last`.
+pub fn way_to(trace: [Line], last: Int) -> List<Int> {
+  var route = List<Int>(), depth = trace[last].depth
+  for line in reverse trace[..last + 1] {
+    if line.depth != depth { continue }
+    route.push(line.at.line)
+    depth -= 1
+  }
+
+  route.reversed()
 }

@@ -1,5 +1,7 @@
 import ./checker
-import ./fixtures { component, page }
+import ./fixtures { component, page, way_to }
+import ./problems { Problem }
+import ./random_sites { Element, Site }
 import ./report
 
 // Returns the only problem's trace, without its locations.
@@ -80,4 +82,36 @@ test "a slot inside its own fallback isn't filled" {
     A      <ul>  <-- its rule is broken
     A        <slot> isn't filled
     """
+}
+
+// Whether some heading is reached by just these lines, together with its lead-up.
+fn has_heading_by(elements: [Element], own_line: Int, lines: Set<Int>) -> Bool {
+  elements.any(element => {
+    (element.path.last() == own_line and Set.of(element.lead_up + element.path) == lines)
+      or has_heading_by(element.children, own_line, lines)
+  })
+}
+
+fn matches_a_rendering(site: Site, problem: Problem) -> Bool {
+  number = problem.component[1..].to_int() else panic("a definition is named by its number")
+  lines = problem.trace.map(line => line.at.line)
+  for attempt in 0..50_000 {
+    rendered =
+      site.render_with_lead_ups(number, attempt, way_to(problem.trace, attempt % lines.size))
+    if has_heading_by(rendered, lines[lines.size - 1], Set.of(lines)) { return true }
+  }
+
+  false
+}
+
+// The seeds are fixed, since sampling could miss a rare rendering of some other site.
+test "on random sites, a skipped heading's trace has just what passed over a heading" {
+  set_time_limit(120s)
+  for seed in 0..3000 {
+    site = Site(seed, has_props: seed % 2 == 0, has_guards: seed % 5 == 0)
+    loaded = fixtures.load(site.text, "p ul q a li h1 h2 h3: anything;")
+    for problem in checker.find_problems(loaded) {
+      expect (seed, matches_a_rendering(site, problem)) == (seed, true)
+    }
+  }
 }
