@@ -76,6 +76,13 @@ pub fn Chart.context_links(self, id: ContextId) -> edit ContextLinks { @contexts
 pub fn Chart.context_at(self, id: PointId) -> ContextId { @visit(@point(id).visit).context }
 pub fn Chart.props_at(self, id: PointId) -> read Combination { @context(@context_at(id)).props }
 pub fn Chart.context_of(self, id: VisitId) -> read Context { @context(@visit(id).context) }
+pub fn Chart.block_at(self, id: PointId) -> BlockId { @visit(@point(id).visit).block }
+
+// Returns the passage that leads from the point before a slot to this one after it.
+pub fn Chart.passage(self, before: PointId, after: PointId) -> Passage {
+  :slot(slot, _) = @node_at(before).kind else panic("the point is at a slot")
+  Passage { slot, entry: @point(before).state, exit: @point(after).state }
+}
 
 // Returns the points where each component ends on its own, with any combination.
 pub fn Chart.root_ends(self) -> Map<Text, List<PointId>> {

@@ -1,5 +1,5 @@
 // Reads one rendering that has a fault back out of the chart.
-import ./chart { Chart, Passage, PointId, Step }
+import ./chart { Chart, PointId }
 import ./headings { level_of }
 import ./markup { show_slot, show_unfilled_slot }
 import ./pattern { Tag, show_tag }
@@ -15,6 +15,16 @@ pub data Line { at: Location, component: Text, depth: Int, text: Text, note: Tex
 
 // What has to be shown of the content before the fault.
 type Earlier = nothing | siblings | last_heading
+
+// An earlier node that's being looked into.
+data Entered {
+  before: PointId,
+  inner_end: PointId,
+  depth: Int,
+  lines_before: Int,
+  is_sibling: Bool,
+  filled_by: PointId?,  // the call that was left, to look into its fill
+}
 
 // Works backward from the fault, so `lines` is in reverse.
 type Tracer {
@@ -88,54 +98,61 @@ fn Tracer.show_earlier(edit self, end: PointId, depth: Int) {
   }
 }
 
-fn Tracer.look_back(edit self, end: PointId, depth: Int) {
-  var point = end
-  while @wanted is not :nothing and @chart.step_to(point) is some(step) {
-    @steps_taken += 1
-    has_enough = @wanted is :siblings and @lines.size >= max_earlier_lines
-    if has_enough or @steps_taken > max_earlier_steps {
-      @add_line(step.previous, depth, "…", none)
-      @wanted = :nothing
-      return
+// It keeps its own stack, since there's no limit on depth across components.
+fn Tracer.look_back(edit self, end: PointId, outer_depth: Int) {
+  var point = end, depth = outer_depth, entered = List<Entered>()
+  loop {
+    if @next_step(point, depth) is some(after) {
+      node = @enter(after, depth)
+      if @label(node.before, node.inner_end) is not none { depth += 1 }
+      point = node.inner_end
+      is_sibling_element = node.is_sibling and @chart.opening_tag(node.before) is not none
+      entered.push(node)
+      if not is_sibling_element { continue }
     }
 
-    @look_into(step, point, depth)
-    point = step.previous
+    node = entered.pop() else break
+    point = node.before
+    depth = node.depth
+    @leave(node)
   }
 }
 
-fn Tracer.look_into(edit self, step: Step, after: PointId, depth: Int) {
-  node = step.previous
-  tag = @chart.opening_tag(node)
+// Returns the point after the next node to look into, at or before this one in its block.
+fn Tracer.next_step(edit self, point: PointId, depth: Int) -> PointId? {
+  if @wanted is :nothing { return none }
+  step = try @chart.step_to(point)
+  @steps_taken += 1
+  has_enough = @wanted is :siblings and @lines.size >= max_earlier_lines
+  if not has_enough and @steps_taken <= max_earlier_steps { return point }
+  @add_line(step.previous, depth, "…", none)
+  @wanted = :nothing
+  none
+}
+
+fn Tracer.enter(edit self, after: PointId, depth: Int) -> Entered {
+  step = @chart.step_to(after) else panic("the point is after a node")
+  before = step.previous
+  inner_end = step.inner_end else @end_of_fill(before, after)
+  if @chart.node_at(before).kind is :call(_, _, _) { @calls.push(before) }
+  filled_by = if step.inner_end is none { @calls.pop() } else { none }
   is_sibling = @wanted is :siblings
-  lines_before = @lines.size
+  Entered { before, inner_end, depth, lines_before: @lines.size, is_sibling, filled_by }
+}
 
-  inner_end = step.inner_end else @end_of_fill(node, after)
-  inner_depth = if @label(node, inner_end) is none { depth } else { depth + 1 }
-  if @chart.node_at(node).kind is :call(_, _, _) {
-    @calls.push(node)
-    @look_back(inner_end, inner_depth)
-    _ = @calls.pop()
-  } else if step.inner_end is none {
-    call = @calls.pop() else panic("a filled slot has a caller")
-    @look_back(inner_end, inner_depth)
-    @calls.push(call)
-  } else if tag is none or not is_sibling {
-    @look_back(inner_end, inner_depth)
-  }
-
-  note = @last_heading_note(tag)
-  if is_sibling or note is not none or @lines.size > lines_before {
-    @show(node, inner_end, depth, note)
+fn Tracer.leave(edit self, node: Entered) {
+  if @chart.node_at(node.before).kind is :call(_, _, _) { _ = @calls.pop() }
+  if node.filled_by is some(call) { @calls.push(call) }
+  note = @last_heading_note(@chart.opening_tag(node.before))
+  if node.is_sibling or note is not none or @lines.size > node.lines_before {
+    @show(node.before, node.inner_end, node.depth, note)
   }
 }
 
 // Finds where the caller's fill ended, given the points before and after its slot.
 fn Tracer.end_of_fill(self, before: PointId, after: PointId) -> PointId {
-  :slot(slot, _) = @chart.node_at(before).kind else panic("other steps record their inner end")
   call = @calls.last() else panic("no fault depends on what comes before an unknown slot")
-  passage = Passage { slot, entry: @chart.point(before).state, exit: @chart.point(after).state }
-  @chart.calls[call].passages[passage]
+  @chart.calls[call].passages[@chart.passage(before, after)]
 }
 
 // If this is the heading that's being looked for, ends the search and returns a note for it.
@@ -147,7 +164,7 @@ fn Tracer.last_heading_note(edit self, tag: Tag?) -> Text? {
 
 // Describes the node at `outer`, in a rendering that passes through `inner`.
 fn Tracer.label(self, outer: PointId, inner: PointId) -> Text? {
-  block = @chart.visit(@chart.point(inner).visit).block
+  block = @chart.block_at(inner)
   match @chart.node_at(outer).kind {
     :element(tag, _) => show_tag(tag)
     :choice(branches) => branches.first_where(branch => branch.body == block)?.label
