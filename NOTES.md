@@ -1,7 +1,10 @@
 # Notes
 
 ## Open questions
-None.
+- **Does a trace show a loop that runs, if the heading is in its `{:else}`?** It does, as `{#each xs}`. The
+  ticket names only empty loops, but rule 14 needs this one too.
+- **Does it show a condition that passed over a slot, in a component that's on its own?** It does, as in
+  `<h1/>{#if x}<slot/>{/if}<h3/>`, since the unknown content may be the missing heading.
 
 ## Rules that must always hold
 1. If my components pass, no page that they can render has illegal nesting, lacks a required child or
@@ -24,6 +27,7 @@ None.
 12. Guards change neither the output nor the speed of a site that has none.
 13. A prop rules a branch out only where the name means that prop, and the use can't have given it
     another value.
+14. A skipped heading's trace shows why the missing heading isn't there.
 
 ## Other rules
 - Conditions on a prop agree throughout a use. All else is independent, whatever its text, so
@@ -82,8 +86,11 @@ None.
 - A fault that a component has on its own, with any combination, isn't reported again for the
   components that use it.
 - A missing child is named by the first one that's needed, so an empty `<html>` lacks a `<head>`.
-- A trace shows the way to the fault in full, apart from a way into a slot that it has already shown.
-  What comes before the fault may be cut short with `…`.
+- A trace shows the way to the fault in full, apart from a way into a slot that it has already shown and
+  that passes over no heading. What comes before the fault may be cut short with `…`.
+- Of what passed over a heading, at any level, a trace shows the 20 that are nearest the fault. A `…` stands
+  for the rest, for a heading before that's over 5,000 nodes back, and for a way in that's over 5,000 deep
+  because it repeats itself. A guarded loop's `{:else}` has no heading to pass over.
 - These are refused with exit code 2: an element with no rule, an unknown component or slot, a page
   that has a slot or is used as a component, a recursion with no way out for some combination when
   its slots are unfilled, and a `slot` attribute on anything but `<fill>`.

@@ -196,6 +196,17 @@ examples/news.html:25:3: <ul> can end without a required <li>
   the rule at examples/html.rules:23:1 is `ul: li+`
 ```
 
+A skipped heading's trace shows why the missing heading isn't there. From the heading before, or the
+page's start, it has each condition, loop or filled slot that passed over a heading. That heading may
+come through a use or a slot, and a prop may have ruled it out. A long run is cut short with `…`.
+
+```
+site.html:7:1: <h2> can be the page's first heading, which skips <h1>
+  site.html:5:1  Front     <Masthead>
+  site.html:2:1  Masthead    {#if title} is false
+  site.html:7:1  Front     <h2>  <-- here
+```
+
 ## How it works
 
 Each check is a small state machine that reads rendered elements (src/children.stet, descendants.stet

@@ -2,6 +2,7 @@
 part proofs/problems
 
 import ./chart { Chart, ContextId, PointId, Visit }
+import ./clues { Clues }
 import ./explore { Exploration, Watcher }
 import ./markup { BlockId, Component }
 import ./pattern { Tag }
@@ -124,6 +125,9 @@ fn fault_in<W: Watcher + Inspector>(found: Exploration<W>, id: PointId) -> Fault
 }
 
 fn problems_of(chart: Chart, sightings: Sightings) -> List<Problem> {
+  // One watcher saw all of these, so if any is a skipped level then they all are.
+  has_skips = sightings.any(((_, _, fault), _) => fault is :skipped_level(_, _))
+  clues: Clues? = if has_skips { Clues(chart) } else { none }
   var problems = List<Problem>()
   for (_, _, fault), points in sightings {
     var reported = Set<Location>()
@@ -131,7 +135,8 @@ fn problems_of(chart: Chart, sightings: Sightings) -> List<Problem> {
       at = chart.node_at(chart.closing_element(route[0]) else route[0]).at
       if not reported.add(at) { continue }
       component = chart.context(chart.context_at(route[0])).component
-      problems.push(Problem { at, component, fault, trace: tracing.lines(chart, route, fault) })
+      trace = tracing.lines(chart, clues, route, fault)
+      problems.push(Problem { at, component, fault, trace })
     }
   }
 

@@ -109,3 +109,16 @@ awk 'BEGIN {
 }' > guarded.html
 check guarded.html 1 '1 problem'
 expect_text "guarded.html:10001:30: <ul> can end without a required <li>"
+
+# An optional <h1> that's 20,000 slots deep, and 20,000 paragraphs before the <h2>.
+awk 'BEGIN {
+  print "<component name=L0><slot/></component>"
+  for (n = 0; n < 20000; n++) printf "<component name=L%d><L%d><slot/></L%d></component>\n", n + 1, n, n
+  print "<page name=Far><L20000>{#if title}<h1/>{/if}</L20000>"
+  for (n = 0; n < 20000; n++) print "{#if ad}<p/>{/if}"
+  print "<h2/></page>"
+}' > far.html
+check far.html 1 '1 problem'
+expect_text "{#if title} is false"
+[ "$(grep -c ' is false$' out)" = 1 ]
+[ "$(grep -c '<slot>$' out)" = 20001 ]
