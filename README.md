@@ -258,10 +258,12 @@ verdict rest on that check. Indexes and arithmetic are checked too, where they a
 Only tested:
 - The rest of reading the files and handing them to the check, and refusing input that can't be
   checked. Random expressions, scripts and comments are tested to hide no tag around them, as are
-  misread regular expressions and whatever begins inside a textarea.
+  misread regular expressions, stray braces in prose and whatever begins inside a textarea.
 - Which parts of a condition or an attribute are known, and which prop a name means. Random conditions
   are compared with a separate model. That a value off its list is refused is only tested too, and the
   proofs treat such a value as unknown.
+- Which attribute gives a prop its value, since the claims use the code's own lookup. That a loop's own
+  name, or a slip in a `<prop>`, rules no branch out.
 - Which conditions are guards, which branches they cover, which list a loop is over, which names it
   binds, and that binding `story` hides `story.tags`. On 1,000 random sites, the guarded loops are just
   those that a separate model says can't be empty.
@@ -269,6 +271,8 @@ Only tested:
   with props, 1,000 with guards and most under random rules, the faults are just those that a separate
   validator finds in sampled renderings, and each trace follows a path that a rendering took. Adding
   wrappers changes no fault, and no slot's demands.
+- That a skipped heading's trace shows its causes. On 3,000 random sites, it has just the places that
+  passed over a heading in some rendering by a separate model.
 - That `h1` to `h6` have their levels, since the claims use the code's table of them.
 - Summaries. On random sites, each definition's `emits`, `can contain` and outer headings cover its
   sampled renderings. A slot's demands on descendants and headings agree with what the check refuses
