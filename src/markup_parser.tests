@@ -202,6 +202,22 @@ test "a loop can use a prop before its `as`, and other names after it" {
   expect loop_outline(items).contains("()+")
 }
 
+test "a key may name a prop only if the loop has no `as`" {
+  expect loop_outline("xs, i (level.id)").contains("()+")
+  expect loop_outline("xs as x, i (level.id)").starts_with("f:3:1: level is a prop")
+}
+
+test "a prop can't be named after an `as` that isn't the loop's keyword either" {
+  expect loop_outline(each("xs, as (level)", "xs || as || level as x", "a. as[level]"))
+    == "f:3:1: level is a prop, so it can't be named after this loop's `as`"
+}
+
+test "a loop whose terms are in doubt can't have a prop's name, even inside a word" {
+  expect loop_outline(each("levels(typeof /x/)", "levels\u{a0}as x"))
+    == "f:3:1: level is a prop, so it can't be named after this loop's `as`"
+  expect loop_outline("story.in(typeof /x/)").contains("()+")
+}
+
 test "a label has its directive on one line" {
   body = "\{#if a\n  && b}\{:else if\nc}\{/if}\{#each xs\n as  x}\{/each}"
   parsed = parse("f", "<page name=A>{body}</page>")
