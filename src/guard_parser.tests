@@ -78,35 +78,3 @@ test "long and deep conditions don't overflow the stack" {
   expect parse_condition("x && (".repeat(2000) + "a.length" + ")".repeat(2000)).if_true == ["a"]
   expect parse_condition("(".repeat(50_000) + "a.length" + ")".repeat(50_000)) == Guards {}
 }
-
-test "a loop is over the name before its `as`" {
-  list = each("a.tags", "a?.tags", "a\n  .tags", "((a ?. tags))", "/* all */ a.tags")
-  rest = each("", ", i", " as tag", "\u{a0}as tag, i (tag.id)", ` as{ id }`, " as Tag[] as tag")
-  expect parse_loop(list + rest).list == "a.tags"
-  expect parse_loop("as as as") == Loop { list: "as", bound: ["as"] }
-}
-
-test "a loop over anything else has no list" {
-  items = each("tags.filter(f)", "tags[0]", "tags?.[0]", "[...tags]", "x && tags", "tags, more")
-  expect parse_loop("{items} as tag") == Loop { list: none, bound: ["tag"] }
-  expect parse_loop("") == Loop { list: none, bound: [] }
-}
-
-test "a loop binds its item and its index, but no key, default or property" {
-  pattern = each(
-    "a, b",
-    "a, b (x.id + f(y, z))",
-    "[a, , ...b]",
-    "[[a = x]], b",
-    `{ a, ... b }`,
-    `{ x: a, y: { z: [b] } }`,
-    `{ [x]: a, b = x ? y : z } (x)`,
-  )
-  expect parse_loop("xs as {pattern}").bound == ["a", "b"]
-  expect parse_loop("xs, i").bound == ["i"]
-}
-
-test "a loop whose terms are in doubt may bind any of its words" {
-  expect parse_loop("xs as a (typeof /b/)")
-    == Loop { list: none, bound: ["xs", "as", "a", "typeof", "b"] }
-}

@@ -1,9 +1,9 @@
 // Reads files of components. README.md describes the format.
 import ./argument_parser
 import ./condition_parser
-import ./expressions
 import ./guard_parser
 import ./guards { Fact }
+import ./loop_parser { Loop }
 import ./markup {
   BlockId, Branch, Component, Kind, Markup, Node, default_slot, show_unfilled_slot, void_elements,
 }
@@ -168,9 +168,9 @@ fn Parser.node(edit self) -> Node? {
   claim if succeeds { @facts == old @facts }
 
   // A loop may be empty, unless it's declared otherwise, by a guard or by a plus.
-  claim if succeeds and (old self).peek() is :directive("#each", items) {
+  claim if succeeds and (old self).peek() is :directive("#each", code) {
     result is some(node)
-      and if is_guarded(old @facts, items) {
+      and if is_guarded(old @facts, loop_parser.parse(code)) {
         node.kind is :repeat(_, _)
       } else {
         @may_be_empty(node.kind, old @position)
@@ -197,9 +197,11 @@ fn Parser.node(edit self) -> Node? {
       :element(text_tag, @parsed.add_block([]))
     }
     :directive("#if", condition) => @condition(condition)
-    :directive("#each", items) if is_guarded(@facts, items) => @guarded_loop(items)
-    :directive("#each", items) => @possibly_empty_loop(items)
-    :directive("#each+", items) => @nonempty_loop(items)
+    :directive("#each", code) => {
+      header = loop_parser.parse(code)
+      if is_guarded(@facts, header) { @guarded_loop(header) } else { @possibly_empty_loop(header) }
+    }
+    :directive("#each+", code) => @nonempty_loop(loop_parser.parse(code))
     :directive(_, _) => return none
   }
 
@@ -321,89 +323,59 @@ fn Parser.else_block(edit self) -> BlockId {
   if @eat(:directive(":else", "")) { @block() } else { @parsed.add_block([]) }
 }
 
-fn Parser.possibly_empty_loop(edit self, items: Str) -> Kind {
+fn Parser.possibly_empty_loop(edit self, header: Loop) -> Kind {
   claim @continues(old self)
   claim if succeeds { @facts == old @facts }
   claim if succeeds { @may_be_empty(result, old @position) }
 
   at = @here()
-  repeat = Node { at, kind: :repeat("\{#each {one_line(items)}}", @loop_body(items)) }
+  repeat = Node { at, kind: :repeat("\{#each {one_line(header.code)}}", @loop_body(header)) }
   runs = Branch { label: none, body: @parsed.add_block([repeat]) }
-  is_empty = Branch { label: "\{#each {one_line(items)}} is empty", body: @else_block() }
+  is_empty = Branch { label: "\{#each {one_line(header.code)}} is empty", body: @else_block() }
   @expect_end_of("each", at)
   :choice([runs, is_empty])
 }
 
-fn Parser.nonempty_loop(edit self, items: Str) -> Kind {
+fn Parser.nonempty_loop(edit self, header: Loop) -> Kind {
   claim @continues(old self)
   claim if succeeds { @facts == old @facts }
   claim if succeeds { result is :repeat(_, _) }
 
   opened_at = @here()
-  body = @loop_body(items)
+  body = @loop_body(header)
   @expect_end_of("each", opened_at)
-  :repeat("\{#each+ {one_line(items)}}", body)
+  :repeat("\{#each+ {one_line(header.code)}}", body)
 }
 
-fn Parser.guarded_loop(edit self, items: Str) -> Kind {
+fn Parser.guarded_loop(edit self, header: Loop) -> Kind {
   claim @continues(old self)
   claim if succeeds { @facts == old @facts }
   claim if succeeds { result is :repeat(_, _) }
 
   opened_at = @here()
-  body = @loop_body(items)
+  body = @loop_body(header)
   _ = @else_block()  // It never renders.
   @expect_end_of("each", opened_at)
-  :repeat("\{#each {one_line(items)}}", body)
+  :repeat("\{#each {one_line(header.code)}}", body)
 }
 
-fn is_guarded(facts: [Fact], items: Str) -> Bool {
-  claim result
-    == (guard_parser.parse_loop(items).list is some(list) and guards.has_guard(facts, list))
+fn is_guarded(facts: [Fact], header: Loop) -> Bool {
+  claim result == (header.list() is some(list) and guards.has_guard(facts, list))
 
-  not facts.is_empty()
-    and guard_parser.parse_loop(items).list is some(list)
-    and guards.is_guarded(facts, list)
+  not facts.is_empty() and header.list() is some(list) and guards.is_guarded(facts, list)
 }
 
 // Reads from a loop's directive, which is the next token, to its {:else} or its end.
-fn Parser.loop_body(edit self, items: Str) -> BlockId {
+fn Parser.loop_body(edit self, header: Loop) -> BlockId {
   claim @continues(old self)
   claim if succeeds { @facts == old @facts }
 
-  @refuse_hidden_props(items)
-  @refuse_unclear_names(items)
+  if header.refusal(@props) is some(message) { fail @error(message) }
   @position += 1
 
   // Its names only matter if they can hide a guard.
   if @facts.is_empty() { return @block() }
-  @block_with(guard_parser.parse_loop(items).bound.map(name => Fact.rebound(name)))
-}
-
-// Inside such a loop, the name would no longer mean the prop.
-fn Parser.refuse_hidden_props(self, items: Str) {
-  prop = @props.first_where(each => may_bind(items, each.name)) else return
-  fail @error("{prop.name} is a prop, so it can't be named after this loop's `as`")
-}
-
-// A loop with no `as` can bind a name too, which would be taken for a prop or a guarded list.
-fn Parser.refuse_unclear_names(self, items: Str) {
-  bare = guard_parser.parse_bare_loop(items) else return
-  if bare.foreign_word is some(word) {
-    fail @error("a loop with `{word}` and no `as` can't be checked: write `list as item`")
-  }
-
-  prop = @props.first_where(each => bare.indexes.has(each.name)) else return
-  fail @error("{prop.name} is a prop, so it can't be this loop's index")
-}
-
-fn may_bind(items: Str, name: Str) -> Bool {
-  terms = expressions.terms(items) else return items.contains(name)
-
-  // A loop may be over a prop that's named `as`.
-  rest = terms.last_items(max(terms.size - 1, 0))
-  keyword = rest.find(:token("as")) else return false
-  rest[keyword + 1..].any(term => term.has_name(name))
+  @block_with(header.bound_names().map(name => Fact.rebound(name)))
 }
 
 fn one_line(code: Str) -> Text { code.words().list().join(" ") }

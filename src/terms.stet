@@ -34,6 +34,20 @@ pub fn terms(code: Str) -> List<Term>? {
   if outer.is_empty() { found } else { none }
 }
 
+// Makes all white space plain first, since the unusual kinds would leave the terms in doubt.
+pub fn respaced_terms(code: Str) -> List<Term>? {
+  var plain = ""
+  for character in code.chars {
+    plain.push_char(match character {
+      '\n' | '\r' | '\u{2028}' | '\u{2029}' => '\n'
+      _ if character.is_space() or character == '\u{feff}' => ' '
+      else => character
+    })
+  }
+
+  terms(plain)
+}
+
 fn skip_term(edit input: scan.Scanner, edit reading: Reading, next: Next) -> Next {
   if input.eat("}") { return :either }
   if input.eat("\{") or long_operators.any(operator => input.eat(operator)) { return :value }
@@ -53,4 +67,20 @@ pub fn Term.has_name(self, name: Str) -> Bool {
     :token(token) => token.trim_prefix("...").cut('.').0 == name
     :group(_, inside) => inside.any(term => term.has_name(name))
   }
+}
+
+// Reads a name such as `story?.tags`, and returns it with plain dots and no white space.
+pub fn dotted_name(terms: [Term]) -> Text? {
+  var tokens = List<Str>()
+  for term in terms {
+    :token(token) = term else return none
+    tokens.push(token)
+  }
+
+  name = tokens.join(" ").replace(" ? .", ".").replace(" .", ".").replace(". ", ".")
+  if name.split('.').all(word => is_name(word)) { name } else { none }
+}
+
+fn is_name(word: Str) -> Bool {
+  word.get(0) is some(first) and not first.is_digit() and word.chars.all(is_in_name)
 }
