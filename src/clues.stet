@@ -1,16 +1,24 @@
 // Marks the steps in a chart that render a heading or pass over one. A trace can then go straight
 // to those, though what lies between them may be exponentially long.
+//
+// Three terms are used here, in possible_headings.stet and in tracing.stet. As an example, take a
+// component Card whose body is `{#if open}<slot/>{/if}`, and the step in which `open` is false.
+// - A *cause* is a step that passed over a heading, between a skipped level and the heading before
+//   it. Causes are what a trace shows. The step is one in `<h1/><Card><h2/></Card><h3/>`.
+// - A *clue* says when a step or a block has to do with a heading. It can't just be yes or no,
+//   since many uses share one context in the chart. The step's clue is `:fill("default")`.
+// - A use's *leads* are the clues that its own fills make true. `<Card><h2/></Card>` has that
+//   lead, and `<Card><p/></Card>` has none.
 import ./chart { Chart, Passage, PointId, Step }
-import ./heading_sources { HeadingSources }
 import ./headings { level_of }
+import ./possible_headings { PossibleHeadings }
 
-// Many uses share a context, so whether a step has to do with a heading can depend on the use.
+// When a step or a block has to do with a heading.
 pub type Clue =
   | heading           // It does in every use.
   | fill(slot: Text)  // It does if the use's fill could have a heading.
   | passage(Passage)  // It does if this rendering of the use's fill does.
 
-// The clues that lead to a heading in one use.
 pub type Leads = List<Clue>
 
 fn has_lead(found: read Set<Clue>?, leads: [Clue]) -> Bool {
@@ -20,7 +28,7 @@ fn has_lead(found: read Set<Clue>?, leads: [Clue]) -> Bool {
 // A step is known by the point after it. The maps leave out whatever has no clues.
 pub type Clues {
   chart: read Chart,
-  sources: HeadingSources,
+  possible: PossibleHeadings,
   passed_over: Map<PointId, Set<Clue>> = Map(),  // by the step's own node
   in_step: Map<PointId, Set<Clue>> = Map(),      // those, and the ones in what it rendered
   in_block: Map<PointId, Set<Clue>> = Map(),     // those of all the steps up to a block's end
@@ -29,7 +37,7 @@ pub type Clues {
 
 // A step only leads through points that were found before it, so one pass is enough.
 pub fn Clues.new(chart: Chart) -> Clues {
-  var found = Clues { chart, sources: HeadingSources(chart) }
+  var found = Clues { chart, possible: PossibleHeadings(chart) }
   for number in 0..chart.points.size {
     id = PointId(number)
     if chart.step_to(id) is some(step) { found.add_step(step, id) } else { found.latest.push(none) }
@@ -74,7 +82,7 @@ fn Clues.in_fill(self, call: PointId, clue: Clue) -> read Set<Clue>? {
   :call(_, fills, _) = @chart.node_at(call).kind else panic("the point is at a call")
   match clue {
     :heading => none
-    :fill(slot) => @sources.of(fills[slot], @chart.context(@chart.context_at(call)))
+    :fill(slot) => @possible.of(fills[slot], @chart.context(@chart.context_at(call)))
     :passage(passage) => @in_block.get(@chart.calls[call].passages[passage])
   }
 }
@@ -117,10 +125,10 @@ fn Clues.passed_over_by(self, step: Step) -> Set<Clue> {
   var found = Set<Clue>()
   match @chart.node_at(step.previous).kind {
     :choice(branches) => for branch in branches {
-      if branch.body != rendered { found.add_all(@sources.of(branch.body, context)) }
+      if branch.body != rendered { found.add_all(@possible.of(branch.body, context)) }
     }
     :slot(name, fallback) if context.filled_slots?.has(name) == true =>
-      found.add_all(@sources.of(fallback, context))
+      found.add_all(@possible.of(fallback, context))
     else => {}
   }
 

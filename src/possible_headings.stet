@@ -1,5 +1,6 @@
-// Finds where each branch, fallback and fill could get a heading from, if every condition could go
-// either way. The chart can't say, since it has nothing that a prop rules out.
+// Finds the clues to any heading that a branch, a fallback or a fill could have, if every condition
+// could go either way. The chart can't say, since it has nothing that a prop rules out. clues.stet
+// says what a clue is.
 import ./chart { Chart, Context }
 import ./clues { Clue }
 import ./headings { level_of }
@@ -13,20 +14,20 @@ data Scope { block: BlockId, filled_slots: List<Text>? }
 data Caller { scope: ScopeId, fills: Map<Text, ScopeId> }
 
 data Links {
-  sources: Set<Clue> = Set(),
+  clues: Set<Clue> = Set(),
   outer: ScopeId? = none,      // the scope around this one, if that can render it
   callers: List<Caller> = [],  // if this is a component's body
 }
 
-pub type HeadingSources {
+pub type PossibleHeadings {
   markup: read Markup,
   scopes: Map<Scope, Links> = Map(),
   pending: List<(ScopeId, Clue)> = [],
 }
 
 // It runs from queues, so recursion ends and depth costs no stack.
-pub fn HeadingSources.new(chart: Chart) -> HeadingSources {
-  var found = HeadingSources { markup: chart.markup }
+pub fn PossibleHeadings.new(chart: Chart) -> PossibleHeadings {
+  var found = PossibleHeadings { markup: chart.markup }
   for context, _ in chart.contexts { _ = found.add(context.body, context.filled_slots) }
   var done = 0
   while done < found.scopes.size {
@@ -34,22 +35,22 @@ pub fn HeadingSources.new(chart: Chart) -> HeadingSources {
     done += 1
   }
 
-  while found.pending.pop() is some((id, source)) { found.spread(id, source) }
+  while found.pending.pop() is some((id, clue)) { found.spread(id, clue) }
   found
 }
 
 // The block is a branch, a fill or a filled slot's fallback, in this context's component.
-pub fn HeadingSources.of(self, block: BlockId, context: Context) -> read Set<Clue> {
-  @scopes[Scope { block, filled_slots: context.filled_slots }].sources
+pub fn PossibleHeadings.of(self, block: BlockId, context: Context) -> read Set<Clue> {
+  @scopes[Scope { block, filled_slots: context.filled_slots }].clues
 }
 
-fn HeadingSources.links(self, id: ScopeId) -> edit Links { @scopes.value_at(Int(id)) }
+fn PossibleHeadings.links(self, id: ScopeId) -> edit Links { @scopes.value_at(Int(id)) }
 
-fn HeadingSources.add(edit self, block: BlockId, filled_slots: List<Text>?) -> ScopeId {
+fn PossibleHeadings.add(edit self, block: BlockId, filled_slots: List<Text>?) -> ScopeId {
   ScopeId(@scopes.position_or_insert(Scope { block, filled_slots }, Links {}))
 }
 
-fn HeadingSources.scan(edit self, id: ScopeId) {
+fn PossibleHeadings.scan(edit self, id: ScopeId) {
   Scope { block, filled_slots } = copy @scopes.key_at(Int(id))
   markup = @markup
   var blocks: List<BlockId> = [block]
@@ -82,19 +83,19 @@ fn HeadingSources.scan(edit self, id: ScopeId) {
   }
 }
 
-fn HeadingSources.nest(edit self, inner: ScopeId, outer: ScopeId) {
+fn PossibleHeadings.nest(edit self, inner: ScopeId, outer: ScopeId) {
   @links(inner).outer = outer
-  @pending += @links(inner).sources.map(source => (outer, copy source))
+  @pending += @links(inner).clues.map(clue => (outer, copy clue))
 }
 
-fn HeadingSources.spread(edit self, id: ScopeId, source: Clue) {
-  if not @links(id).sources.add(source) { return }
-  if @links(id).outer is some(outer) { @pending.push((outer, source)) }
+fn PossibleHeadings.spread(edit self, id: ScopeId, clue: Clue) {
+  if not @links(id).clues.add(clue) { return }
+  if @links(id).outer is some(outer) { @pending.push((outer, clue)) }
   for caller in copy @links(id).callers {
-    if source is :fill(slot) {
+    if clue is :fill(slot) {
       @nest(caller.fills[slot], caller.scope)
     } else {
-      @pending.push((caller.scope, source))
+      @pending.push((caller.scope, clue))
     }
   }
 }
