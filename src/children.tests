@@ -100,3 +100,14 @@ test "a list doesn't multiply the work in a recursion that passes a slot down" {
 
   expect listed <= 2 * plain
 }
+
+test "problems at one place keep their order, which a list anywhere in the rules changes" {
+  site = component("Part", `<b><slot/><slot/></b>{#each xs}<i><slot/></i><i/>{/each}`)
+    + page("<Part><Part><fill slot=default/></Part></Part>")
+  (list, expected) = each(
+    ("", "<b> in <b>, <i> in <b>, <i> in <b>, <b> in <i>, <i> in <i>, <i> in <i>"),
+    ("a", "<b> in <b>, <i> in <b>, <b> in <i>, <i> in <b>, <i> in <i>, <i> in <i>"),
+  )
+  found = complaints(site, "b i: a*; a: transparent {list};").join(", ")
+  expect found.replace("Page: ", "").replace(" isn't permitted", "") == expected
+}
