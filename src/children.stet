@@ -6,7 +6,7 @@ import ./explore { Watcher }
 import ./pattern { Tag, joined, matches, mentions, text_tag }
 import ./problems { Fault, Inspector, is_fine, passes }
 import ./rendering { Piece, is_complete }
-import ./rules { Order, Rules }
+import ./rules { FreeOrders, Order, Rules }
 import ./sights { sees, states_inside }
 
 // What this watcher guarantees. `ruler` is the nearest ancestor that isn't transparent, if it has a
@@ -52,9 +52,9 @@ pub spec fn tags_of(output: [Piece]) -> [Tag] {
 pub type Children =
   | unconstrained  // The parent is unknown, or permits anything.
   | ordered(parent: Tag, state: Int)
-  // Any child that the parent permits may come next. This holds if its order is free, inside a
-  // transparent element with no list, and wherever the order is lost: after an unknown slot, or
-  // after a child that's already a fault.
+  // Any child that the parent permits may come next. This holds if its order is free and ignored,
+  // inside a transparent element with no list, and wherever the order is lost: after an unknown
+  // slot, or after a child that's already a fault.
   | unordered(parent: Tag)
   // The parent is transparent, and has a list. A child has to suit both that and the ruler.
   | listed(parent: Tag, ruler: Tag?)
@@ -77,22 +77,21 @@ pub fn list_of(rules: Rules, parent: Tag) -> read Set<Tag> {
   list
 }
 
+// The state before the first child of an element that opens in this state.
+pub fn Children.at_start_of(self, rules: Rules, tag: Tag, free_orders: FreeOrders) -> Children {
+  if tag == text_tag { return :unconstrained }
+  match rules.elements[tag].content {
+    :ordered(order) if order.is_free and free_orders is :ignored => :unordered(tag)
+    :ordered(_) => :ordered(tag, 0)
+    :transparent(some(_)) => :listed(tag, @ruler())
+    :transparent(none) => if @ruler() is some(ruler) { :unordered(ruler) } else { :unconstrained }
+    :anything => :unconstrained
+  }
+}
+
 pub Children is Watcher {
   fn inside(self, rules: Rules, tag: Tag) -> List<Children> {
-    if tag == text_tag { return [:unconstrained] }
-    match rules.elements[tag].content {
-      // Lists add states, which multiply the work in recursive components. This makes up for them.
-      // It's left off otherwise, since it can change which of a problem's traces is shown.
-      :ordered(order) if order.is_free and rules.has_lists => [:unordered(tag)]
-      :ordered(_) => [:ordered(tag, 0)]
-      :transparent(some(_)) => [:listed(tag, @ruler())]
-      :transparent(none) => if @ruler() is some(ruler) {
-        [:unordered(ruler)]
-      } else {
-        [:unconstrained]
-      }
-      :anything => [:unconstrained]
-    }
+    [@at_start_of(rules, tag, rules.free_orders_in_check)]
   }
 
   fn after(self, rules: Rules, tag: Tag, _inner: Children) -> Children {

@@ -87,7 +87,7 @@ Candidates is Watcher {
 // Returns those of the sequences that `body` can emit, once adjacent text is joined.
 pub fn possible(definitions: Str, body: Str, sequences: Set<List<Tag>>) -> Set<List<Tag>> {
   parsed = markup_parser.parse("f", "{definitions}<page name=Probe>{body}</page>")
-  no_rules = Rules {}
+  no_rules = Rules(Map(), Map())
   found = explore.explore(no_rules, parsed, :unknown, component => {
     if component.name == "Probe" {
       Candidates { sequences: sequences.keys() }

@@ -17,7 +17,7 @@ fn Spelling.with_letter(self, letter: Str) -> Spelling {
 fn spellings(a: Str, b: Str = "") -> List<Text> {
   text = "<component name=A>{a}</component><component name=B>{b}</component>"
   parsed = markup_parser.parse("f", text)
-  no_rules = Rules {}
+  no_rules = Rules(Map(), Map())
   found = explore(no_rules, parsed, :unknown, _ => Spelling { letters: "" })
   ends = copy found.chart.root_ends()["A"]
   ends.map(end => copy found.state_at(end).letters).sorted()

@@ -46,10 +46,23 @@ pub data Rule {
   text: Text,
 }
 
-pub data Rules {
-  elements: Map<Tag, Rule> = Map(),
-  groups: Map<Text, Set<Tag>> = Map(),
-  has_lists: Bool = false,  // whether any transparent element has one
+// Whether a watcher follows the order of a parent's children even where that order is free.
+// Ignoring it saves a state for each such parent, and states multiply the work in a recursion.
+// Either way gives the same verdict, but they find renderings in a different order. That decides
+// which trace a problem gets, and the order of the problems at one place.
+pub type FreeOrders = followed | ignored
+
+pub type Rules {
+  pub readonly elements: Map<Tag, Rule>,
+  pub readonly groups: Map<Text, Set<Tag>>,
+  pub readonly free_orders_in_check: FreeOrders,
+}
+
+pub fn Rules.new(take elements: Map<Tag, Rule>, take groups: Map<Text, Set<Tag>>) -> Rules {
+  // Ignoring them under all rules would change the reports that people get today. So the check does
+  // it only where it has to make up for the states that a transparent element's list adds.
+  has_list = elements.any((_, rule) => rule.content is :transparent(some(_)))
+  Rules { elements, groups, free_orders_in_check: if has_list { :ignored } else { :followed } }
 }
 
 pub fn Rule.limits_descendants(self) -> Bool {

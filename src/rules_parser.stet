@@ -13,7 +13,8 @@ type Parser {
   file: Str,
   input: scan.Scanner,
   lines: scan.LineIndex,
-  rules: Rules = Rules {},
+  elements: Map<Tag, Rule> = Map(),
+  groups: Map<Text, Set<Tag>> = Map(),
   // The offset at which each element is first mentioned. Its own rule may come later.
   mentions: Map<Tag, Size> = Map(),
 }
@@ -22,7 +23,7 @@ pub fn parse(file: Str, text: Str) -> Rules {
   input = scan.new(text, scan.Comments { line: "//" })
   var parser = Parser { file, input, lines: scan.LineIndex.new(text) }
   parser.statements() catch scan.ParseError(error) { fail InputError.of(file, error) }
-  parser.rules
+  Rules(take parser.elements, take parser.groups)
 }
 
 fn Parser.statements(edit self) {
@@ -32,7 +33,7 @@ fn Parser.statements(edit self) {
   }
 
   for tag, offset in @mentions {
-    if not @rules.elements.has(tag) { fail @input.error_at(offset, "<{tag}> has no rule") }
+    if not @elements.has(tag) { fail @input.error_at(offset, "<{tag}> has no rule") }
   }
 }
 
@@ -55,10 +56,10 @@ fn is_element_name(name: Str) -> Bool {
 fn Parser.group(edit self) {
   start = @next_offset()
   name: Text = @input.eat_word(name_chars)
-  if @rules.groups.has(name) { fail @input.error_at(start, "{name} is defined twice") }
+  if @groups.has(name) { fail @input.error_at(start, "{name} is defined twice") }
   @input.expect_token("=")
   members = @tag_set()
-  @rules.groups[name] = members
+  @groups[name] = members
 }
 
 fn Parser.rule(edit self) {
@@ -68,7 +69,7 @@ fn Parser.rule(edit self) {
     offset = @next_offset()
     tag: Tag = @input.eat_word(name_chars)
     if not is_element_name(tag) { fail @input.error_at(offset, "expected an element's name") }
-    if @rules.elements.has(tag) { fail @input.error_at(offset, "<{tag}> already has a rule") }
+    if @elements.has(tag) { fail @input.error_at(offset, "<{tag}> already has a rule") }
     tags.push(tag)
     if not @is_at_name() { break }
   }
@@ -83,7 +84,7 @@ fn Parser.rule(edit self) {
 
   lines = @input.text_since(text_start).lines()
   rule.text = lines.flat_map(line => line.cut_text("//").0.words().list()).join(" ")
-  for tag in tags { @rules.elements[tag] = rule }
+  for tag in tags { @elements[tag] = rule }
 }
 
 fn Parser.content(edit self, edit rule: Rule) {
@@ -91,9 +92,7 @@ fn Parser.content(edit self, edit rule: Rule) {
   if @input.eat_keyword("anything", name_chars) {
     rule.content = :anything
   } else if @input.eat_keyword("transparent", name_chars) {
-    list: Set<Tag>? = if @is_at_name() { @tag_set() } else { none }
-    if list is not none { @rules.has_lists = true }
-    rule.content = :transparent(list)
+    rule.content = :transparent(if @is_at_name() { @tag_set() } else { none })
   } else {
     children = @choice() catch TooDeep(_) {
       fail @input.error_at(start, "this pattern is too large")
@@ -160,7 +159,7 @@ fn Parser.named_tags(edit self) -> List<Tag> {
   name: Text = @input.eat_word(name_chars)
   if name == text_tag { return [name] }
   if name.starts_with("@") {
-    group = @rules.groups.get(name) else fail @input.error_at(start, "{name} isn't defined above")
+    group = @groups.get(name) else fail @input.error_at(start, "{name} isn't defined above")
     return group.keys()
   }
 

@@ -20,9 +20,7 @@ Probe is Watcher {
   fn inside(self, rules: Rules, tag: Tag) -> List<Probe> {
     // Guesses multiply the states of every component that a slot is passed through, so none is made
     // in a parent that takes its children in any order, as most do.
-    @children.inside(rules, tag).map(inner => Probe {
-      children: if takes_any_order(rules, inner) { inner.without_order() } else { inner },
-    })
+    [Probe { children: @children.at_start_of(rules, tag, free_orders: :ignored) }]
   }
 
   fn after(self, rules: Rules, tag: Tag, inner: Probe) -> Probe {
@@ -39,11 +37,6 @@ Probe is Watcher {
 
   // A fallback may never render, so it can't rule out a guess.
   fn before_unknown_fallback(take self, _slot: Text) -> Probe { Probe { children: @certain() } }
-}
-
-fn takes_any_order(rules: Rules, place: Children) -> Bool {
-  :ordered(parent, _) = place else return true
-  order_of(rules, parent).is_free
 }
 
 fn Probe.certain(self) -> Children {
