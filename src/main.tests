@@ -1,16 +1,65 @@
 // These tests run the real main on a simulated machine.
 import server/scenarios { CommandResult, run_command, write_file }
 
-fn with_tool(scene: fn()) {
+// Reports cite these by their lines, so add new ones at the end.
+const common_rules = """
+  a: transparent, never a;
+  p h1 h2 h3 h4 button dt dd td: (#text | a)*;
+  li div: (#text | a | p | ul | h2 | h3 | h4)*;
+  ul: li+;
+  tr: td+;
+  dl: (dt+ dd+)+;
+  title textarea: #text?;
+  hr input: empty;
+  """
+
+// Each file is a name and its text.
+fn expect_run(arguments: Str, files: [(Str, Str)], expected: CommandResult) {
   scenarios.run(main, autostart: false, () => {
-    write_file("rules", "ul: li+; li: #text?;")
-    write_file("bad.rules", "ul: il+;")
-    write_file("list", "\u{feff}<component name=List><ul><slot/></ul></component>")
-    write_file("good", "<page name=Home><List><li/></List></page>")
-    write_file("bad", "<page name=Home>\n<List>\n\{#each x\u{1b}}<li/>\{/each}</List></page>")
-    scene()
+    for (name, text) in files { write_file(name, text) }
+    expect run_command(arguments) == expected
   })
 }
+
+// The empty file mustn't make any difference.
+fn expect_result(options: Str, rules: Str, site: Str, expected: CommandResult) {
+  files = [("rules", rules), ("site.html", site), ("empty.html", "")]
+  expect_run("{options} rules site.html empty.html".trim(), files, expected)
+}
+
+fn expect_summaries(site: Str, stdout: Str, rules: Str = common_rules) {
+  expect_result("", rules, site, CommandResult { stdout })
+}
+
+fn expect_no_problems(site: Str, rules: Str = common_rules) {
+  expect_result("--quiet", rules, site, CommandResult { stdout: "no problems\n" })
+}
+
+fn expect_problems(site: Str, stdout: Str, rules: Str = common_rules) {
+  expect_result("--quiet", rules, site, CommandResult { exit_code: 1, stdout })
+}
+
+fn expect_refusal(site: Str, reason: Str, rules: Str = common_rules) {
+  expect_result("--quiet", rules, site, CommandResult { exit_code: 2, stderr: "{reason}\n" })
+}
+
+// The body is on line 2.
+fn page_with(body: Str) -> Text { "<page name=\"P\">\n{body}\n</page>\n" }
+
+const list_files: List<(Str, Str)> = [
+  ("rules", common_rules),
+  ("bad.rules", "ul: il+;"),
+  ("list", "\u{feff}<component name=List><ul><slot/></ul></component>"),
+  ("good", "<page name=Home><List><li/></List></page>"),
+  ("bad", "<page name=Home>\n<List>\n\{#each x\u{1b}}<li/>\{/each}</List></page>"),
+]
+
+const figure_rules = """
+  a: transparent #text img figure, never a;
+  figure: (a | img)* figcaption?;
+  figcaption title textarea: #text?;
+  img: empty;
+  """
 
 test "components that fit are summarized, and exit with 0" with scenarios {
   stdout = """
@@ -27,9 +76,7 @@ test "components that fit are summarized, and exit with 0" with scenarios {
     no problems
 
     """
-  with_tool(() => {
-    expect run_command("rules list good") == CommandResult { stdout }
-  })
+  expect_run("rules list good", list_files, CommandResult { stdout })
 }
 
 test "a problem is printed with its trace and its rule, and exits with 1" with scenarios {
@@ -39,44 +86,22 @@ test "a problem is printed with its trace and its rule, and exits with 1" with s
       list:1:22  List    <ul>  <-- its rule is broken
       list:1:26  List      <slot>
       bad:3:1    Home        \{#each x\u{fffd}} is empty
-      the rule at rules:1:1 is `ul: li+`
+      the rule at rules:4:1 is `ul: li+`
 
     1 problem
 
     """
-  with_tool(() => {
-    expect run_command("--quiet rules list bad") == CommandResult { exit_code: 1, stdout }
-  })
+  expect_run("--quiet rules list bad", list_files, CommandResult { exit_code: 1, stdout })
 }
 
 test "input that can't be checked exits with 2" with scenarios {
-  with_tool(() => {
-    expect run_command("rules x")
-      == CommandResult { exit_code: 2, stderr: "nestcheck: \"x\": no such file or folder\n" }
-    expect run_command("bad.rules list")
-      == CommandResult { exit_code: 2, stderr: "bad.rules:1:5: <il> has no rule\n" }
-    expect run_command("rules good")
-      == CommandResult { exit_code: 2, stderr: "good:1:17: there's no component List\n" }
-    expect run_command("rules").exit_code == 2
-  })
-}
-
-const text_rules = "h1 h2 h3 title textarea: #text?;\na: transparent, never a;\n"
-
-// The body is on line 2.
-fn page_with(body: Str) -> Text { "<page name=\"P\">\n{body}\n</page>\n" }
-
-fn expect_result(rules: Str, site: Str, expected: CommandResult, options: Str = "--quiet ") {
-  scenarios.run(main, autostart: false, () => {
-    write_file("rules", rules)
-    write_file("site.html", site)
-    write_file("empty.html", "")
-    expect run_command("{options}rules site.html empty.html") == expected
-  })
-}
-
-fn expect_refusal(site: Str, reason: Str) {
-  expect_result(text_rules, site, CommandResult { exit_code: 2, stderr: "{reason}\n" })
+  (arguments, reason) = each(
+    ("rules x", `nestcheck: "x": no such file or folder`),
+    ("bad.rules list", "bad.rules:1:5: <il> has no rule"),
+    ("rules good", "good:1:17: there's no component List"),
+    ("rules", "nestcheck: too few arguments for RULES FILE...: expected at least 2 (see --help)"),
+  )
+  expect_run(arguments, list_files, CommandResult { exit_code: 2, stderr: "{reason}\n" })
 }
 
 test "a mistyped or foreign directive can't hide a skipped heading" with scenarios {
@@ -87,13 +112,6 @@ test "a mistyped or foreign directive can't hide a skipped heading" with scenari
   )
   expect_refusal(page_with(body), reason)
 }
-
-const figure_rules = """
-  a: transparent #text img figure, never a;
-  figure: (a | img)* figcaption?;
-  figcaption title textarea: #text?;
-  img: empty;
-  """
 
 test "a caption inside a link is reported, with the link's rule" with scenarios {
   photo = "<component name=\"Photo\">\n<figure><a><slot/></a></figure>\n</component>\n"
@@ -110,7 +128,7 @@ test "a caption inside a link is reported, with the link's rule" with scenarios 
 
     """
   site = photo + page_with("<Photo><figcaption/></Photo>")
-  expect_result(figure_rules, site, CommandResult { exit_code: 1, stdout })
+  expect_problems(site, stdout, figure_rules)
 }
 
 test "two textareas can't hide a link in a link" with scenarios {
@@ -140,16 +158,8 @@ test "an empty file, and what only resembles a refused input, still pass" with s
       "<figcaption>\{n / 2 + ` of $\{total}`} \{\"}\"}</figcaption></figure></a>",
     ].join("\n")
   )
-  expect_result(figure_rules, site, CommandResult { stdout: "no problems\n" })
+  expect_no_problems(site, figure_rules)
 }
-
-const prop_rules = """
-  a: transparent, never a;
-  p h1 h2 h3 h4 button dt dd: (#text | a)*;
-  li div: (#text | a | p | h2 | h3 | h4)*;
-  ul: li+;
-  dl: (dt+ dd+)+;
-  """
 
 test "props mend a link in a link, choose an element, and make conditions agree" with scenarios {
   site = """
@@ -173,7 +183,7 @@ test "props mend a link in a link, choose an element, and make conditions agree"
     <Facts dated=\{story.date}/>
     </page>
     """
-  expect_result(prop_rules, site, CommandResult { stdout: "no problems\n" })
+  expect_no_problems(site)
 }
 
 test "a spread undoes the props before it, and not those after it" with scenarios {
@@ -199,7 +209,7 @@ test "a spread undoes the props before it, and not those after it" with scenario
     1 problem
 
     """
-  expect_result(prop_rules, site, CommandResult { exit_code: 1, stdout })
+  expect_problems(site, stdout)
 }
 
 test "a summary lists the props, and follows the values that a page gives" with scenarios {
@@ -238,7 +248,7 @@ test "a summary lists the props, and follows the values that a page gives" with 
     no problems
 
     """
-  expect_result(prop_rules, site, CommandResult { stdout }, options: "")
+  expect_summaries(site, stdout)
 }
 
 test "a fill's condition is on its own definition's prop, and a problem is reported once"
@@ -273,7 +283,7 @@ test "a fill's condition is on its own definition's prop, and a problem is repor
     1 problem
 
     """
-  expect_result(prop_rules, site, CommandResult { exit_code: 1, stdout })
+  expect_problems(site, stdout)
 }
 
 test "a recursion can deepen its headings while a condition keeps them on the list" with scenarios {
@@ -293,7 +303,7 @@ test "a recursion can deepen its headings while a condition keeps them on the li
     <h1/><Thread level=\{2}/>
     </page>
     """
-  expect_result(prop_rules, site, CommandResult { stdout: "no problems\n" })
+  expect_no_problems(site)
 }
 
 test "a level that can leave its list is refused" with scenarios {
@@ -313,8 +323,8 @@ test "a level that can leave its list is refused" with scenarios {
     <h1/><Thread level=\{2}/>
     </page>
     """
-  stderr = "site.html:9:17: Thread's level can be 5, which is off its list: 2 | 3 | 4\n"
-  expect_result(prop_rules, site, CommandResult { exit_code: 2, stderr })
+  reason = "site.html:9:17: Thread's level can be 5, which is off its list: 2 | 3 | 4"
+  expect_refusal(site, reason)
 }
 
 test "a recursion that one combination can't leave is refused" with scenarios {
@@ -327,9 +337,9 @@ test "a recursion that one combination can't leave is refused" with scenarios {
     <Menu/>
     </page>
     """
-  stderr = "site.html:1:1: Menu can't finish rendering when open is true, since it reaches a "
-    + "recursion with no way out\n"
-  expect_result(prop_rules, site, CommandResult { exit_code: 2, stderr })
+  reason = "site.html:1:1: Menu can't finish rendering when open is true, since it reaches a "
+    + "recursion with no way out"
+  expect_refusal(site, reason)
 }
 
 test "a ternary is unknown as a whole, unless it's in parentheses" with scenarios {
@@ -354,17 +364,8 @@ test "a ternary is unknown as a whole, unless it's in parentheses" with scenario
     1 problem
 
     """
-  expect_result(prop_rules, site, CommandResult { exit_code: 1, stdout })
+  expect_problems(site, stdout)
 }
-
-const guard_rules = """
-  a: transparent, never a;
-  p dt dd td: (#text | a)*;
-  li div: (#text | a | p | ul)*;
-  ul: li+;
-  tr: td+;
-  dl: (dt+ dd+)+;
-  """
 
 test "a length check guards its loop, alone or in a chain" with scenarios {
   site = """
@@ -382,7 +383,7 @@ test "a length check guards its loop, alone or in a chain" with scenarios {
     \{/if}
     </page>
     """
-  expect_result(guard_rules, site, CommandResult { stdout: "no problems\n" })
+  expect_no_problems(site)
 }
 
 test "a check for an empty list guards every later branch" with scenarios {
@@ -394,7 +395,7 @@ test "a check for an empty list guards every later branch" with scenarios {
     \{:else}<div><ul>\{#each site.picks as pick}<li/>\{/each}</ul></div>\{/if}
     </page>
     """
-  expect_result(guard_rules, site, CommandResult { stdout: "no problems\n" })
+  expect_no_problems(site)
 }
 
 test "a guard holds at any depth, and in a recursion" with scenarios {
@@ -409,7 +410,7 @@ test "a guard holds at any depth, and in a recursion" with scenarios {
     \{#each stories as story}\{#if story.comments.length}<ul>\{#each story.comments as comment}<Comment \{comment}/>\{/each}</ul>\{/if}\{/each}
     </page>
     """
-  expect_result(guard_rules, site, CommandResult { stdout: "no problems\n" })
+  expect_no_problems(site)
 }
 
 test "a guarded loop's else is left out of the summary" with scenarios {
@@ -426,7 +427,7 @@ test "a guarded loop's else is left out of the summary" with scenarios {
     no problems
 
     """
-  expect_result(guard_rules, site, CommandResult { stdout }, options: "")
+  expect_summaries(site, stdout)
 }
 
 test "a guard needs a chain of &&, and a loop over just that list" with scenarios {
@@ -462,7 +463,7 @@ test "a guard needs a chain of &&, and a loop over just that list" with scenario
     3 problems
 
     """
-  expect_result(guard_rules, site, CommandResult { exit_code: 1, stdout })
+  expect_problems(site, stdout)
 }
 
 test "a later branch is guarded only by a whole check for an empty list" with scenarios {
@@ -498,7 +499,7 @@ test "a later branch is guarded only by a whole check for an empty list" with sc
     3 problems
 
     """
-  expect_result(guard_rules, site, CommandResult { exit_code: 1, stdout })
+  expect_problems(site, stdout)
 }
 
 test "a trace shows a guarded loop as it's written" with scenarios {
@@ -521,7 +522,7 @@ test "a trace shows a guarded loop as it's written" with scenarios {
     1 problem
 
     """
-  expect_result(guard_rules, site, CommandResult { exit_code: 1, stdout })
+  expect_problems(site, stdout)
 }
 
 test "a loop's own name isn't taken for a prop" with scenarios {
@@ -550,8 +551,8 @@ test "a loop's own name isn't taken for a guarded list" with scenarios {
     \{/if}
     </page>
     """
-  stderr = "site.html:3:1: a loop with `of` and no `as` can't be checked: write `list as item`\n"
-  expect_result(guard_rules, site, CommandResult { exit_code: 2, stderr })
+  reason = "site.html:3:1: a loop with `of` and no `as` can't be checked: write `list as item`"
+  expect_refusal(site, reason)
 }
 
 test "a default isn't trusted where the use may give the prop" with scenarios {
@@ -578,7 +579,7 @@ test "a default isn't trusted where the use may give the prop" with scenarios {
       the rule at rules:1:1 is `a: transparent, never a`
     """)
   stdout = "{reports.join("\n\n")}\n\n4 problems\n"
-  expect_result(prop_rules, site, CommandResult { exit_code: 1, stdout })
+  expect_problems(site, stdout)
 }
 
 test "a mistaken declaration can't turn a branch off" with scenarios {
@@ -602,8 +603,6 @@ test "a mistaken declaration can't turn a branch off" with scenarios {
   expect_refusal(site, "site.html:2:1: {reason}")
 }
 
-const void_rules = "a: transparent, never a; p: (#text | a)*; hr input: empty;"
-
 test "stray braces can't hide a void element" with scenarios {
   site = page_with(
     [
@@ -611,8 +610,8 @@ test "stray braces can't hide a void element" with scenarios {
       "<p>Type \{ to open a block <hr>{each(" ", "\n")}and } to close it</p>",
     ].join("\n")
   )
-  stderr = "site.html:3:27: markup inside \{…} can't be checked\n"
-  expect_result(void_rules, site, CommandResult { exit_code: 2, stderr })
+  reason = "site.html:3:27: markup inside \{…} can't be checked"
+  expect_refusal(site, reason)
 }
 
 test "stray braces in two attributes can't hide a link in a link" with scenarios {
@@ -622,8 +621,8 @@ test "stray braces in two attributes can't hide a link in a link" with scenarios
       `<input pattern="[^{]*"><a><a>x</a></a><input pattern="[^}]*">`,
     ].join("\n")
   )
-  stderr = "site.html:3:19: a \{…} whose brackets don't pair up can't be checked\n"
-  expect_result(void_rules, site, CommandResult { exit_code: 2, stderr })
+  reason = "site.html:3:19: a \{…} whose brackets don't pair up can't be checked"
+  expect_refusal(site, reason)
 }
 
 test "a skipped heading's trace shows why the missing heading isn't there" with scenarios {
@@ -656,5 +655,5 @@ test "a skipped heading's trace shows why the missing heading isn't there" with 
     2 problems
 
     """
-  expect_result(prop_rules, site, CommandResult { exit_code: 1, stdout })
+  expect_problems(site, stdout)
 }
