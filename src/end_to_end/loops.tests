@@ -166,3 +166,50 @@ test "a loop's own name isn't taken for a guarded list" with scenarios {
   reason = "site.html:3:1: a loop with `of` and no `as` can't be checked: write `list as item`"
   expect_refusal(site, reason)
 }
+
+test "a key can't name a prop after an `as`" with scenarios {
+  site = """
+    <component name="Pager">
+    <prop name="page"/>
+    \{#each pages as p (page.id)}<p/>\{/each}
+    </component>
+    """
+  expect_refusal(site, "site.html:3:1: page is a prop, so it can't be named after this loop's `as`")
+}
+
+test "a key hides no guard, nor a prop if there's no `as`" with scenarios {
+  site = """
+    <component name="Pager">
+    <prop name="page"/>
+    \{#each pages, i (page.id)}\{#if page}<a/>\{/if}\{/each}
+    </component>
+    <page name="P">
+    <a><Pager/></a>
+    \{#if tags.length}\{#each groups as group (tags.id)}<ul>\{#each tags}<li/>\{/each}</ul>\{/each}\{/if}
+    </page>
+    """
+  expect_no_problems(site)
+}
+
+test "an index hides the guard on a list of its name" with scenarios {
+  site = """
+    <page name="P">
+    \{#if tags.length}
+    \{#each groups, tags}
+    <ul>\{#each tags as tag}<li/>\{/each}</ul>
+    \{/each}\{/if}
+    </page>
+    """
+  stdout = """
+    site.html:4:1: <ul> can end without a required <li>
+      site.html:2:1  P  \{#if tags.length} is true
+      site.html:3:1  P    \{#each groups, tags}
+      site.html:4:1  P      <ul>  <-- its rule is broken
+      site.html:4:5  P        \{#each tags as tag} is empty
+      the rule at rules:4:1 is `ul: li+`
+
+    1 problem
+
+    """
+  expect_problems(site, stdout)
+}
