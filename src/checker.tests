@@ -1,7 +1,7 @@
 // Compares the checker with a plain validator of rendered pages.
 import ./fixtures
 import ./random_rules { ModelRules, Order }
-import ./random_sites { Element, Site, page_number, unknown_tag }
+import ./random_sites { Element, Features, Site, page_number, unknown_tag }
 
 // `path` is the lines that lead to the fault, sorted.
 data Sighting { line: Int, what: Text, path: List<Int> }
@@ -98,13 +98,8 @@ fn faults(sightings: Set<Sighting>) -> List<Text> {
 }
 
 // Expects the faults that renderings have, and no others, by paths that they take.
-fn compare_with_renderings(
-  seed: Int,
-  rules: ModelRules,
-  has_props: Bool = false,
-  has_guards: Bool = false,
-) {
-  site = Site(seed, false, has_props, has_guards)
+fn compare_with_renderings(seed: Int, rules: ModelRules, features: Features = Features {}) {
+  site = Site(seed, features)
   found = problems_in(site, rules)
   var seen = Set<Sighting>()
   for attempt in 0..50 { seen.add_all(sample(site, rules, attempt, [])) }
@@ -142,37 +137,35 @@ test "it reports just the faults that renderings have, where props decide condit
   set_time_limit(120s)
   for seed in 8000..11_000 {
     rules = if seed % 2 == 0 { random_rules.fixed() } else { random_rules.drawn_with_lists(seed) }
-    compare_with_renderings(seed, rules, has_props: true)
+    compare_with_renderings(seed, rules, Features { has_props: true })
   }
 }
 
 test "it reports just the faults that renderings have, where length checks guard loops" {
   set_time_limit(120s)
   for seed in 11_000..12_000 {
-    compare_with_renderings(seed, random_rules.fixed(), has_props: seed % 2 == 0, has_guards: true)
+    features = Features { has_props: seed % 2 == 0, has_guards: true }
+    compare_with_renderings(seed, random_rules.fixed(), features)
   }
 }
 
 test "wrapping content changes no fault, even between a guard and its loop" (seed: u32) {
-  rules = random_rules.fixed()
-  expect faults(sightings_of(problems_in(Site(seed, true, has_guards: true), rules)))
-    == faults(sightings_of(problems_in(Site(seed, false, has_guards: true), rules)))
-}
-
-test "wrapping content changes no fault" (seed: u32) {
-  has_props = each(false, true)
-  for rules in [
-    random_rules.fixed(),
-    random_rules.drawn(seed),
-    random_rules.drawn_with_lists(seed),
-  ] {
-    expect faults(sightings_of(problems_in(Site(seed, true, has_props), rules)))
-      == faults(sightings_of(problems_in(Site(seed, false, has_props), rules)))
+  for features in [Features {}, Features { has_props: true }, Features { has_guards: true }] {
+    plain = Site(seed, features)
+    wrapped = Site(seed, Features { ..features, is_wrapped: true })
+    for rules in [
+      random_rules.fixed(),
+      random_rules.drawn(seed),
+      random_rules.drawn_with_lists(seed),
+    ] {
+      expect faults(sightings_of(problems_in(wrapped, rules)))
+        == faults(sightings_of(problems_in(plain, rules)))
+    }
   }
 }
 
 test "damaged markup is checked or refused, without a panic" (seed: u8, at: u16, byte: u8?) {
-  var bytes = copy Site(seed, has_props: each(false, true)).text.bytes
+  var bytes = copy Site(seed, Features { has_props: each(false, true) }).text.bytes
   index = Int(at) % bytes.size
   if byte is some(other) { bytes[index] = other } else { bytes.truncate(index) }
   loaded = fixtures.load(

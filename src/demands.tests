@@ -4,7 +4,7 @@ import ./emits_reader { as_markup, possible }
 import ./fixtures { component }
 import ./problems { Problem }
 import ./random_rules { ModelRules, all_tags }
-import ./random_sites { Site }
+import ./random_sites { Features, Site }
 import ./summary
 
 data Slot {
@@ -17,14 +17,25 @@ data Slot {
 
 data Subject { markup: Text, rules: Text, slots: List<Slot>, component_problems: List<Problem> }
 
-// The sites with negative seeds have props.
-fn Subject.new(seed: Int) -> Subject {
-  Subject.under(if seed % 2 == 0 { random_rules.fixed() } else { random_rules.drawn(seed) }, seed)
+// Says which site to draw, and which rules to check it under.
+data Draw { seed: Int, has_props: Bool = false, has_lists: Bool = false }
+
+const plain_draws: List<Draw> = List.filled_by(3000, seed => Draw { seed })
+
+const draws_with_props: List<Draw> =
+  List.filled_by(500, n => Draw { seed: -500 + n, has_props: true })
+
+const draws_with_lists: List<Draw> =
+  List.filled_by(1000, n => Draw { seed: 3000 + n, has_lists: true })
+
+fn Draw.rules(self) -> ModelRules {
+  if @has_lists { return random_rules.drawn_with_lists(@seed) }
+  if @seed % 2 == 0 { random_rules.fixed() } else { random_rules.drawn(@seed) }
 }
 
-fn Subject.under(model: ModelRules, seed: Int) -> Subject {
-  rules = random_rules.written(model)
-  site = Site(seed, has_props: seed < 0)
+fn Subject.new(draw: Draw) -> Subject {
+  rules = random_rules.written(draw.rules())
+  site = Site(draw.seed, Features { has_props: draw.has_props })
   markup = site.text.cut_text("<page").0
   loaded = fixtures.load(markup, rules)
   var slots = List<Slot>(), owner = ""
@@ -79,8 +90,8 @@ fn written(tag: Str) -> Text {
 
 test "a slot's demands on descendants are just what the check refuses" {
   set_time_limit(120s)
-  for seed in -500..1000 {
-    subject = Subject(seed)
+  for draw in plain_draws[..1000] + draws_with_props {
+    subject = Subject(draw)
     for slot in subject.slots {
       for number, found in subject.try_each(slot, all_tags.map(tag => written(tag)), :unfilled) {
         tag = all_tags[number]
@@ -115,8 +126,8 @@ fn skips_a_level(found: [Problem]) -> Bool { found.any(each => each.fault is :sk
 
 test "a slot's demands on headings are just what the check refuses" {
   set_time_limit(120s)
-  for seed in -500..1000 {
-    var subject = Subject(seed)
+  for draw in plain_draws[..1000] + draws_with_props {
+    var subject = Subject(draw)
     subject.rules += "h4 h5 h6: anything;"
 
     // A component's own fault would hide the same one at its uses.
@@ -143,13 +154,8 @@ test "content that a slot's pattern rules out is refused" {
   set_time_limit(120s)
   var sequences: List<List<Text>> = [[]]
   for first in all_tags { sequences += [[first], [first, "a"], ["li", first]] }
-  for seed in -500..4000 {
-    subject = if seed < 3000 {
-      Subject(seed)
-    } else {
-      Subject.under(random_rules.drawn_with_lists(seed), seed)
-    }
-
+  for draw in plain_draws + draws_with_props + draws_with_lists {
+    subject = Subject(draw)
     if subject.component_problems.any(breaks_a_content_rule) { continue }
     for slot in subject.slots {
       var fitting = Set<List<Text>>()

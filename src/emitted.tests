@@ -2,7 +2,7 @@ import ./emits_reader { as_markup, possible }
 import ./fixtures { component }
 import ./pattern { Tag, text_tag }
 import ./random_rules
-import ./random_sites { Site, page_number }
+import ./random_sites { Features, Site, page_number }
 
 fn emits(body: Str, others: Str = "") -> Text {
   loaded = fixtures.load(component("A", body) + others)
@@ -86,7 +86,7 @@ test "what's printed covers every rendering, and for a definition with no slots,
   set_time_limit(120s)
   for seed in 0..2000 {
     has_props = seed >= 1000
-    site = Site(seed, false, has_props)
+    site = Site(seed, Features { has_props })
     loaded = fixtures.load(site.text, random_rules.written(random_rules.fixed()))
     for number in 0..=page_number {
       definition = loaded.markup.components["C{number}"]

@@ -1,4 +1,4 @@
-import ./random_sites { Site }
+import ./random_sites { Features, Site }
 
 fn outline_of(parsed: Markup, block: BlockId) -> Text {
   var parts = List<Text>()
@@ -86,7 +86,8 @@ test "a loop that binds the list's name hides its guard, in its body alone" {
 test "on random sites, a loop is guarded just when its list can't be empty" {
   set_time_limit(120s)
   for seed in 0..1000 {
-    site = Site(seed, is_wrapped: seed % 3 == 0, has_props: seed % 2 == 0, has_guards: true)
+    features = Features { has_props: seed % 2 == 0, has_guards: true, is_wrapped: seed % 3 == 0 }
+    site = Site(seed, features)
     var plain_loops = Set<Int>(), choices = Set<Int>()
     for block in parse("f", site.text).blocks {
       for node in block {

@@ -55,13 +55,15 @@ pub type Site {
   lists: Lists?,  // none if the site has no guards
 }
 
-// A wrapped site is the plain one with wrappers added, and has the same line numbers.
-pub fn Site.new(
-  seed: Int,
-  is_wrapped: Bool = false,
+pub data Features {
   has_props: Bool = false,
   has_guards: Bool = false,
-) -> Site {
+  // A wrapped site is the same site with wrappers added, and has the same line numbers.
+  is_wrapped: Bool = false,
+}
+
+pub fn Site.new(seed: Int, features: Features = Features {}) -> Site {
+  Features { has_props, has_guards, is_wrapped } = features
   wrapping: Rng? = if is_wrapped { random.stream(seed, 1) } else { none }
   var prop_rng = random.stream(seed, 4), props = List.filled(page_number + 1, List<ModelProp>())
   if has_props {

@@ -1,6 +1,6 @@
 import ./fixtures { component }
 import ./random_rules
-import ./random_sites { Element, Site, page_number, unknown_tag }
+import ./random_sites { Element, Features, Site, page_number, unknown_tag }
 
 const site_rules: Text = random_rules.written(random_rules.fixed())
 
@@ -107,7 +107,7 @@ fn tags_in_order(elements: [Element]) -> List<Tag> {
 test "a summary covers the elements and the outer headings that are rendered" {
   set_time_limit(120s)
   for seed in 0..2000 {
-    site = Site(seed, has_props: seed >= 1000)
+    site = Site(seed, Features { has_props: seed >= 1000 })
     loaded = fixtures.load(site.text, site_rules)
     (nestings, outlines) = (descendants.infer(loaded), outline.infer(loaded))
     for number in 0..=page_number {
@@ -132,7 +132,7 @@ test "a summary covers the elements and the outer headings that are rendered" {
 test "wrapping content changes no slot's demands" (seed: u32) {
   has_props = each(false, true)
   [plain, wrapped] = [false, true].map(is_wrapped => {
-    all = lines(fixtures.load(Site(seed, is_wrapped, has_props).text, site_rules))
+    all = lines(fixtures.load(Site(seed, Features { has_props, is_wrapped }).text, site_rules))
     own = all[..all.find_where(line => line.starts_with("page")) else panic("a site has a page")]
     own.filter(line => line.starts_with("    "))
   }) else panic("there are two")

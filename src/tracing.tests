@@ -1,7 +1,7 @@
 import ./checker
 import ./fixtures { component, page, way_to }
 import ./problems { Problem }
-import ./random_sites { Element, Site }
+import ./random_sites { Element, Features, Site }
 import ./report
 
 // Returns the only problem's trace, without its locations.
@@ -206,7 +206,7 @@ fn matches_a_rendering(site: Site, problem: Problem) -> Bool {
 test "on random sites, a skipped heading's trace has just what passed over a heading" {
   set_time_limit(120s)
   for seed in 0..3000 {
-    site = Site(seed, has_props: seed % 2 == 0, has_guards: seed % 5 == 0)
+    site = Site(seed, Features { has_props: seed % 2 == 0, has_guards: seed % 5 == 0 })
     loaded = fixtures.load(site.text, "p ul q a li h1 h2 h3: anything;")
     for problem in checker.find_problems(loaded) {
       expect (seed, matches_a_rendering(site, problem)) == (seed, true)
