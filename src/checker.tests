@@ -1,7 +1,8 @@
 // Compares the checker with a plain validator of rendered pages.
 import ./fixtures
+import ./random_renderings { Element, render, unknown_tag }
 import ./random_rules { ModelRules, Order }
-import ./random_sites { Element, Features, Site, page_number, unknown_tag }
+import ./random_sites { Features, Site, page_number }
 
 // `path` is the lines that lead to the fault, sorted.
 data Sighting { line: Int, what: Text, path: List<Int> }
@@ -60,7 +61,7 @@ fn sample(site: Site, rules: ModelRules, seed: Int, route: [Int]) -> Set<Sightin
   var seen = Set<Sighting>()
   for number in 0..=page_number {
     var validator = Validator { rules, last_level: if number == page_number { 0 } else { none } }
-    children = site.render(number, seed, route)
+    children = render(site, number, seed, route)
     validator.validate(Element { tag: "", path: [], children }, [])
     seen.add_all(validator.seen)
   }

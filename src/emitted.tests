@@ -1,6 +1,7 @@
 import ./emits_reader { as_markup, possible }
 import ./fixtures { component }
 import ./pattern { Tag, text_tag }
+import ./random_renderings { render_use }
 import ./random_rules
 import ./random_sites { Features, Site, page_number }
 
@@ -93,7 +94,7 @@ test "what's printed covers every rendering, and for a definition with no slots,
       filled = definition.slots.keys().first_items(seed % 3)
       described = as_markup(sequences(loaded.markup, definition).show(Map()), filled)
       rendered = Set.of(List.filled_by(10, sample => {
-        joined(site.render_use(number, filled, sample).map(element => copy element.tag))
+        joined(render_use(site, number, filled, sample).map(element => copy element.tag))
       }))
 
       expect (seed, possible(site.text, described, rendered)) == (seed, rendered)

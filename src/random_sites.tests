@@ -1,4 +1,4 @@
-// Makes up small sites, and renders them with random choices. It uses none of the checker's code.
+// Makes up small sites, both as markup and as templates. It uses none of the checker's code.
 import random { Rng }
 import ./random_guards { Lists }
 import ./random_props { Attributes, ModelProp, ModelValues, Test }
@@ -28,9 +28,9 @@ const wrapper_tags: List<(Text, Text)> = [
 ]
 
 // Each template is on a line of its own, which identifies it.
-data Template { line: Int, form: Form }
+pub data Template { line: Int, form: Form }
 
-type Form =
+pub type Form =
   | element(Text, List<Template>)
   | condition(tests: List<Test>, branches: List<List<Template>>)
   | turns(List<Template>, if_empty: List<Template>?)  // none if the loop can't be empty
@@ -43,13 +43,13 @@ pub const page_number = 3
 pub type Site {
   pub readonly text: Text = "",
   pub readonly guarded_lines: List<Int> = [],  // those of the loops that a guard makes run
-  bodies: List<List<Template>> = [],
+  pub readonly bodies: List<List<Template>> = [],
   slots: List<Set<Text>> = [],
   // The slots that were filled before their component was written, and that it then has to have.
   promised_slots: Set<(Int, Text)> = Set(),
   rng: Rng,
   wrapping: Rng?,
-  props: List<List<ModelProp>>,
+  pub readonly props: List<List<ModelProp>>,
   // Props have their own stream, which leaves the sites that have none as they were.
   prop_rng: Rng,
   lists: Lists?,  // none if the site has no guards
@@ -238,190 +238,4 @@ fn Site.add_call(edit self, callee: Int, depth: Int, may_count: Bool = false) ->
   if is_loose and @rng.chance(0.3) { fills["default"] += @add_block(depth, least: 1) }
   @text.add("</C{callee}>")
   :call(callee, fills, attributes)
-}
-
-// Stands in the output for the content of a slot that isn't known.
-pub const unknown_tag = "?"
-
-// `path` is the lines of the templates that led to the element, ending with its own. `lead_up` is
-// the paths of the heading before it, and of all that has passed over a heading since then.
-pub data Element {
-  tag: Text,
-  path: List<Int>,
-  lead_up: List<Int> = [],
-  children: List<Element> = [],
-}
-
-// Says of each filled slot whether its content can have a heading. It's none if they're unknown.
-type Headed = Map<Text, Bool>?
-
-// Whether any branches at all give the block a heading. `open` is the uses that lead to it.
-fn Site.can_have_heading(self, block: [Template], slots: Headed, open: [(Int, Headed)]) -> Bool {
-  block.any(template => match template.form {
-    :element(tag, children) => tag.starts_with("h") or @can_have_heading(children, slots, open)
-    :condition(_, branches) => branches.any(branch => @can_have_heading(branch, slots, open))
-    :turns(body, if_empty) => @can_have_heading(body, slots, open)
-      or (if_empty is some(other) and @can_have_heading(other, slots, open))
-    :slot(name, fallback) => match slots {
-      some(filled) => filled.get(name) else @can_have_heading(fallback, slots, open)
-      none => true
-    }
-    :call(callee, fills, _) => {
-      use = (callee, @headed(fills, slots, open))
-      not open.has(use) and @can_have_heading(@bodies[callee], use.1, open + [use])
-    }
-  })
-}
-
-fn Site.headed(
-  self,
-  fills: Map<Text, List<Template>>,
-  slots: Headed,
-  open: [(Int, Headed)],
-) -> Headed {
-  Map.of_pairs(fills.map((name, fill) => (copy name, @can_have_heading(fill, slots, open))))
-}
-
-data Frame { fills: Map<Text, List<Template>>, headed: Headed, caller: Int?, values: ModelValues }
-
-type Renderer {
-  site: read Site,
-  rng: Rng,
-  route: List<Int>,
-  // These chances vary, since one fault needs a bare page before it, and another needs a loop to
-  // leave the route in an earlier turn.
-  liveliness: F64,
-  obedience: F64,
-  frames: List<Frame> = [],
-  root_values: ModelValues = Map(),
-  // The unknown slots whose fallbacks are being rendered.
-  unfilled: List<Text> = [],
-  lead_up: List<Int>? = none,  // none if it isn't wanted, since it's slow to work out
-}
-
-// Renders a definition on its own. It favors the branches that lead along `route`,
-// since chance alone seldom finds a path that goes deep into a recursion.
-pub fn Site.render(self, number: Int, seed: Int, route: [Int] = []) -> List<Element> {
-  Renderer(self, seed, route).definition(number)
-}
-
-// The same, with each heading's `lead_up`.
-pub fn Site.render_with_lead_ups(self, number: Int, seed: Int, route: [Int]) -> List<Element> {
-  Renderer { ..Renderer(self, seed, route), lead_up: [] }.definition(number)
-}
-
-// Renders a use of a definition. Each filled slot holds an element that has the slot's name.
-pub fn Site.render_use(self, number: Int, filled: [Text], seed: Int) -> List<Element> {
-  var fills = Map<Text, List<Template>>()
-  for slot in filled {
-    fills[slot] = [Template { line: 0, form: :element(slot, []) }]
-  }
-
-  var renderer = Renderer(self, seed, [])
-  given = Map.of(@props[number], prop => (copy prop.name, random_props.Given.anything))
-  renderer.form(:call(number, fills, Attributes { given }), none, [])
-}
-
-fn Renderer.new(site: Site, seed: Int, take route: List<Int>) -> Renderer {
-  (liveliness, obedience) = ([1.0, 1.0, 0.3][seed % 3], [1.0, 0.7][seed % 2])
-  Renderer { site, rng: random.new(seed), route, liveliness, obedience }
-}
-
-fn Renderer.definition(take self, number: Int) -> List<Element> {
-  @root_values = random_props.draw_values(edit @rng, @site.props[number])
-  @block(@site.bodies[number], none, [])
-}
-
-fn Renderer.block(edit self, block: [Template], frame: Int?, path: [Int]) -> List<Element> {
-  var output = List<Element>()
-  for template in block {
-    output += @form(template.form, frame, path + [template.line])
-  }
-
-  output
-}
-
-// A route can have gaps, since a trace shows each way into a slot only once.
-fn Renderer.is_on_route(self, block: [Template], path: [Int]) -> Bool {
-  var passed = 0
-  for line in path {
-    if @route.get(passed) == line { passed += 1 }
-  }
-
-  block.any(each => @route.get(passed) == each.line)
-}
-
-fn Renderer.values_in(self, frame: Int?) -> ModelValues {
-  if frame is some(index) { @frames[index].values } else { @root_values }
-}
-
-fn Renderer.headed_in(self, frame: Int?) -> Headed { @frames[try frame].headed }
-
-fn Renderer.pass_over(edit self, block: [Template], slots: Headed, path: [Int]) {
-  if edit @lead_up is some(lines) and @site.can_have_heading(block, slots, []) {
-    lines.extend(path)
-  }
-}
-
-fn Renderer.form(edit self, form: Form, frame: Int?, path: [Int]) -> List<Element> {
-  may_grow = @frames.size < 20 and @rng.chance(@liveliness)
-  is_steered = @rng.chance(@obedience)
-  match form {
-    :element(tag, children) => {
-      var lead_up = List<Int>()
-      if tag.starts_with("h") and edit @lead_up is some(lines) {
-        lead_up = replace(edit lines, path)
-      }
-
-      [Element { tag, path, lead_up, children: @block(children, frame, path) }]
-    }
-    :condition(tests, branches) => {
-      possible = random_props.possible_branches(tests, @values_in(frame))
-      drawn = possible[if may_grow { @rng.below(possible.size) } else { possible.size - 1 }]
-      taken = possible.first_where(at => is_steered and @is_on_route(branches[at], path)) else drawn
-      for at, branch in branches {
-        if at != taken { @pass_over(branch, @headed_in(frame), path) }
-      }
-
-      @block(branches[taken], frame, path)
-    }
-    :turns(body, if_empty) => {
-      runs = (is_steered and @is_on_route(body, path)) or (may_grow and @rng.chance(0.75))
-      if if_empty is some(block) {
-        @pass_over(if runs { block } else { body }, @headed_in(frame), path)
-        if not runs { return @block(block, frame, path) }
-      }
-
-      var output = @block(body, frame, path)
-      while may_grow and @rng.chance(0.5) { output += @block(body, frame, path) }
-      output
-    }
-    :slot(name, fallback) => {
-      index = frame else return @unknown_slot(name, fallback, path)
-      fill = copy @frames[index].fills.get(name) else return @block(fallback, frame, path)
-      var others = @headed_in(frame)
-      if edit others is some(filled) { _ = filled.swap_remove(name) }
-      @pass_over(fallback, others, path)
-      @block(fill, @frames[index].caller, path)
-    }
-    :call(callee, fills, attributes) => {
-      values = attributes.draw_values(edit @rng, @values_in(frame), @site.props[callee])
-      headed: Headed = if @lead_up is none {
-        none
-      } else {
-        @site.headed(fills, @headed_in(frame), [])
-      }
-
-      @frames.push(Frame { fills, headed, caller: frame, values })
-      @block(@site.bodies[callee], @frames.size - 1, path)
-    }
-  }
-}
-
-fn Renderer.unknown_slot(edit self, name: Str, fallback: [Template], path: [Int]) -> List<Element> {
-  if @unfilled.has(name) { return @block(fallback, none, path) }
-  @unfilled.push(name)
-  output = @block(fallback, none, path)
-  _ = @unfilled.pop()
-  output + [Element { tag: unknown_tag, path }]
 }

@@ -1,6 +1,7 @@
 import ./fixtures { component }
+import ./random_renderings { Element, render, unknown_tag }
 import ./random_rules
-import ./random_sites { Element, Features, Site, page_number, unknown_tag }
+import ./random_sites { Features, Site, page_number }
 
 const site_rules: Text = random_rules.written(random_rules.fixed())
 
@@ -113,7 +114,7 @@ test "a summary covers the elements and the outer headings that are rendered" {
     for number in 0..=page_number {
       order = outlines["C{number}"]
       for sample in 0..10 {
-        tags = tags_in_order(site.render(number, sample))
+        tags = tags_in_order(render(site, number, sample))
         expect tags.all(tag => tag == unknown_tag or nestings["C{number}"].contains.has(tag))
         landmarks = tags.filter(tag => tag == unknown_tag or tag.starts_with("h"))
         levels = landmarks.map(tag => tag[1..].to_int() else 0)

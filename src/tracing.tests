@@ -1,7 +1,9 @@
 import ./checker
 import ./fixtures { component, page, way_to }
+import ./lead_ups { LeadUp }
 import ./problems { Problem }
-import ./random_sites { Element, Features, Site }
+import ./random_renderings { draw_choices }
+import ./random_sites { Features, Site }
 import ./report
 
 // Returns the only problem's trace, without its locations.
@@ -182,21 +184,13 @@ test "2^40 causes, or a way of that length into one, are cut short" {
   expect (shown.count("is false"), shown.count("…")) == (20, 1)
 }
 
-// Whether some heading is reached by just these lines, together with its lead-up.
-fn has_heading_by(elements: [Element], own_line: Int, lines: Set<Int>) -> Bool {
-  elements.any(element => {
-    (element.path.last() == own_line and Set.of(element.lead_up + element.path) == lines)
-      or has_heading_by(element.children, own_line, lines)
-  })
-}
-
 fn matches_a_rendering(site: Site, problem: Problem) -> Bool {
   number = problem.component[1..].to_int() else panic("a definition is named by its number")
   lines = problem.trace.map(line => line.at.line)
+  shown = LeadUp { own_line: lines[lines.size - 1], lines: Set.of(lines) }
   for attempt in 0..50_000 {
-    rendered =
-      site.render_with_lead_ups(number, attempt, way_to(problem.trace, attempt % lines.size))
-    if has_heading_by(rendered, lines[lines.size - 1], Set.of(lines)) { return true }
+    choices = draw_choices(site, number, attempt, way_to(problem.trace, attempt % lines.size))
+    if lead_ups.of(site, number, choices).has(shown) { return true }
   }
 
   false
