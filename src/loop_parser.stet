@@ -61,6 +61,7 @@ pub fn Loop.refusal(self, own: [Prop]) -> Text? {
 // This is stricter than `parse` in three ways. It splits the code as it's written, as a condition
 // on a prop is, so unusual white space leaves it in doubt. If it's in doubt, even a part of a word
 // counts. And any `as` counts, unless it comes first, as the name of the list.
+// It misses a name or an `as` that has U+FEFF beside it, which README.md lists as a limit.
 fn Loop.prop_after_as(self, own: [Prop]) -> Text? {
   suspect = try own.first_where(prop => @code.contains(prop.name))
   written = expressions.terms(@code) else return suspect.name

@@ -45,6 +45,7 @@ fn printable(lines: [Text]) -> Text {
   lines.map(line => printf.replace_control_chars(line)).join("\n")
 }
 
+// It's pub so that the tests in end_to_end/ can run it.
 pub fn main() -> u8 {
   // It never exits with 0 once the check has found a problem.
   claim every checker.find_problems(_) returned found { found.is_empty() or result != 0 }
